@@ -1,0 +1,41 @@
+// Every time in the drill is a whole number of seconds. A time on the clock counts from the start
+// of the show's hour, so the news is at 60:00.
+
+pub const hour = 3600
+
+// Writes a length or a time on the clock, such as "3:05" or "56:20".
+pub fn written(seconds: Int) -> Text { "{seconds / 60}:{(seconds % 60).zero_pad(2)}" }
+
+// Writes a length as it would be said, such as "1 minute 5 seconds".
+pub fn spoken(seconds: Int) -> Text {
+  whole = (seconds / 60).with_noun("minute", "minutes")
+  rest = (seconds % 60).with_noun("second", "seconds")
+  if seconds < 60 { rest } else if seconds % 60 == 0 { whole } else { "{whole} {rest}" }
+}
+
+// Reads a length such as "1:35", or a bare number of seconds such as "95".
+pub fn read_length(text: Str) -> Int? {
+  read_number(text.trim()) else read_minutes_and_seconds(text)
+}
+
+// Reads a time on the clock such as "56:20", or its four digits alone.
+pub fn read_clock(text: Str) -> Int? {
+  digits = read_number(text.trim()) else return read_minutes_and_seconds(text)
+  if text.trim().size != 4 { return none }
+  digits / 100 * 60 + digits % 100
+}
+
+// A phone's number pad has no colon, so a point, a comma or a space will do. The seconds may run
+// up to 99, because "56:75" is just what someone with a hundred-second minute would write.
+fn read_minutes_and_seconds(text: Str) -> Int? {
+  tidied = text.trim().replace(".", ":").replace(",", ":").replace(" ", ":")
+  (minutes, some(seconds)) = tidied.cut(':') else return none
+  if seconds.size != 2 { return none }
+  whole = if minutes.is_empty() { 0 } else { try read_number(minutes) }
+  whole * 60 + (try read_number(seconds))
+}
+
+fn read_number(text: Str) -> Int? {
+  if text.size > 4 { return none }
+  text.parse_digits(10)
+}
