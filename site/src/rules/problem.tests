@@ -1,0 +1,34 @@
+import ./samples { how_long_to_talk, when_to_start, which_song }
+import ./timing { written }
+
+fn accepted_times(problem: Problem) -> List<Text> {
+  List.filled_by(2 * hour, at => at).filter(at => problem.accepts(:time(at))).map(written)
+}
+
+test "the times on the clock are counted back from the news" {
+  expect written(when_to_start().opens_at()) == "54:17"
+  expect written(how_long_to_talk().opens_at()) == "51:05"
+  expect written(how_long_to_talk().slot_starts_at()) == "54:40"
+  expect written(which_song().opens_at()) == "56:30"
+}
+
+test "a time fits if it's exact or up to two seconds short, and not otherwise" {
+  expect accepted_times(when_to_start()) == ["56:15", "56:16", "56:17"]
+  expect accepted_times(how_long_to_talk()) == ["2:16", "2:17", "2:18"]
+}
+
+test "either of two songs that fit is accepted" {
+  expect [0, 1, 2, 3].filter(position => which_song().accepts(:song(position))) == [1, 2]
+}
+
+test "an answer that can't be played fills nothing" {
+  expect when_to_start().fill(:time(54 * 60 + 16)) is none
+  expect when_to_start().fill(:time(Int.min_value())) is none
+  expect when_to_start().fill(:song(0)) is none
+  expect how_long_to_talk().fill(:time(each(-1, 901))) is none
+  expect which_song().fill(:song(each(-1, 4))) is none
+}
+
+expect judge(1) == :chopped(1)
+expect judge(-2) == :fits(2)
+expect judge(-3) == :dead_air(3)

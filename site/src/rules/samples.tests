@@ -1,0 +1,39 @@
+// Problems that were worked out by hand, for the other tests to share.
+import ./problem { Item, Length, Problem }
+
+pub fn song(title: Str, length: Length) -> Item {
+  Item { kind: :song, title, credit: "The Testcards", length }
+}
+
+pub fn ident(length: Length, crossfade: Length = 0) -> Item {
+  Item { kind: :ident, title: "Station ident", length, crossfade }
+}
+
+// 3:35 + 0:12 − 0:04 is 3:43, so the track starts at 56:17. Her mic opens at 54:17.
+pub fn when_to_start() -> Problem {
+  Problem { question: :start, gap: 120, after: [song("Last Bus", 215), ident(12, crossfade: 4)] }
+}
+
+// The guest starts at 51:05 and runs 3:10 + 0:25, until 54:40. What follows is 2:55 + 0:10 − 0:03,
+// which is 3:02, and so starts at 56:58. That leaves 2:18.
+pub fn how_long_to_talk() -> Problem {
+  Problem {
+    question: :talk,
+    before: [
+      Item { kind: :guest, title: "Mina Holt", credit: "beekeeper", length: 190 },
+      Item { kind: :overrun, title: "Overrun", length: 25 },
+    ],
+    gap: 138,
+    after: [song("Low Tide", 175), ident(10, crossfade: 3)],
+  }
+}
+
+// It's 56:30, and the ident takes 0:15 − 0:05, so the gap is 3:20.
+pub fn which_song() -> Problem {
+  Problem {
+    question: :pick,
+    gap: 200,
+    after: [ident(15, crossfade: 5)],
+    crate: [song("Short", 190), song("Snug", 198), song("Exact", 200), song("Long", 214)],
+  }
+}
