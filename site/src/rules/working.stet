@@ -1,0 +1,116 @@
+// Does a problem's sums as a person would, in columns of minutes and seconds, either correctly or
+// with slips.
+import ./problem { Item, Problem }
+import ./timing { hour }
+
+pub table Slip | label: Str {
+  hundred      | "The 100-second minute"
+  carry        | "The uncarried minute"
+  ident        | "The forgotten ident"
+  trail        | "The forgotten trail"
+  fade_added   | "The added crossfade"
+  fade_ignored | "The ignored crossfade"
+  overrun      | "The stale plan"
+}
+
+pub type Step = still_to_play | count_back | slot_start | gap
+
+// A guess at how someone worked. A slip between the columns is made in the one step that `only_in`
+// names, or else in every step.
+pub data Theory { slips: List<Slip> = [], only_in: Step? = none }
+
+// What's written in the two columns. After a slip there may be up to 99 seconds.
+pub data Figure { minutes: Int, seconds: Int }
+
+fn figure(seconds: Int) -> Figure { Figure { minutes: seconds / 60, seconds: seconds % 60 } }
+
+pub fn Figure.in_seconds(self) -> Int { @minutes * 60 + @seconds }
+
+pub fn Figure.written(self) -> Text { "{@minutes}:{@seconds.zero_pad(2)}" }
+
+pub data Term { figure: Figure, is_subtracted: Bool }
+
+fn plus(figure: Figure) -> Term { Term { figure, is_subtracted: false } }
+
+fn minus(figure: Figure) -> Term { Term { figure, is_subtracted: true } }
+
+fn Term.sign(self) -> Int {
+  if @is_subtracted { -1 } else { 1 }
+}
+
+pub data Sum { step: Step, terms: List<Term>, result: Figure }
+
+// The sum without its result, such as "3:35 + 0:12 − 0:04".
+pub fn Sum.written(self) -> Text {
+  var text = ""
+  for position, term in @terms {
+    if position > 0 {
+      text.add(if term.is_subtracted { " − " } else { " + " })
+    }
+
+    text.add(term.figure.written())
+  }
+
+  if text.is_empty() { "0:00" } else { text }
+}
+
+// The sums in order. The last one gives the time to start, or the length of the gap.
+pub fn work(problem: Problem, theory: Theory) -> List<Sum> {
+  to_play = add_up(:still_to_play, terms_for(problem.after, theory), theory)
+  count_back = add_up(:count_back, [plus(figure(hour)), minus(to_play.result)], theory)
+  if problem.question == :start { return [to_play, count_back] }
+
+  on_air = [plus(figure(problem.opens_at()))] + terms_for(problem.before, theory)
+  slot_start = add_up(:slot_start, on_air, theory)
+  gap = add_up(:gap, [plus(count_back.result), minus(slot_start.result)], theory)
+  [to_play, count_back, slot_start, gap]
+}
+
+// How many seconds after the hour the show would end for someone who worked this way.
+pub fn lateness(problem: Problem, theory: Theory) -> Int {
+  sums = work(problem, theory)
+  reached = sums[sums.size - 1].result.in_seconds()
+  believed_gap = if problem.question == :start {
+    reached - problem.slot_starts_at()
+  } else {
+    reached
+  }
+
+  believed_gap - problem.gap
+}
+
+fn terms_for(items: [Item], theory: Theory) -> List<Term> {
+  var terms = List<Term>()
+  for position, item in items {
+    is_left_out = match item.kind {
+      :ident => theory.slips.has(:ident)
+      :trail => theory.slips.has(:trail)
+      :overrun => theory.slips.has(:overrun) and position == items.size - 1
+      else => false
+    }
+
+    if is_left_out { continue }
+
+    terms.push(plus(figure(item.length)))
+    if item.crossfade > 0 and not theory.slips.has(:fade_ignored) {
+      crossfade = figure(item.crossfade)
+      terms.push(if theory.slips.has(:fade_added) { plus(crossfade) } else { minus(crossfade) })
+    }
+  }
+
+  terms
+}
+
+fn add_up(step: Step, take terms: List<Term>, theory: Theory) -> Sum {
+  slips_here = theory.only_in is none or theory.only_in == step
+  minute = if slips_here and theory.slips.has(:hundred) { 100 } else { 60 }
+
+  minutes = terms.sum(term => term.sign() * term.figure.minutes)
+  seconds = terms.sum(term => term.sign() * term.figure.seconds)
+  carried = if slips_here and theory.slips.has(:carry) { 0 } else { seconds.floor_div(minute) }
+  Sum {
+    step,
+    terms,
+    result: Figure { minutes: minutes + carried, seconds: seconds.floor_mod(minute) },
+  }
+}
