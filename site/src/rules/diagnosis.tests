@@ -1,0 +1,44 @@
+import ./problem { Answer }
+import ./samples { how_long_to_talk, when_to_start, which_song }
+import ./timing { read_length }
+
+fn blamed(problem: Problem, answer: Answer) -> List<Slip> {
+  filler = problem.fill(answer) else panic("the answer can be played")
+  theory = diagnose(problem, problem.lateness(filler)) else return []
+  theory.slips
+}
+
+fn typed(text: Str) -> Answer { :time(read_length(text) else panic("it's a time")) }
+
+test "each slip is found from the answer that it gives" {
+  expect blamed(when_to_start(), typed("56:57")) == [:hundred]
+  expect blamed(when_to_start(), typed("57:17")) == [:carry]
+  expect blamed(when_to_start(), typed("56:25")) == [:ident]
+  expect blamed(when_to_start(), typed("56:09")) == [:fade_added]
+  expect blamed(when_to_start(), typed("56:13")) == [:fade_ignored]
+  expect blamed(how_long_to_talk(), typed("2:43")) == [:overrun]
+  expect blamed(how_long_to_talk(), typed("2:98")) == [:hundred]
+}
+
+test "a slip is still found if she left a breath before the news" {
+  expect blamed(when_to_start(), typed("56:55")) == [:hundred]
+  expect blamed(when_to_start(), typed("56:54")) == []
+}
+
+test "a song is blamed on the slip that would have made it look right" {
+  expect blamed(which_song(), :song(0)) == [:fade_added]
+}
+
+test "two slips at once are both found" {
+  // 3:35 + 0:12 + 0:04 is 3:51, and 6000 − 351 is 5649.
+  expect blamed(when_to_start(), typed("56:49")) == [:hundred, :fade_added]
+}
+
+test "a fit, or a guess, is blamed on nothing" {
+  expect blamed(when_to_start(), typed(each("56:17", "56:15", "55:00"))) == []
+}
+
+test "a problem has only the traps that its items set" {
+  expect traps(when_to_start()) == [:hundred, :carry, :ident, :fade_added, :fade_ignored]
+  expect traps(how_long_to_talk()).has(:overrun)
+}
