@@ -1,0 +1,71 @@
+// Everything that the drill knows about a presenter, and the only ways in which that can change.
+import ./dealer { Order }
+import ./level { Level, Rung, climb, level_at }
+import ./problem { Question }
+import ./round { Mark, Move, Round }
+import ./working { Slip }
+
+// Everyone begins with the same gentle problem.
+const opening_seed = 5
+
+pub type Drill {
+  pub readonly round: Round,
+  pub readonly rung: Rung = 0,
+  // A slip is here once for each case like it that she still has to solve unaided.
+  pub readonly practice: List<Slip> = [],
+  pub readonly shift: List<Mark> = [],
+}
+
+pub fn Drill.new(take round: Round, rung: Rung = 0) -> Drill { Drill { round, rung } }
+
+pub fn opening() -> Drill {
+  Drill(
+    Round(dealer.deal(Order { level: :overnights, question: :start, focus: :ident }, opening_seed))
+  )
+}
+
+pub fn Drill.level(self) -> Level { level_at(@rung) }
+
+pub fn Drill.make(edit self, move: Move) {
+  // A hint can't be taken back, and nothing that follows it moves her on the ladder.
+  claim if old @round.is_hinted { @round.is_hinted and @rung == old @rung }
+
+  // She only ever climbs by giving an answer that fits, to a problem that was still open.
+  claim if @rung > old @rung {
+    old @round.filler is none and move is :answer(answer) and (old @round.problem).accepts(answer)
+  }
+
+  mark = @round.make(move) else return
+  @rung = climb(@rung, mark.fits(), mark.is_hinted)
+  @practice = practice_after(@practice, @round.focus, mark)
+  @shift.push(mark)
+}
+
+// A slip earns two more cases like it, ahead of any others. Only an unaided fit works one off.
+fn practice_after(practice: [Slip], focus: Slip?, mark: Mark) -> List<Slip> {
+  var queue = mark.slips + mark.slips + practice.filter(slip => not mark.slips.has(slip))
+  if mark.fits() and not mark.is_hinted and focus is not none and queue.first() == focus {
+    _ = queue.remove(0)
+  }
+
+  queue
+}
+
+// Deals the next problem, once this one is marked. A miss brings the same kind of question again.
+pub fn Drill.deal_next(edit self, seed: Int) {
+  claim @rung == old @rung
+  claim if old @round.filler is none { identical(self, old self) }
+  claim if old @round.filler is not none { @round.focus == @practice.first() }
+
+  mark = @round.mark() else return
+  asked = @round.problem.question
+  question = if mark.fits() { question_after(asked) } else { asked }
+  focus = @practice.first()
+  @round = Round(dealer.deal(Order { level: @level(), question, focus }, seed), focus)
+}
+
+table question_after(question: Question) -> Question {
+  :start => :talk
+  :talk  => :pick
+  :pick  => :start
+}

@@ -1,0 +1,62 @@
+import ./samples { when_to_start }
+
+fn Drill.solve(edit self) {
+  @make(:answer(@round.problem.solution()))
+  @deal_next(Random.below(1_000_000))
+}
+
+fn after_forgetting_the_ident(rung: Rung = 0) -> Drill {
+  var drill = Drill(Round(when_to_start()), rung)
+  drill.make(:answer(:time(56 * 60 + 25)))
+  drill.deal_next(7)
+  drill
+}
+
+test "three unaided fits raise her a level, and ask each kind of question" {
+  var drill = opening()
+  for question in Question.all {
+    expect drill.level() == :overnights and drill.round.problem.question == question
+    drill.solve()
+  }
+
+  expect drill.level() == :weekends
+}
+
+test "no number of hinted fits raises her level" {
+  var drill = Drill(Round(when_to_start()), rung: 2)
+  for _ in 0..9 {
+    drill.make(:ask_for_hint)
+    drill.solve()
+  }
+
+  expect drill.rung == 2
+}
+
+test "a miss costs a rung, but not a level" {
+  expect after_forgetting_the_ident(rung: 4).rung == 3
+  expect after_forgetting_the_ident(rung: 3).rung == 3
+}
+
+test "a problem is marked only once, so she can't copy the answer back in" {
+  var drill = Drill(Round(when_to_start()))
+  drill.make(:answer(:time(56 * 60)))
+  drill.make(:answer(when_to_start().solution()))
+  expect drill.rung == 0 and drill.shift.map(mark => mark.lateness) == [-17]
+}
+
+test "a slip is practiced until she has solved two like it unaided" {
+  var drill = after_forgetting_the_ident()
+  expect drill.round.focus == :ident and drill.round.problem.question == :start
+  drill.make(:ask_for_hint)
+  drill.solve()
+  expect drill.practice == [:ident, :ident]
+  drill.solve()
+  expect drill.round.focus == :ident
+  drill.solve()
+  expect drill.round.focus is none
+}
+
+test "the latest slip is practiced first, and repeating one doesn't pile up cases" {
+  mark = Mark { lateness: 40, is_hinted: false, slips: [:hundred], traps: [] }
+  expect practice_after([:ident, :hundred], :ident, mark) == [:hundred, :hundred, :ident]
+}
