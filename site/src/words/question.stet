@@ -1,0 +1,39 @@
+// The words that put a problem to her.
+import ../rules/problem { Item, Problem }
+import ../rules/timing { written }
+
+pub fn headline(problem: Problem) -> Str {
+  match problem.question {
+    :start if problem.after.count(item => item.kind == :song) > 1 =>
+      "When must the last two tracks start?"
+    :start => "When must the final track start?"
+    :talk => "How long can you talk?"
+    :pick => "Which song fits the gap?"
+  }
+}
+
+pub fn briefing(problem: Problem) -> Text {
+  request = match problem.question {
+    :start =>
+      "Count back from the news at 60:00 to find when “{problem.after[0].title}” has to start."
+    :talk => "Your link has to end in time for the rest to finish by the news at 60:00."
+    :pick => "Choose a song that lets the rest finish by the news at 60:00."
+  }
+
+  "{scene(problem)} {request}"
+}
+
+fn scene(problem: Problem) -> Text {
+  opens_at = written(problem.opens_at())
+  on_air = problem.before.first() else return "The studio clock reads {opens_at}."
+  "“{on_air.title}” started at {opens_at}."
+}
+
+// The small print under an item's title in the running order.
+pub fn small_print(item: Item) -> Text {
+  if item.crossfade > 0 {
+    "Crossfade: comes in {written(item.crossfade)} early"
+  } else {
+    item.credit
+  }
+}
