@@ -11,12 +11,14 @@
   --rule: #d9d4c8;
   --bar: #b3afa6;
   --red: #b9201a;
+  --background: var(--paper);
+  --ring: var(--ink);
   --radius: 0px;
   --font-sans: "Franklin Gothic Book", "Helvetica Neue", Arial, "Liberation Sans", sans-serif;
   --font-heading: Georgia, "Times New Roman", "Liberation Serif", serif;
 }
 
-body { background: var(--paper); color: var(--ink); font-variant-numeric: lining-nums tabular-nums }
+body { color: var(--ink); font-variant-numeric: lining-nums tabular-nums }
 h1, h2, h3, p, ol, ul, figure { margin: 0 }
 ol, ul { padding: 0; list-style: none }
 li { margin: 0 }

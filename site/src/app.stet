@@ -1,8 +1,5 @@
-import ./rules/drill
-import ./views/chart { Chart }
-import ./words/question
-
-var problem = drill.opening().round.problem
+import ./studio
+import ./views/desk { Desk }
 
 view Page() {
   <div class="paper light">
@@ -10,10 +7,6 @@ view Page() {
       <h1>"Finish on the Hour"</h1>
       <p>"A back-timing drill for volunteer presenters"</p>
     </header>
-    <main>
-      <h2 class="headline">{question.headline(@problem)}</h2>
-      <p class="prose">{question.briefing(@problem)}</p>
-      <Chart problem={@problem}/>
-    </main>
+    <main><Desk round={studio.now.round}/></main>
   </div>
 }

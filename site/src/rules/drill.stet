@@ -1,4 +1,5 @@
 // Everything that the drill knows about a presenter, and the only ways in which that can change.
+import json { Json }
 import ./dealer { Order }
 import ./level { Level, Rung, climb, level_at }
 import ./problem { Question }
@@ -15,6 +16,8 @@ pub type Drill {
   pub readonly practice: List<Slip> = [],
   pub readonly shift: List<Mark> = [],
 }
+
+pub Drill is Json
 
 pub fn Drill.new(take round: Round, rung: Rung = 0) -> Drill { Drill { round, rung } }
 

@@ -1,5 +1,6 @@
 // A problem is the end of a running order with one slot left open. Whatever the question, an
 // answer comes down to an item that fills that slot.
+import json { Json }
 import ./timing { hour }
 
 // The most silence before the news that still counts as a fit.
@@ -9,15 +10,19 @@ pub const longest_item = 900
 
 pub type Length = Int where 0 <= it <= longest_item
 pub type Kind = song | talk | ident | trail | guest | overrun
+pub Kind is Json
 
 // An item with a crossfade starts that many seconds before the previous one ends.
 pub data Item { kind: Kind, title: Text, credit: Text = "", length: Length, crossfade: Length = 0 }
   where crossfade <= length
 
+pub Item is Json
+
 // How much later the show ends for having these items in it.
 pub fn airtime(items: [Item]) -> Int { items.sum(item => item.length - item.crossfade) }
 
 pub type Question = start | talk | pick
+pub Question is Json
 
 // A time is on the clock if the question is when to start, and is otherwise a length. A song is
 // given by its position in the crate. Silence is what she answers by running out of time.
@@ -42,6 +47,8 @@ pub data Problem {
   after: List<Item>,
   crate: List<Item> = [],
 } where gap > breath and can_be_asked(question, gap, after, crate)
+
+pub Problem is Json
 
 // The track that she starts has no crossfade, so that it starts at just the time that she gives,
 // and a crate has a song that fits.

@@ -1,4 +1,5 @@
 // One problem, from when it's dealt until it's marked.
+import json { Json }
 import ./diagnosis
 import ./problem { Answer, Item, Problem, judge }
 import ./working { Slip }
@@ -11,12 +12,15 @@ pub type Round {
   pub readonly filler: Item? = none,
 }
 
+pub Round is Json
+
 pub fn Round.new(take problem: Problem, focus: Slip? = none) -> Round { Round { problem, focus } }
 
 pub type Move = ask_for_hint | answer(Answer)
 
 // What's remembered of a marked round. `traps` has the slips that she had the chance to make.
 pub data Mark { lateness: Int, is_hinted: Bool, slips: List<Slip>, traps: List<Slip> }
+pub Mark is Json
 
 pub fn Mark.fits(self) -> Bool { judge(@lateness) is :fits(_) }
 

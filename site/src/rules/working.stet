@@ -1,5 +1,6 @@
 // Does a problem's sums as a person would, in columns of minutes and seconds, either correctly or
 // with slips.
+import json { Json }
 import ./problem { Item, Problem }
 import ./timing { hour }
 
@@ -12,6 +13,8 @@ pub table Slip | label: Str {
   fade_ignored | "The ignored crossfade"
   overrun      | "The stale plan"
 }
+
+pub Slip is Json
 
 pub type Step = still_to_play | count_back | slot_start | gap
 

@@ -1,0 +1,25 @@
+// What a presenter does at the page, for the page tests to share.
+import json
+import test_tabs { BrowserTab, css, open_tab }
+import ./rules/drill { Drill }
+import ./rules/level { Rung }
+import ./rules/problem { Problem }
+import ./rules/round { Round }
+
+pub fn open_drill(drill: Drill) -> BrowserTab {
+  tab = open_tab("/")
+  tab.store(:local, "drill", json.encode(drill))
+  tab.reload()
+  tab
+}
+
+pub fn open_problem(problem: Problem, rung: Rung = 0) -> BrowserTab {
+  open_drill(Drill(Round(problem), rung))
+}
+
+pub fn answer(tab: BrowserTab, time: Str) {
+  tab.type(css("#time"), time)
+  tab.click("Play it out")
+}
+
+pub fn headline(tab: BrowserTab) -> Text { tab.texts(css(".headline")).join("|") }

@@ -1,0 +1,76 @@
+// The controls with which she answers.
+import ../rules/problem { Answer, Problem, longest_item }
+import ../rules/timing { hour, read_clock, read_length, spoken, written }
+
+pub view AnswerControls(problem: Problem, on.answer: Answer) {
+  if problem.question == :pick {
+    <Crate problem={problem} on.answer={on.answer(value)}/>
+  } else {
+    <TimeForm problem={problem} on.answer={on.answer(value)}/>
+  }
+}
+
+view Crate(problem: Problem, on.answer: Answer) {
+  // The list takes the focus and not its first song, which a second Enter would then play.
+  <ul class="crate" aria-label="Songs to choose from" tabindex="-1" autofocus>
+    for position, song in problem.crate key position {
+      <li>
+        <button class="plain" on.click={on.answer(:song(position))}>
+          <span><b>{song.title}</b>" "<small>{song.credit}</small></span>
+          " "
+          <strong>{written(song.length)}</strong>
+        </button>
+      </li>
+    }
+  </ul>
+}
+
+view TimeForm(problem: Problem, on.answer: Answer) {
+  var typed = ""
+  var is_refused = false
+  live is_clock = problem.question == :start
+  live seconds = if @is_clock { read_clock(@typed) } else { read_length(@typed) }
+
+  fn submit() {
+    if @seconds is some(seconds) and problem.fill(:time(seconds)) is not none {
+      on.answer(:time(seconds))
+    } else {
+      @is_refused = true
+    }
+  }
+
+  <form class="time-form" on.submit={submit()}>
+    <label for="time">
+      if @is_clock { "Start at" } else { "Talk for" }
+    </label>
+    <input
+      id="time"
+      inputmode="decimal"
+      autocomplete="off"
+      placeholder={if @is_clock { "mm:ss" } else { "m:ss" }}
+      aria-describedby="reading"
+      aria-invalid={@is_refused}
+      autofocus
+      value={edit @typed}
+      on.input={@is_refused = false}
+    />
+    <button class="primary">"Play it out"</button>
+    <p id="reading">
+      if @is_refused {
+        <span role="alert">{refusal(problem, @seconds)}</span>
+      } else if @seconds is some(seconds) {
+        if @is_clock { "{written(seconds)} on the studio clock" } else { {spoken(seconds)} }
+      }
+    </p>
+  </form>
+}
+
+fn refusal(problem: Problem, seconds: Int?) -> Text {
+  match (problem.question, seconds) {
+    (:start, none) => "Type a time on the clock, such as 52:05."
+    (:start, _) =>
+      "Give a time on the clock, from {written(problem.slot_starts_at())} to {written(hour)}."
+    (_, none) => "Type minutes and seconds, such as 4:05."
+    else => "Give the length of your link, which can be up to {written(longest_item)}."
+  }
+}

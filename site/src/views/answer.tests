@@ -1,0 +1,62 @@
+import test_tabs { css, role }
+import ../presenter { answer, headline, open_problem }
+import ../rules/samples { how_long_to_talk, when_to_start, which_song }
+
+with test_tabs
+
+test "the headline gives the verdict to the second" {
+  cases = [
+    ("56:14", "Station falls silent for 3 seconds"),
+    ("56:15", "Show finishes with 2 seconds to spare"),
+    ("5617", "Show finishes dead on the hour"),
+    ("57:22", "News cuts off the last 1 minute 5 seconds"),
+  ]
+  for (typed, expected) in cases {
+    tab = open_problem(when_to_start())
+    answer(tab, typed)
+    expect headline(tab) == expected
+  }
+}
+
+test "the crate lists its songs, and either one that fits is accepted" {
+  for title in ["Snug", "Exact"] {
+    tab = open_problem(which_song())
+    expect tab.texts(css(".crate strong")) == ["3:10", "3:18", "3:20", "3:34"]
+    tab.click(css(".crate b", text: title))
+    expect headline(tab).starts_with("Show finishes")
+  }
+}
+
+test "a start that can't be read or played is handed back unmarked" {
+  tab = open_problem(when_to_start())
+  answer(tab, "")
+  expect tab.texts(css("#reading")) == ["Type a time on the clock, such as 52:05."]
+  answer(tab, "3:43")
+  expect tab.texts(css("#reading")) == ["Give a time on the clock, from 54:17 to 60:00."]
+  answer(tab, "56.17")
+  expect headline(tab) == "Show finishes dead on the hour"
+}
+
+test "the form says how it reads a length, and refuses a time on the clock" {
+  tab = open_problem(how_long_to_talk())
+  answer(tab, "56:58")
+  expect tab.is_visible("Give the length of your link, which can be up to 15:00.")
+  tab.type("Talk for", "138")
+  expect tab.texts(css("#reading")) == ["2 minutes 18 seconds"]
+}
+
+test "the keyboard alone gets from one problem to the next, which starts blank" {
+  tab = open_problem(when_to_start())
+  tab.type("Start at", "56:17")
+  tab.press("enter")
+  expect tab.is_focused("Next problem")
+  tab.press("enter")
+  expect tab.is_focused("Talk for") and tab.value("Talk for") == ""
+}
+
+test "a reload doesn't reopen a problem that's been marked" {
+  tab = open_problem(when_to_start())
+  answer(tab, "56:57")
+  tab.reload()
+  expect headline(tab) == "News cuts off the last 40 seconds" and not tab.is_visible("Play it out")
+}
