@@ -1,4 +1,4 @@
-.chart { --names: 17.5rem; margin: 1rem 0; border-top: 1px solid var(--ink) }
+.chart { --names: 17.5rem; --note-height: 3.9rem; margin: 1rem 0; border-top: 1px solid var(--ink) }
 .plot { position: relative; padding-top: 3rem }
 .overlay { position: absolute; inset: 1.6rem 0 0 var(--names); pointer-events: none }
 .overlay > div { position: absolute; top: 0; bottom: 0 }
@@ -39,21 +39,79 @@ figcaption {
 .track > div { position: absolute; top: 0; bottom: 0 }
 
 /* An outline takes no room, so even the shortest bar keeps its true width. */
-.bar { outline: 1px solid #8d897f; outline-offset: -1px }
+.bar {
+  outline: 1px solid #8d897f;
+  outline-offset: -1px;
+  background: #ece9e1;
+  transition: left 0.4s ease-out, width 0.4s ease-out;
+}
+.heard { background: var(--bar) }
+.slot .heard { background: #57534c }
+.lost {
+  background: repeating-linear-gradient(135deg, var(--red) 0 1.5px, var(--paper) 1.5px 4px);
+  outline: 1px solid var(--red);
+  outline-offset: -1px;
+}
+.silence { background: radial-gradient(#b9201a80 0.7px, #b9201a12 1px) 0 0 / 4px 4px }
+
+.playhead::before {
+  content: "";
+  position: absolute;
+  inset: 0 -4px 0 -5px;
+  background: var(--ink);
+  clip-path: polygon(0 0, 100% 0, 5px 7px, 5px 100%, 4px 100%, 4px 7px);
+}
+
+.answered { padding-bottom: var(--note-height) }
+.overlay > .annotation { inset: auto 0 0; z-index: 2; height: var(--note-height); color: var(--red) }
+.overlay > .annotation.fits { color: var(--ink) }
+.bracket { position: absolute; top: 0; height: 0.4rem }
+.bracket::before { content: ""; position: absolute; inset: 0 -1px 0 0; border: solid; border-width: 0 1px 1px }
+.annotation p {
+  position: absolute;
+  top: 0.4rem;
+  padding: 0.45rem 2.9rem 0 0;
+  font: italic 0.95rem / 1.2 var(--font-heading);
+  text-align: right;
+}
+.annotation strong { display: block; font: 700 0.9rem / 1.3 var(--font-sans) }
+.annotation span { background: var(--paper) }
+.annotation p::after {
+  content: "";
+  position: absolute;
+  top: 0;
+  right: -1px;
+  width: 2.5rem;
+  height: 1.05rem;
+  border: solid;
+  border-width: 0 1px 1px 0;
+  border-bottom-right-radius: 1rem;
+}
+.annotation .on-right { right: 0; padding: 0.45rem 0 0 2.9rem; text-align: left }
+.annotation .on-right::after { left: 0; scale: -1 1 }
 
 .unknown::after {
   content: "? →" / "";
   padding-left: 0.4rem;
-  border-left: 2px solid var(--ink);
   font-weight: 700;
   line-height: 1.25rem;
   white-space: nowrap;
 }
 
-.starts { position: absolute; right: calc(100% + 0.3rem); font-size: 0.75rem; line-height: 1.25rem }
+.starts {
+  position: absolute;
+  right: calc(100% + 0.3rem);
+  font-size: 0.75rem;
+  line-height: 1.25rem;
+  text-shadow: 0 0 2px var(--paper), 0 0 2px var(--paper), 0 0 3px var(--paper);
+}
+
+@media (prefers-reduced-motion: reduce) {
+  .bar { transition: none }
+}
 
 @media (max-width: 44rem) {
-  .chart { --names: 0rem }
+  .chart { --names: 0rem; --note-height: 5.9rem }
   .item { grid-template-columns: auto 1fr; gap: 0.2rem 0.75rem; align-items: start; padding: 0.35rem 0 }
   .length { font-size: 1rem; line-height: 1.1; text-align: left }
   .track { grid-column: 1 / -1 }

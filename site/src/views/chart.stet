@@ -1,28 +1,53 @@
-// The running order, with a bar for each item.
+// The running order, with a bar for each item and a note on how the show ended.
 import ../rules/playout { Bar }
-import ../rules/problem { Item, Problem }
-import ../rules/timing { hour, written }
+import ../rules/problem { Item, Problem, Verdict, breath, judge }
+import ../rules/timing { hour, spoken, written }
+import ../words/outcome
 import ../words/question
 import ./scale { Scale }
 
 // Until she answers, the slot has no length and the later items wait beside it. Drawn in their
-// proper places, they'd let her read the answer off the axis.
-pub view Chart(problem: Problem) {
-  live bars = playout.play(problem, open_slot(problem))
-  live axis = scale.covering(problem.opens_at(), hour)
+// proper places, they'd let her read the answer off the axis. The bars are inked up to `clock`.
+pub view Chart(problem: Problem, filler: Item?, clock: Int) {
+  live bars = playout.play(problem, filler else open_slot(problem))
+  live ends_at = @bars[@bars.size - 1].to
+  live axis = scale.covering(problem.opens_at(), @ends_at)
 
   <figure class="chart">
-    <div class="plot">
-      <div class="overlay" aria-hidden="true"><Rules axis={@axis}/></div>
+    <div class="plot" class.answered={filler is not none}>
+      <div class="overlay" aria-hidden="true">
+        <Rules axis={@axis}/>
+        if @ends_at < min(clock, hour - breath) {
+          <Stretch class="silence" from={@ends_at} to={min(clock, hour)} axis={@axis}/>
+        }
+      </div>
       <ol aria-label="Running order">
         for position, bar in @bars key position {
-          is_slot = position == problem.before.size
-          <Row bar={bar} axis={@axis} is_slot={is_slot} shows_time={position == 0}/>
+          <Row
+            bar={bar}
+            axis={@axis}
+            clock={clock}
+            is_slot={position == problem.before.size}
+            is_answered={filler is not none}
+            is_first={position == 0}
+          />
         }
       </ol>
+      <div class="overlay">
+        if filler is some(item) and clock >= max(@ends_at, hour) {
+          <Annotation verdict={judge(problem.lateness(item))} bars={@bars} axis={@axis}/>
+        } else {
+          <Stretch class="playhead" from={clock} to={clock} axis={@axis}/>
+        }
+      </div>
     </div>
     <figcaption>
-      "Your answer puts the outlines in their places. To fit, finish on the hour or up to 2 seconds early."
+      if filler is none {
+        "Your answer puts the outlines in their places. "
+      } else {
+        "Each bar has the time it started. "
+      }
+      "To fit, finish on the hour or up to {spoken(breath)} early."
     </figcaption>
   </figure>
 }
@@ -41,27 +66,54 @@ view Rules(axis: Scale) {
   }
 }
 
-view Row(bar: Bar, axis: Scale, is_slot: Bool, shows_time: Bool) {
-  <li class="item" class.slot={is_slot}>
-    <div class="name"><b>{bar.item.title}</b><small>{question.small_print(bar.item)}</small></div>
+view Row(bar: Bar, axis: Scale, clock: Int, is_slot: Bool, is_answered: Bool, is_first: Bool) {
+  live is_open = is_slot and not is_answered
+  live played_to = min(bar.to, clock)
+
+  <li class="item kind-{bar.item.kind.name}" class.slot={is_slot}>
+    <div class="name">
+      <b>{bar.item.title}</b>" "<small>{question.small_print(bar.item)}</small>
+    </div>
     <div class="length">
-      if is_slot { "?" } else { {written(bar.item.length)} }
+      if @is_open { "?" } else { {written(bar.item.length)} }
     </div>
     <div class="track">
       <Stretch
-        class={if is_slot { "unknown" } else { "bar" }}
+        class={if @is_open { "unknown" } else { "bar" }}
         from={bar.from}
         to={bar.to}
         axis={axis}
       >
-        if shows_time { <span class="starts">{written(bar.from)}</span> }
+        if is_answered or is_first { <span class="starts">{written(bar.from)}</span> }
       </Stretch>
+      if bar.from < min(@played_to, hour) {
+        <Stretch class="heard" from={bar.from} to={min(@played_to, hour)} axis={axis}/>
+      }
+      if max(bar.from, hour) < @played_to {
+        <Stretch class="lost" from={max(bar.from, hour)} to={@played_to} axis={axis}/>
+      }
     </div>
   </li>
 }
 
+// A bracket under the seconds that were marked, with a line from it to a few words.
+view Annotation(verdict: Verdict, bars: List<Bar>, axis: Scale) {
+  (from, to) = playout.annotated(verdict)
+  middle = (axis.percent(from) + axis.percent(to)) / 2.0
+  is_on_right = middle < 50.0
+
+  <div class="annotation" class.fits={verdict is :fits(_)}>
+    <Stretch class="bracket" from={from} to={to} axis={axis}/>
+    <p class.on-right={is_on_right} style.width="{max(middle, 100.0 - middle)}%">
+      <strong>{outcome.annotation(verdict)}</strong>
+      " "
+      <span>{outcome.detail(verdict, bars)}</span>
+    </p>
+  </div>
+}
+
 // Everything that stands for a stretch of time is placed by this one view.
-view Stretch(from: Int, to: Int, axis: Scale, children: view(), ...div) {
+view Stretch(from: Int, to: Int, axis: Scale, children: view() = view() {}, ...div) {
   <div
     style.left="{axis.percent(from)}%"
     style.width="{axis.percent(to) - axis.percent(from)}%"

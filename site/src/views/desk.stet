@@ -1,6 +1,7 @@
 // One problem, from its question to its verdict.
 import ../rules/problem { judge }
 import ../rules/round { Round }
+import ../rules/timing { hour }
 import ../studio
 import ../words/outcome
 import ../words/question
@@ -9,6 +10,11 @@ import ./chart { Chart }
 
 pub view Desk(round: Round) {
   live mark = round.mark()
+  live clock = if @mark is some(mark) {
+    hour + max(mark.lateness, 0)
+  } else {
+    round.problem.opens_at()
+  }
 
   <article>
     <header aria-live="polite">
@@ -19,7 +25,7 @@ pub view Desk(round: Round) {
         <p class="prose">{question.briefing(round.problem)}</p>
       }
     </header>
-    <Chart problem={round.problem}/>
+    <Chart problem={round.problem} filler={round.filler} clock={@clock}/>
     if @mark is none {
       <AnswerControls problem={round.problem} on.answer={studio.make(:answer(value))}/>
     } else {

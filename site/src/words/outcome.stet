@@ -1,6 +1,7 @@
 // The words that report how a show ended.
-import ../rules/problem { Verdict }
-import ../rules/timing { spoken }
+import ../rules/playout { Bar }
+import ../rules/problem { Item, Verdict }
+import ../rules/timing { hour, spoken, written }
 
 pub fn headline(verdict: Verdict) -> Text {
   match verdict {
@@ -9,4 +10,31 @@ pub fn headline(verdict: Verdict) -> Text {
     :dead_air(seconds) => "Station falls silent for {spoken(seconds)}"
     :chopped(seconds) => "News cuts off the last {spoken(seconds)}"
   }
+}
+
+pub fn annotation(verdict: Verdict) -> Text {
+  match verdict {
+    :fits(spare) => "Out at {written(hour - spare)}"
+    :dead_air(seconds) => "{written(seconds)} of dead air"
+    :chopped(seconds) => "{written(seconds)} chopped"
+  }
+}
+
+pub fn detail(verdict: Verdict, bars: [Bar]) -> Text {
+  match verdict {
+    :fits(_) => "A clean handover to the news."
+    :dead_air(seconds) => "Nothing plays from {written(hour - seconds)} until the news."
+    :chopped(_) => casualties(bars.filter(bar => bar.to > hour))
+  }
+}
+
+fn casualties(lost: [Bar]) -> Text {
+  first = lost[0]
+  others = if lost.size > 1 { ", and all that follows" } else { "" }
+  if first.from >= hour { return "Listeners miss {name(first.item)}{others}." }
+  "Listeners miss the last {written(first.to - hour)} of {name(first.item)}{others}."
+}
+
+fn name(item: Item) -> Text {
+  if item.kind == :talk { "your link" } else { "the {item.kind.name}" }
 }
