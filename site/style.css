@@ -41,3 +41,6 @@ li { margin: 0 }
 .kicker { font: 700 0.7rem / 1.5 var(--font-sans); letter-spacing: 0.1em; text-transform: uppercase }
 .headline { margin: 0.15rem 0 0.35rem; font: 700 clamp(1.55rem, 3.6vw, 2.5rem) / 1.12 var(--font-heading) }
 .prose { max-width: 46rem; font: 1.15rem / 1.4 var(--font-heading) }
+
+.actions { display: flex; flex-wrap: wrap; gap: 0.5rem 0.75rem; align-items: center; margin-top: 0.9rem }
+.actions small { flex: 1 1 14rem; color: var(--soft-ink); font-size: 0.85rem }

@@ -18,7 +18,7 @@ pub fn open_problem(problem: Problem, rung: Rung = 0) -> BrowserTab {
 }
 
 pub fn answer(tab: BrowserTab, time: Str) {
-  tab.type(css("#time"), time)
+  tab.type(css("#answer"), time)
   tab.click("Play it out")
 }
 

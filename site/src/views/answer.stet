@@ -12,7 +12,7 @@ pub view AnswerControls(problem: Problem, on.answer: Answer) {
 
 view Crate(problem: Problem, on.answer: Answer) {
   // The list takes the focus and not its first song, which a second Enter would then play.
-  <ul class="crate" aria-label="Songs to choose from" tabindex="-1" autofocus>
+  <ul id="answer" class="crate" aria-label="Songs to choose from" tabindex="-1" autofocus>
     for position, song in problem.crate key position {
       <li>
         <button class="plain" on.click={on.answer(:song(position))}>
@@ -40,11 +40,11 @@ view TimeForm(problem: Problem, on.answer: Answer) {
   }
 
   <form class="time-form" on.submit={submit()}>
-    <label for="time">
+    <label for="answer">
       if @is_clock { "Start at" } else { "Talk for" }
     </label>
     <input
-      id="time"
+      id="answer"
       inputmode="decimal"
       autocomplete="off"
       placeholder={if @is_clock { "mm:ss" } else { "m:ss" }}

@@ -7,6 +7,7 @@ import ../words/outcome
 import ../words/question
 import ./answer { AnswerControls }
 import ./chart { Chart }
+import ./review { Hint, Review }
 
 pub view Desk(round: Round) {
   live mark = round.mark()
@@ -18,18 +19,37 @@ pub view Desk(round: Round) {
 
   <article>
     <header aria-live="polite">
-      if @mark is some(mark) {
-        <h2 class="headline">{outcome.headline(judge(mark.lateness))}</h2>
+      if round.filler is some(filler) {
+        <h2 class="headline">{outcome.headline(judge(round.problem.lateness(filler)))}</h2>
+        <p class="prose">{outcome.summary(round.problem, filler)}</p>
       } else {
         <h2 class="headline">{question.headline(round.problem)}</h2>
         <p class="prose">{question.briefing(round.problem)}</p>
       }
     </header>
     <Chart problem={round.problem} filler={round.filler} clock={@clock}/>
-    if @mark is none {
-      <AnswerControls problem={round.problem} on.answer={studio.make(:answer(value))}/>
-    } else {
+    if @mark is some(mark) {
       <button class="primary" autofocus on.click={studio.deal_next()}>"Next problem"</button>
+      <Review problem={round.problem} lateness={mark.lateness}/>
+    } else {
+      <Asking round={round}/>
     }
   </article>
+}
+
+view Asking(round: Round) {
+  fn ask_for_hint() {
+    studio.make(:ask_for_hint)
+    Window.focus("answer")
+  }
+
+  <AnswerControls problem={round.problem} on.answer={studio.make(:answer(value))}/>
+  if round.is_hinted {
+    <Hint problem={round.problem}/>
+  } else {
+    <p class="actions">
+      <button on.click={ask_for_hint()}>"Show a hint"</button>
+      <small>"After a hint, this problem won't count toward your level."</small>
+    </p>
+  }
 }

@@ -1,6 +1,6 @@
 // The words that report how a show ended.
 import ../rules/playout { Bar }
-import ../rules/problem { Item, Verdict }
+import ../rules/problem { Item, Problem, Verdict, breath, judge }
 import ../rules/timing { hour, spoken, written }
 
 pub fn headline(verdict: Verdict) -> Text {
@@ -37,4 +37,26 @@ fn casualties(lost: [Bar]) -> Text {
 
 fn name(item: Item) -> Text {
   if item.kind == :talk { "your link" } else { "the {item.kind.name}" }
+}
+
+// What she answered, and every answer that would have been accepted.
+pub fn summary(problem: Problem, filler: Item) -> Text {
+  match problem.question {
+    :start => {
+      opens = problem.slot_starts_at()
+      "You started at {written(opens + filler.length)}. {fitting_times(opens + problem.gap)}"
+    }
+    :talk => "You talked for {written(filler.length)}. {fitting_times(problem.gap)}"
+    :pick => "Your song ran {written(filler.length)}. {fitting_songs(problem)}"
+  }
+}
+
+fn fitting_times(exact: Int) -> Text {
+  "Anything from {written(exact - breath)} to {written(exact)} fits."
+}
+
+fn fitting_songs(problem: Problem) -> Text {
+  songs = problem.crate.filter(song => judge(problem.lateness(song)) is :fits(_))
+  names = songs.map(song => "“{song.title}” ({written(song.length)})").join(" or ")
+  "The gap was {written(problem.gap)}, which {names} fits."
 }
