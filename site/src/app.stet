@@ -7,6 +7,6 @@ view Page() {
       <h1>"Finish on the Hour"</h1>
       <p>"A back-timing drill for volunteer presenters"</p>
     </header>
-    <main><Desk round={studio.now.round}/></main>
+    <main><Desk/></main>
   </div>
 }

@@ -4,12 +4,21 @@ import ../rules/round { Round }
 import ../rules/timing { hour }
 import ../studio
 import ../words/outcome
+import ../words/progress
 import ../words/question
 import ./answer { AnswerControls }
 import ./chart { Chart }
 import ./review { Hint, Review }
+import ./standing { Standing }
 
-pub view Desk(round: Round) {
+pub view Desk() {
+  <div class="desk">
+    <Story round={studio.now.round}/>
+    <aside><Standing drill={studio.now}/></aside>
+  </div>
+}
+
+view Story(round: Round) {
   live mark = round.mark()
   live clock = if @mark is some(mark) {
     hour + max(mark.lateness, 0)
@@ -29,7 +38,10 @@ pub view Desk(round: Round) {
     </header>
     <Chart problem={round.problem} filler={round.filler} clock={@clock}/>
     if @mark is some(mark) {
-      <button class="primary" autofocus on.click={studio.deal_next()}>"Next problem"</button>
+      <p class="actions">
+        <button class="primary" autofocus on.click={studio.deal_next()}>"Next problem"</button>
+        <small>{progress.consequence(studio.now, mark)}</small>
+      </p>
       <Review problem={round.problem} lateness={mark.lateness}/>
     } else {
       <Asking round={round}/>

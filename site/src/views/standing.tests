@@ -1,0 +1,44 @@
+import test_tabs { BrowserTab, css, open_tab }
+import ../presenter { answer, open_problem }
+import ../rules/samples { when_to_start }
+
+with test_tabs
+
+fn place(tab: BrowserTab) -> (Text, Int) {
+  (tab.texts(css(".ladder [aria-current=true] b")).join("|"), tab.count(css(".climbed")))
+}
+
+test "an unaided fit climbs a rung, and the third is a promotion" {
+  tab = open_problem(when_to_start(), rung: 3)
+  answer(tab, "56:17")
+  expect place(tab) == ("Weekends", 4) and tab.is_visible("2 more like that to reach Afternoons.")
+
+  promoted = open_problem(when_to_start(), rung: 2)
+  answer(promoted, "56:17")
+  expect place(promoted) == ("Weekends", 3) and promoted.is_visible("Level 2 of 5")
+  expect promoted.is_visible("Promoted to Weekends! Crossfades and trails.")
+}
+
+test "a hint isn't forgotten by a reload" {
+  tab = open_problem(when_to_start(), rung: 2)
+  tab.click("Show a hint")
+  tab.reload()
+  answer(tab, "56:17")
+  expect tab.is_visible("That fits. You had a hint, so your level stays where it is.")
+  expect place(tab) == ("Overnights", 2)
+}
+
+test "a hint that's read in another tab counts in this one" {
+  tab = open_problem(when_to_start(), rung: 2)
+  open_tab("/").click("Show a hint")
+  answer(tab, "56:17")
+  expect place(tab) == ("Overnights", 2)
+}
+
+test "a slip goes on the practice list, and the next problem has the same trap" {
+  tab = open_problem(when_to_start())
+  answer(tab, "56:09")
+  expect tab.texts(css(".practice li")) == ["The added crossfade 2 to solve"]
+  tab.click("Next problem")
+  expect tab.has_text(css(".chart"), "Crossfade: comes in")
+}

@@ -1,0 +1,25 @@
+// The words that say where an answer leaves her.
+import ../rules/drill { Drill }
+import ../rules/level { fits_per_level, level_at, top_rung }
+import ../rules/round { Mark }
+
+pub fn consequence(drill: Drill, mark: Mark) -> Text {
+  if not mark.slips.is_empty() { return "More like this one are coming up." }
+  if not mark.fits() { return "Have another go at the same kind of question." }
+  if mark.is_hinted {
+    return "That fits. You had a hint, so your level stays where it is."
+  }
+
+  if drill.rung == top_rung {
+    return "You're at the top of the ladder. The breakfast show is yours."
+  }
+
+  climbed = drill.rung % fits_per_level
+  if climbed == 0 {
+    return "Promoted to {drill.level().title}! {drill.level().brings}."
+  }
+
+  left = fits_per_level - climbed
+  goal = if drill.rung + left == top_rung { "the top" } else { level_at(drill.rung + left).title }
+  "{left} more like that to reach {goal}."
+}
