@@ -20,6 +20,16 @@ pub fn open_problem(problem: Problem, rung: Rung = 0) -> BrowserTab {
 pub fn answer(tab: BrowserTab, time: Str) {
   tab.type(css("#answer"), time)
   tab.click("Play it out")
+  skip_playback(tab)
+}
+
+pub fn pick(tab: BrowserTab, title: Str) {
+  tab.click(css(".crate b", text: title))
+  skip_playback(tab)
+}
+
+fn skip_playback(tab: BrowserTab) {
+  if tab.is_visible("Skip to the news") { tab.click("Skip to the news") }
 }
 
 pub fn headline(tab: BrowserTab) -> Text { tab.texts(css(".headline")).join("|") }

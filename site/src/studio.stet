@@ -1,17 +1,41 @@
 // The page's state. The whole drill is saved, down to the open problem and whether she has seen
 // its hint, so neither a reload nor a second tab gives her a fresh try.
 import storage
-import ./rules/drill { opening }
+import ./playback
+import ./rules/drill { Drill, opening }
 import ./rules/round { Move }
 
-live saved = storage.slot("drill", opening())
+live saved = storage.slot("drill", opening(), on.outside_change: playback.stop())
 
 pub live now = @saved.value
 
+// An answer is marked at once, but her standing mustn't give the verdict away while it plays out.
+var before_answer: Drill? = none
+pub live revealed = if playback.clock is none { @now } else { @before_answer else @now }
+
+// The time that the studio clock and the chart's playhead show.
+pub live clock = playback.clock else resting_time(@now)
+
+fn resting_time(drill: Drill) -> Int {
+  mark = drill.round.mark() else return drill.round.problem.opens_at()
+  playback.last_second(mark.lateness)
+}
+
 pub fn make(move: Move) {
   // Another tab may have dealt a problem that this one hasn't shown yet.
-  shown = copy @now.round.problem
-  @saved.change(it => if it.round.problem == shown { it.make(move) })
+  shown = copy @now
+  @saved.change(it => if it.round.problem == shown.round.problem { it.make(move) })
+
+  is_just_marked = shown.round.filler is none and @now.round.filler is not none
+  if is_just_marked and not Window.matches_media("(prefers-reduced-motion: reduce)") {
+    playback.play(resting_time(shown), resting_time(@now))
+    @before_answer = shown
+  }
+}
+
+pub fn replay() {
+  @before_answer = none
+  playback.play(@now.round.problem.opens_at(), resting_time(@now))
 }
 
 pub fn deal_next() {

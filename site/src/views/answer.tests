@@ -1,5 +1,5 @@
-import test_tabs { css, role }
-import ../presenter { answer, headline, open_problem }
+import test_tabs { css, wait }
+import ../presenter { answer, headline, open_problem, pick }
 import ../rules/samples { how_long_to_talk, when_to_start, which_song }
 
 with test_tabs
@@ -22,7 +22,7 @@ test "the crate lists its songs, and either one that fits is accepted" {
   for title in ["Snug", "Exact"] {
     tab = open_problem(which_song())
     expect tab.texts(css(".crate strong")) == ["3:10", "3:18", "3:20", "3:34"]
-    tab.click(css(".crate b", text: title))
+    pick(tab, title)
     expect headline(tab).starts_with("Show finishes")
   }
 }
@@ -49,6 +49,7 @@ test "the keyboard alone gets from one problem to the next, which starts blank" 
   tab = open_problem(when_to_start())
   tab.type("Start at", "56:17")
   tab.press("enter")
+  wait(5s)
   expect tab.is_focused("Next problem")
   tab.press("enter")
   expect tab.is_focused("Talk for") and tab.value("Talk for") == ""

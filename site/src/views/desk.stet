@@ -1,52 +1,51 @@
 // One problem, from its question to its verdict.
+import ../playback
 import ../rules/problem { judge }
-import ../rules/round { Round }
-import ../rules/timing { hour }
+import ../rules/round { Mark, Round }
 import ../studio
 import ../words/outcome
 import ../words/progress
 import ../words/question
 import ./answer { AnswerControls }
 import ./chart { Chart }
+import ./clock { StudioClock }
 import ./review { Hint, Review }
 import ./standing { Standing }
 
 pub view Desk() {
+  live round = studio.now.round
+
   <div class="desk">
-    <Story round={studio.now.round}/>
-    <aside><Standing drill={studio.now}/></aside>
+    <article>
+      <Headline round={@round}/>
+      <Chart problem={@round.problem} filler={@round.filler} clock={studio.clock}/>
+      if playback.clock is not none {
+        <p class="actions">
+          <button autofocus on.click={playback.stop()}>"Skip to the news"</button>
+        </p>
+      } else if @round.mark() is some(mark) {
+        <Marked round={@round} mark={mark}/>
+      } else {
+        <Asking round={@round}/>
+      }
+    </article>
+    <aside>
+      <StudioClock time={studio.clock}/>
+      <Standing drill={studio.revealed}/>
+    </aside>
   </div>
 }
 
-view Story(round: Round) {
-  live mark = round.mark()
-  live clock = if @mark is some(mark) {
-    hour + max(mark.lateness, 0)
-  } else {
-    round.problem.opens_at()
-  }
-
-  <article>
-    <header aria-live="polite">
-      if round.filler is some(filler) {
-        <h2 class="headline">{outcome.headline(judge(round.problem.lateness(filler)))}</h2>
-        <p class="prose">{outcome.summary(round.problem, filler)}</p>
-      } else {
-        <h2 class="headline">{question.headline(round.problem)}</h2>
-        <p class="prose">{question.briefing(round.problem)}</p>
-      }
-    </header>
-    <Chart problem={round.problem} filler={round.filler} clock={@clock}/>
-    if @mark is some(mark) {
-      <p class="actions">
-        <button class="primary" autofocus on.click={studio.deal_next()}>"Next problem"</button>
-        <small>{progress.consequence(studio.now, mark)}</small>
-      </p>
-      <Review problem={round.problem} lateness={mark.lateness}/>
+view Headline(round: Round) {
+  <header aria-live="polite">
+    if playback.clock is none and round.filler is some(filler) {
+      <h2 class="headline">{outcome.headline(judge(round.problem.lateness(filler)))}</h2>
+      <p class="prose">{outcome.summary(round.problem, filler)}</p>
     } else {
-      <Asking round={round}/>
+      <h2 class="headline">{question.headline(round.problem)}</h2>
+      <p class="prose">{question.briefing(round.problem)}</p>
     }
-  </article>
+  </header>
 }
 
 view Asking(round: Round) {
@@ -64,4 +63,13 @@ view Asking(round: Round) {
       <small>"After a hint, this problem won't count toward your level."</small>
     </p>
   }
+}
+
+view Marked(round: Round, mark: Mark) {
+  <p class="actions">
+    <button class="primary" autofocus on.click={studio.deal_next()}>"Next problem"</button>
+    <button on.click={studio.replay()}>"Replay"</button>
+    <small>{progress.consequence(studio.now, mark)}</small>
+  </p>
+  <Review problem={round.problem} lateness={mark.lateness}/>
 }

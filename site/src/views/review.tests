@@ -1,5 +1,5 @@
 import test_tabs { css }
-import ../presenter { answer, open_problem }
+import ../presenter { answer, open_problem, pick }
 import ../rules/samples { how_long_to_talk, when_to_start, which_song }
 
 with test_tabs
@@ -26,7 +26,7 @@ test "two slips are both explained, and a guess is blamed on neither" {
 
 test "a wrong song is explained, and every song that fits is named" {
   tab = open_problem(which_song())
-  tab.click(css(".crate b", text: "Short"))
+  pick(tab, "Short")
   expect tab.texts(css(".lesson h3")) == ["The added crossfade"]
   expect tab.is_visible(
     "Your song ran 3:10. The gap was 3:20, which “Snug” (3:18) or “Exact” (3:20) fits."
