@@ -1,8 +1,19 @@
-// One problem, from when it's dealt until it's marked.
+// One problem, from when it's dealt until it's marked. If a guest is going to overrun, it starts on
+// standby with the plan as written. Going live starts the clock, and each overrun then replaces the
+// problem with a tighter one.
 import json { Json }
 import ./diagnosis
-import ./problem { Answer, Item, Problem, judge }
+import ./problem { Answer, Item, Length, Problem, judge }
 import ./working { Slip }
+
+// A further overrun is announced when the guest has this many seconds left.
+const warning = 5
+
+// For this many seconds after the plan changes, she may not have noticed.
+const reaction_time = 3
+
+pub data Live { clock: Int, replanned_at: Int, old_plan: Problem }
+pub Live is Json
 
 pub type Round {
   pub readonly problem: Problem,
@@ -10,19 +21,58 @@ pub type Round {
   pub readonly is_hinted: Bool = false,
   // What her answer put in the slot, once she has given it.
   pub readonly filler: Item? = none,
+  // The problem as it will be after each overrun that's still to come.
+  replans: List<Problem> = [],
+  // How many seconds the guest has left when she hears of the first overrun.
+  notice: Length = 0,
+  pub readonly on_air: Live? = none,
 }
 
 pub Round is Json
 
-pub fn Round.new(take problem: Problem, focus: Slip? = none) -> Round { Round { problem, focus } }
+pub fn Round.new(
+  take problem: Problem,
+  focus: Slip? = none,
+  take replans: List<Problem> = [],
+  notice: Length = 0,
+) -> Round {
+  Round { problem, focus, replans, notice }
+}
 
-pub type Move = ask_for_hint | answer(Answer)
+pub type Move = ask_for_hint | answer(Answer) | go_live | tick(clock: Int)
 
 // What's remembered of a marked round. `traps` has the slips that she had the chance to make.
-pub data Mark { lateness: Int, is_hinted: Bool, slips: List<Slip>, traps: List<Slip> }
+pub data Mark {
+  lateness: Int,
+  is_hinted: Bool,
+  is_timed_out: Bool = false,
+  slips: List<Slip> = [],
+  traps: List<Slip> = [],
+}
+
 pub Mark is Json
 
 pub fn Mark.fits(self) -> Bool { judge(@lateness) is :fits(_) }
+
+pub fn Round.is_on_standby(self) -> Bool { @on_air is none and not @replans.is_empty() }
+
+pub fn Round.is_open(self) -> Bool { @filler is none and not @is_on_standby() }
+
+// A hint stops the clock, so that nobody has to work at a speed that they can't.
+pub fn Round.is_clock_running(self) -> Bool {
+  @on_air is not none and @filler is none and not @is_hinted
+}
+
+pub fn Round.seconds_left(self) -> Int? { @problem.slot_starts_at() - (try @on_air).clock }
+
+// Whether the plan changed just as she gave an answer that would have fitted. It goes unmarked.
+pub fn Round.is_overtaken(self, answer: Answer) -> Bool {
+  now = @on_air else return false
+  @is_clock_running()
+    and now.clock < now.replanned_at + reaction_time
+    and now.old_plan.accepts(answer)
+    and not @problem.accepts(answer)
+}
 
 // Returns the mark if this is the move that ends the round.
 pub fn Round.make(edit self, move: Move) -> Mark? {
@@ -30,17 +80,45 @@ pub fn Round.make(edit self, move: Move) -> Mark? {
   claim if old @is_hinted { @is_hinted }
   claim if result is some(mark) { mark.is_hinted == old @is_hinted }
 
+  // Any answer that fits the problem in front of her is accepted.
+  claim if old @is_open() and move is :answer(answer) and (old @problem).accepts(answer) {
+    result is some(mark) and mark.fits()
+  }
+
   if @filler is not none { return none }
   match move {
-    :ask_for_hint => @is_hinted = true
-    :answer(answer) => @filler = @problem.fill(answer)
+    :ask_for_hint if @is_open() => @is_hinted = true
+    :answer(answer) if @is_open() and not @is_overtaken(answer) => @filler = @problem.fill(answer)
+    :go_live if @is_on_standby() => @replan(@replans[0].slot_starts_at() - @notice)
+    :tick(clock) if @is_clock_running() => @run_clock_to(clock)
+    else => {}
   }
 
   @mark()
 }
 
+fn Round.replan(edit self, clock: Int) {
+  old_plan = replace(edit @problem, @replans.remove(0))
+  @on_air = Live { clock, replanned_at: clock, old_plan }
+}
+
+// The clock never goes back, and however far it jumps, it stops at the next thing that happens.
+fn Round.run_clock_to(edit self, clock: Int) {
+  guest_ends_at = @problem.slot_starts_at()
+  if not @replans.is_empty() and clock >= guest_ends_at - warning {
+    return @replan(guest_ends_at - warning)
+  }
+
+  if edit @on_air is some(now) { now.clock = max(now.clock, min(clock, guest_ends_at)) }
+  if clock >= guest_ends_at { @filler = @problem.fill(:silence) }
+}
+
 pub fn Round.mark(self) -> Mark? {
   lateness = @problem.lateness(try @filler)
+  if @seconds_left() == 0 {
+    return Mark { lateness, is_hinted: @is_hinted, is_timed_out: true }
+  }
+
   slips = diagnosis.diagnose(@problem, lateness)?.slips else []
   Mark { lateness, is_hinted: @is_hinted, slips, traps: diagnosis.traps(@problem) }
 }

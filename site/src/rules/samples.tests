@@ -1,5 +1,6 @@
 // Problems that were worked out by hand, for the other tests to share.
 import ./problem { Item, Length, Problem }
+import ./round { Round }
 
 pub fn song(title: Str, length: Length) -> Item {
   Item { kind: :song, title, credit: "The Testcards", length }
@@ -36,4 +37,14 @@ pub fn which_song() -> Problem {
     after: [ident(15, crossfade: 5)],
     crate: [song("Short", 190), song("Snug", 198), song("Exact", 200), song("Long", 214)],
   }
+}
+
+// The same guest, before and after each overrun. The plan has 2:43 of talk from 54:15. The first
+// overrun leaves 2:18 from 54:40, and she hears of it at 54:20. The second leaves 1:45 from 55:13.
+pub fn overrunning_guest(overruns: Int) -> Round {
+  once = how_long_to_talk()
+  again = Item { kind: :overrun, title: "One more thing", length: 33 }
+  plan = Problem { ..once, before: once.before[..1], gap: 163 }
+  twice = Problem { ..once, before: once.before + [again], gap: 105 }
+  Round(plan, replans: [once, twice][..overruns], notice: 20)
 }

@@ -1,0 +1,58 @@
+import ./samples { overrunning_guest }
+
+fn gone_live(overruns: Int) -> Round {
+  var round = overrunning_guest(overruns)
+  _ = round.make(:go_live)
+  round
+}
+
+fn at(minutes: Int, seconds: Int) -> Move { :tick(minutes * 60 + seconds) }
+
+test "on standby, nothing happens until she goes live" {
+  var round = overrunning_guest(1)
+  expect round.make(each(Move.answer(:time(163)), Move.ask_for_hint, at(59, 0))) is none
+  expect round == overrunning_guest(1)
+}
+
+test "going live brings one overrun, however often it's pressed" {
+  var round = gone_live(2)
+  _ = round.make(:go_live)
+  expect round.problem.gap == 138 and round.seconds_left() == 20
+}
+
+test "the clock never goes back" {
+  var round = gone_live(1)
+  _ = round.make(at(54, 39))
+  _ = round.make(at(54, 25))
+  expect round.seconds_left() == 1
+  expect round.make(:answer(:time(138)))?.fits() == true
+}
+
+test "when time runs out the whole gap is dead air, and no slip is blamed" {
+  var round = gone_live(1)
+  expect round.make(each(at(54, 40), at(90, 0)))
+    == Mark { lateness: -138, is_hinted: false, is_timed_out: true }
+}
+
+test "a second overrun comes five seconds before the guest would have finished" {
+  var round = gone_live(2)
+  _ = round.make(at(54, 34))
+  expect round.problem.gap == 138
+  _ = round.make(each(at(54, 35), at(90, 0)))
+  expect round.problem.gap == 105 and round.seconds_left() == 38
+}
+
+test "an answer to the old plan is handed back for three seconds, and is then a slip" {
+  var round = gone_live(2)
+  _ = round.make(at(54, 35))
+  _ = round.make(at(54, 37))
+  expect round.make(:answer(:time(138))) is none
+  _ = round.make(at(54, 38))
+  expect round.make(:answer(:time(138)))?.slips == some([Slip.overrun])
+}
+
+test "a hint stops the clock" {
+  var round = gone_live(2)
+  _ = round.make(:ask_for_hint)
+  expect round.make(at(59, 0)) is none and round.seconds_left() == 20
+}
