@@ -17,8 +17,22 @@ pub live revealed = if playback.clock is none { @now } else { @before_answer els
 pub live clock = playback.clock else resting_time(@now)
 
 fn resting_time(drill: Drill) -> Int {
-  mark = drill.round.mark() else return drill.round.problem.opens_at()
-  playback.last_second(mark.lateness)
+  round = drill.round
+  if round.filler is some(filler) { return playback.last_second(round.problem.lateness(filler)) }
+  round.on_air?.clock else round.problem.opens_at()
+}
+
+// Each tick names the time and doesn't add to it, so two tabs don't run the clock twice as fast.
+task run_clock {
+  run while @now.round.is_clock_running()
+  restart on @now.round.problem.gap
+
+  (from, started) = (resting_time(@now), Clock.monotonic())
+  loop {
+    await sleep(100ms)
+    time = from + (Clock.monotonic() - started).ms() / 1000
+    if time > resting_time(@now) { make(:tick(time)) }
+  }
 }
 
 pub fn make(move: Move) {

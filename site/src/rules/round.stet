@@ -65,6 +65,8 @@ pub fn Round.is_clock_running(self) -> Bool {
 
 pub fn Round.seconds_left(self) -> Int? { @problem.slot_starts_at() - (try @on_air).clock }
 
+pub fn Round.is_timed_out(self) -> Bool { @seconds_left() == 0 }
+
 // Whether the plan changed just as she gave an answer that would have fitted. It goes unmarked.
 pub fn Round.is_overtaken(self, answer: Answer) -> Bool {
   now = @on_air else return false
@@ -115,7 +117,7 @@ fn Round.run_clock_to(edit self, clock: Int) {
 
 pub fn Round.mark(self) -> Mark? {
   lateness = @problem.lateness(try @filler)
-  if @seconds_left() == 0 {
+  if @is_timed_out() {
     return Mark { lateness, is_hinted: @is_hinted, is_timed_out: true }
   }
 

@@ -45,7 +45,9 @@ figcaption {
   background: #ece9e1;
   transition: left 0.4s ease-out, width 0.4s ease-out;
 }
+.kind-overrun .bar { background: repeating-linear-gradient(45deg, #8d897f 0 1px, #ece9e1 1px 4px) }
 .heard { background: var(--bar) }
+.kind-overrun .heard { background: repeating-linear-gradient(45deg, #57534c 0 1px, var(--bar) 1px 4px) }
 .slot .heard { background: #57534c }
 .lost {
   background: repeating-linear-gradient(135deg, var(--red) 0 1.5px, var(--paper) 1.5px 4px);

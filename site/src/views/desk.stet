@@ -1,6 +1,6 @@
 // One problem, from its question to its verdict.
 import ../playback
-import ../rules/problem { judge }
+import ../rules/problem { Answer, judge }
 import ../rules/round { Mark, Round }
 import ../studio
 import ../words/outcome
@@ -11,6 +11,7 @@ import ./chart { Chart }
 import ./clock { StudioClock }
 import ./review { Hint, Review }
 import ./standing { Standing }
+import ./talkback { Standby, Talkback }
 
 pub view Desk() {
   live round = studio.now.round
@@ -25,6 +26,8 @@ pub view Desk() {
         </p>
       } else if @round.mark() is some(mark) {
         <Marked round={@round} mark={mark}/>
+      } else if @round.is_on_standby() {
+        <Standby on.go_live={studio.make(:go_live)}/>
       } else {
         <Asking round={@round}/>
       }
@@ -40,7 +43,7 @@ view Headline(round: Round) {
   <header aria-live="polite">
     if playback.clock is none and round.filler is some(filler) {
       <h2 class="headline">{outcome.headline(judge(round.problem.lateness(filler)))}</h2>
-      <p class="prose">{outcome.summary(round.problem, filler)}</p>
+      <p class="prose">{outcome.summary(round.problem, filler, round.is_timed_out())}</p>
     } else {
       <h2 class="headline">{question.headline(round.problem)}</h2>
       <p class="prose">{question.briefing(round.problem)}</p>
@@ -49,18 +52,34 @@ view Headline(round: Round) {
 }
 
 view Asking(round: Round) {
+  var was_overtaken = false
+
+  fn give(answer: Answer) {
+    @was_overtaken = round.is_overtaken(answer)
+    studio.make(:answer(answer))
+  }
+
   fn ask_for_hint() {
     studio.make(:ask_for_hint)
     Window.focus("answer")
   }
 
-  <AnswerControls problem={round.problem} on.answer={studio.make(:answer(value))}/>
+  <Talkback round={round}/>
+  <AnswerControls problem={round.problem} on.answer={give(value)}/>
+  if @was_overtaken {
+    <p class="actions" role="alert">
+      "The plan changed just as you answered, so that wasn't marked."
+    </p>
+  }
   if round.is_hinted {
     <Hint problem={round.problem}/>
   } else {
     <p class="actions">
       <button on.click={ask_for_hint()}>"Show a hint"</button>
-      <small>"After a hint, this problem won't count toward your level."</small>
+      <small>
+        if round.is_clock_running() { "This stops the clock. " }
+        "After a hint, this problem won't count toward your level."
+      </small>
     </p>
   }
 }
@@ -71,5 +90,5 @@ view Marked(round: Round, mark: Mark) {
     <button on.click={studio.replay()}>"Replay"</button>
     <small>{progress.consequence(studio.now, mark)}</small>
   </p>
-  <Review problem={round.problem} lateness={mark.lateness}/>
+  <Review problem={round.problem} mark={mark}/>
 }

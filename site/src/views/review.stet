@@ -1,6 +1,7 @@
 // The sums: set up as a hint before she answers, and worked through afterward.
 import ../rules/diagnosis
-import ../rules/problem { Problem, judge }
+import ../rules/problem { Problem }
+import ../rules/round { Mark }
 import ../rules/working { Theory, work }
 import ../words/lesson
 
@@ -11,8 +12,8 @@ pub view Hint(problem: Problem) {
   </section>
 }
 
-pub view Review(problem: Problem, lateness: Int) {
-  live theory = diagnosis.diagnose(problem, lateness)
+pub view Review(problem: Problem, mark: Mark) {
+  live theory = if mark.is_timed_out { none } else { diagnosis.diagnose(problem, mark.lateness) }
 
   <section class="review" aria-label="The working">
     if @theory is some(theory) {
@@ -25,7 +26,14 @@ pub view Review(problem: Problem, lateness: Int) {
           <p>"{lesson.what_happened(slip)} "<em>{lesson.remedy(slip)}</em></p>
         }
       </div>
-    } else if judge(lateness) is not :fits(_) {
+    } else if mark.is_timed_out {
+      <div class="lesson">
+        <h3>"Out of time"</h3>
+        <p>
+          "With nothing cued, the rest of the show played early. Work out the gap before you go live, and then you need only take off the overrun."
+        </p>
+      </div>
+    } else if not mark.fits() {
       <div class="lesson">
         <h3>"Not one of the usual slips"</h3>
         <p>

@@ -40,14 +40,19 @@ fn name(item: Item) -> Text {
 }
 
 // What she answered, and every answer that would have been accepted.
-pub fn summary(problem: Problem, filler: Item) -> Text {
-  match problem.question {
-    :start => {
-      opens = problem.slot_starts_at()
-      "You started at {written(opens + filler.length)}. {fitting_times(opens + problem.gap)}"
-    }
-    :talk => "You talked for {written(filler.length)}. {fitting_times(problem.gap)}"
-    :pick => "Your song ran {written(filler.length)}. {fitting_songs(problem)}"
+pub fn summary(problem: Problem, filler: Item, is_timed_out: Bool) -> Text {
+  opens = problem.slot_starts_at()
+  (given, fitting) = match problem.question {
+    :start =>
+      ("You started at {written(opens + filler.length)}.", fitting_times(opens + problem.gap))
+    :talk => ("You talked for {written(filler.length)}.", fitting_times(problem.gap))
+    :pick => ("Your song ran {written(filler.length)}.", fitting_songs(problem))
+  }
+
+  if is_timed_out {
+    "Your guest finished before you answered. {fitting}"
+  } else {
+    "{given} {fitting}"
   }
 }
 

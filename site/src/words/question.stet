@@ -26,6 +26,10 @@ pub fn briefing(problem: Problem) -> Text {
 fn scene(problem: Problem) -> Text {
   opens_at = written(problem.opens_at())
   on_air = problem.before.first() else return "The studio clock reads {opens_at}."
+  if on_air.kind == :guest {
+    return "Your guest, {on_air.title}, went on air at {opens_at}."
+  }
+
   "“{on_air.title}” started at {opens_at}."
 }
 
@@ -35,5 +39,14 @@ pub fn small_print(item: Item) -> Text {
     "Crossfade: comes in {written(item.crossfade)} early"
   } else {
     item.credit
+  }
+}
+
+// What the producer says about the latest overrun.
+pub fn talkback(problem: Problem) -> Text {
+  match problem.before.filter(item => item.kind == :overrun) {
+    [only] => "Your guest is going {written(only.length)} over. Replan!"
+    [_, latest] => "No, wait, there's one more thing. That's another {written(latest.length)}!"
+    else => "Keep an eye on the clock."
   }
 }

@@ -1,0 +1,70 @@
+import test_tabs { BrowserTab, css, open_tab, wait }
+import ../presenter { answer, headline, open_drill }
+import ../rules/drill { Drill }
+import ../rules/samples { overrunning_guest }
+
+with test_tabs
+
+fn gone_live(overruns: Int) -> BrowserTab {
+  tab = open_drill(Drill(overrunning_guest(overruns), rung: 7))
+  tab.click("Go live")
+  tab
+}
+
+// The studio clock, and the time that she has left.
+fn clocks(tab: BrowserTab) -> List<Text> {
+  tab.texts(css(".time")) + tab.texts(css("[role=timer] b"))
+}
+
+test "she plans on standby for as long as she likes, and then replans against the clock" {
+  tab = open_drill(Drill(overrunning_guest(1), rung: 7))
+  wait(10m)
+  expect tab.texts(css(".length")) == ["3:10", "?", "2:55", "0:10"]
+  tab.click("Go live")
+  expect tab.texts(css(".length")) == ["3:10", "0:25", "?", "2:55", "0:10"]
+  expect tab.is_visible("“Your guest is going 0:25 over. Replan!”") and tab.is_focused("Talk for")
+  expect clocks(tab) == ["54:20", "0:20"]
+  wait(19500ms)
+  expect clocks(tab) == ["54:39", "0:01"]
+  answer(tab, "2:18")
+  expect headline(tab) == "Show finishes dead on the hour" and tab.count(css(".climbed")) == 8
+}
+
+test "if time runs out with her answer half typed, the gap is dead air" {
+  tab = gone_live(1)
+  tab.type("Talk for", "2:")
+  wait(30s)
+  expect headline(tab) == "Station falls silent for 2 minutes 18 seconds"
+  expect tab.texts(css(".lesson h3")) == ["Out of time"] and tab.count(css(".climbed")) == 6
+}
+
+test "a second overrun keeps what she typed, and doesn't mark an answer that it overtook" {
+  tab = gone_live(2)
+  tab.type("Talk for", "2:18")
+  wait(16500ms)
+  expect tab.is_visible("“No, wait, there's one more thing. That's another 0:33!”")
+  expect clocks(tab) == ["54:36", "0:37"]
+  tab.press("enter")
+  expect tab.is_visible("The plan changed just as you answered, so that wasn't marked.")
+  answer(tab, "1:45")
+  expect headline(tab) == "Show finishes dead on the hour"
+}
+
+test "a hint stops the clock, and the fit doesn't count" {
+  tab = gone_live(1)
+  wait(5500ms)
+  tab.click("Show a hint")
+  wait(5m)
+  expect clocks(tab) == ["54:25", "0:15"]
+  answer(tab, "2:18")
+  expect headline(tab) == "Show finishes dead on the hour" and tab.count(css(".climbed")) == 7
+}
+
+test "a reload doesn't wind the clock back, and a second tab doesn't speed it up" {
+  tab = gone_live(1)
+  wait(5500ms)
+  tab.reload()
+  other = open_tab("/")
+  wait(5500ms)
+  expect clocks(tab) == ["54:30", "0:10"] and clocks(other) == ["54:30", "0:10"]
+}
