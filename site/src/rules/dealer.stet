@@ -2,20 +2,30 @@
 // crossfade, a forgotten ident costs 4 to 15 seconds and a trail 19 to 30. A slip between the
 // columns costs a multiple of 40 or 60, and a crossfade is always more than a breath.
 import random { Rng }
+import ./crate
 import ./diagnosis
 import ./level { Level }
-import ./problem { Item, Length, Problem, Question, breath }
-import ./station { tracks }
+import ./problem { Item, Length, Problem, Question }
+import ./station { guests, song, tracks }
 import ./working { Slip }
 
-const crate_size = 6
-const most_decoys = 3
+// Neither one of these nor the sum of two is within a breath of what another slip costs.
+const overrun_lengths: List<Length> = [33, 34, 36, 50, 52, 55, 57]
+
 const drafts_for_columns = 8
 
 // What the next problem should be. `focus` is a slip that it must give a chance to make.
 pub data Order { level: Level, question: Question, focus: Slip? = none }
 
-pub fn deal(order: Order, seed: Int) -> Problem {
+// A guest can't change when the final track must start, so that question never has one.
+fn Order.overruns(self) -> Int {
+  if @question == :start { return 0 }
+  if @level == :breakfast { return 2 }
+  if @level.reaches(:afternoons) or @focus == :overrun { 1 } else { 0 }
+}
+
+// The problem as it's planned, and then as it stands after each overrun.
+pub fn deal(order: Order, seed: Int) -> List<Problem> {
   var rng = random.new(seed)
   var problem = draft(edit rng, order)
 
@@ -27,7 +37,20 @@ pub fn deal(order: Order, seed: Int) -> Problem {
     }
   }
 
-  if order.question == :pick { with_crate(edit rng, problem, order.focus) } else { problem }
+  plans = plans_leading_to(problem)
+  if order.question == :pick { crate.stock(edit rng, plans, order.focus) } else { plans }
+}
+
+// The tightest problem is drafted first. Taking an overrun away only widens its gap, so the earlier
+// plans are workable too.
+fn plans_leading_to(take problem: Problem) -> List<Problem> {
+  var plans: List<Problem> = [problem]
+  while plans[0].before.last() is some(item) and item.kind == :overrun {
+    before = plans[0].before[..plans[0].before.size - 1]
+    plans.insert(0, Problem { ..plans[0], before, gap: plans[0].gap + item.length })
+  }
+
+  plans
 }
 
 fn minutes_crossed(problem: Problem) -> Int {
@@ -40,7 +63,9 @@ fn draft(edit rng: Rng, order: Order) -> Problem {
 
   var names = Names { next: rng.below(tracks.size) }
   var before = List<Item>(), after = List<Item>()
-  if order.question != :start and order.level.reaches(:weekends) and rng.chance(0.5) {
+  if order.overruns() > 0 {
+    before = interview(edit rng, order.overruns())
+  } else if order.question != :start and order.level.reaches(:weekends) and rng.chance(0.5) {
     before.push(names.song(rng.between(140, 230)))
   }
 
@@ -56,6 +81,23 @@ fn draft(edit rng: Rng, order: Order) -> Problem {
     :talk => Problem { question: :talk, before, gap: rng.between(45, 150), after }
     :pick => Problem { question: :talk, before, gap: rng.between(160, 230), after }
   }
+}
+
+fn interview(edit rng: Rng, overruns: Int) -> List<Item> {
+  (name, fame) = guests[rng.below(guests.size)]
+  var items: List<Item> = [
+    Item { kind: :guest, title: name, credit: fame, length: 5 * rng.between(20, 36) },
+  ]
+  for count in 0..overruns {
+    title = if count == 0 { "Overrun" } else { "“Just one more thing”" }
+    items.push(Item {
+      kind: :overrun,
+      title,
+      length: overrun_lengths[rng.below(overrun_lengths.size)],
+    })
+  }
+
+  items
 }
 
 // The trail and the ident that follow the music. The first of them may fade in over it.
@@ -90,43 +132,6 @@ fn crossfade(edit rng: Rng, order: Order) -> Length {
   } else {
     0
   }
-}
-
-// Asks which song fits. Beside one that does, the crate has songs that would seem to after a slip.
-fn with_crate(edit rng: Rng, problem: Problem, focus: Slip?) -> Problem {
-  var lengths: List<Int> = [problem.gap - rng.between(0, breath)]
-
-  var slips = diagnosis.traps(problem)
-  rng.shuffle(edit slips)
-  slips.sort_by(slip => slip != focus)
-  slips.truncate(most_decoys)
-  for cost in slips.filter_map(slip => diagnosis.cost(problem, slip)) {
-    lengths.push(problem.gap + cost - rng.between(0, breath))
-  }
-
-  // Most slips make the gap look longer, so the other songs lean short. One of them may fit too.
-  while lengths.size < crate_size {
-    length =
-      problem.gap + (if rng.chance(0.15) { -rng.between(0, breath) } else { rng.between(-50, 20) })
-    if not lengths.has(length) { lengths.push(length) }
-  }
-
-  rng.shuffle(edit lengths)
-  playing = (problem.before + problem.after).map(item => item.title)
-  spare = rng.sample(tracks.filter(track => not playing.has(track.0)), lengths.size)
-  crate = List.filled_by(lengths.size, i => song(spare[i], lengths[i]))
-  ask_which_song(problem, crate)
-}
-
-fn ask_which_song(problem: Problem, crate: List<Item>) -> Problem {
-  proved require crate.any(item => problem.gap - breath <= item.length <= problem.gap)
-  claim never panics
-
-  Problem { ..problem, question: :pick, crate }
-}
-
-fn song(track: (Text, Text), length: Length) -> Item {
-  Item { kind: :song, title: track.0, credit: track.1, length }
 }
 
 // Goes along the library's shelf, so that no song is in a running order twice.

@@ -1,8 +1,9 @@
 import ./working { Theory }
 
-// Calls `check` with a few problems for every level, question and focus.
-fn for_every_order(check: fn(Order, Problem)) {
-  focuses: List<Slip?> = [none] + Slip.all.filter(slip => slip != :overrun).map(slip => some(slip))
+// Calls `check` with every plan of a few deals for each level, question and focus, and with
+// whether that plan is its deal's last.
+fn for_every_order(check: fn(Order, Problem, Bool)) {
+  focuses: List<Slip?> = [none] + Slip.all.map(slip => some(slip))
   var seed = 0
   for level in Level.all {
     for question in Question.all {
@@ -10,7 +11,8 @@ fn for_every_order(check: fn(Order, Problem)) {
         order = Order { level, question, focus }
         for _ in 0..8 {
           seed += 1
-          check(order, deal(order, seed))
+          plans = deal(order, seed)
+          for position, plan in plans { check(order, plan, position == plans.size - 1) }
         }
       }
     }
@@ -18,7 +20,7 @@ fn for_every_order(check: fn(Order, Problem)) {
 }
 
 test "a problem is what was ordered, and the correct working solves it" {
-  for_every_order((order, problem) => {
+  for_every_order((order, problem, _) => {
     expect problem.question == order.question
     expect 40 * 60 <= problem.opens_at() < 58 * 60
     expect working.lateness(problem, Theory {}) == 0
@@ -26,8 +28,9 @@ test "a problem is what was ordered, and the correct working solves it" {
 }
 
 test "a practice problem sets the trap, and its crate has the bait" {
-  for_every_order((order, problem) => {
+  for_every_order((order, problem, is_final) => {
     slip = order.focus else return
+    if not is_final or (slip == :overrun and order.question == :start) { return }
     expect diagnosis.traps(problem).has(slip)
     if problem.question == :pick {
       blamed = problem.crate.filter_map(song => diagnosis.diagnose(problem, problem.lateness(song)))
@@ -37,16 +40,23 @@ test "a practice problem sets the trap, and its crate has the bait" {
 }
 
 test "no slip is mistaken for another" {
-  for_every_order((_, problem) => {
+  for_every_order((_, problem, _) => {
     for slip in Slip.all {
-      lateness = diagnosis.cost(problem, slip) else continue
-      expect diagnosis.diagnose(problem, lateness)?.slips == some([slip])
+      for theory in diagnosis.theories(slip) {
+        lateness = working.lateness(problem, theory)
+        if lateness == 0 { continue }
+
+        // Three minutes of 100 seconds give the very same answer as two that go uncarried.
+        is_tie = lateness == 120 and working.lateness(problem, Theory { slips: [:hundred] }) == 120
+        expected = if is_tie { Slip.hundred } else { slip }
+        expect diagnosis.diagnose(problem, lateness)?.slips == some([expected])
+      }
     }
   })
 }
 
 test "no song appears twice, and a crate has six of different lengths" {
-  for_every_order((_, problem) => {
+  for_every_order((_, problem, _) => {
     songs = (problem.before + problem.after + problem.crate).filter(item => item.kind == :song)
     expect Set.of(songs.map(song => song.title)).size == songs.size
     if problem.question == :pick {
@@ -56,7 +66,7 @@ test "no song appears twice, and a crate has six of different lengths" {
 }
 
 fn sample(focus: Slip?) -> List<Problem> {
-  List.filled_by(100, seed => deal(Order { level: :weekends, question: :talk, focus }, seed))
+  List.filled_by(100, seed => deal(Order { level: :weekends, question: :talk, focus }, seed)[0])
 }
 
 test "practice at borrowing has more minutes to borrow" {
@@ -64,11 +74,24 @@ test "practice at borrowing has more minutes to borrow" {
 }
 
 test "some crates have more than one song that fits" {
-  problems = List.filled_by(50, seed => deal(Order { level: :overnights, question: :pick }, seed))
+  problems =
+    List.filled_by(50, seed => deal(Order { level: :overnights, question: :pick }, seed)[0])
   expect problems.any(problem => [0, 1, 2, 3, 4, 5].count(at => problem.accepts(:song(at))) > 1)
 }
 
 test "any seed deals a problem that can be solved" (order: Order, seed: Int) {
-  problem = deal(order, seed)
-  expect problem.accepts(problem.solution())
+  for plan in deal(order, seed) { expect plan.accepts(plan.solution()) }
+}
+
+test "guests overrun from the third level, and twice at the fifth" {
+  question = each(Question.talk, Question.pick)
+  expect Level.all.map(level => deal(Order { level, question }, 3).size - 1) == [0, 0, 1, 1, 2]
+}
+
+test "an overrun changes nothing but the gap" (seed: Int) {
+  plans = deal(Order { level: :breakfast, question: :pick }, seed)
+  for position, plan in plans {
+    expect plan.before.size == position + 1 and plan.opens_at() == plans[0].opens_at()
+    expect plan.after == plans[0].after and plan.crate == plans[0].crate
+  }
 }

@@ -4,10 +4,13 @@ import ./working { Slip, Step, Theory }
 
 // The ways to make a slip, likeliest first.
 pub fn theories(slip: Slip) -> List<Theory> {
-  if slip is not :hundred | :carry { return [Theory { slips: [slip] }] }
-
+  plain = Theory { slips: [slip] }
   places: List<Step?> = [:count_back, :gap, :still_to_play, :slot_start, none]
-  places.map(only_in => Theory { slips: [slip], only_in })
+  match slip {
+    :hundred | :carry => places.map(only_in => Theory { ..plain, only_in })
+    :overrun => [plain, Theory { ..plain, misses_every_overrun: true }]
+    else => [plain]
+  }
 }
 
 table can_go_together(first: Slip, second: Slip) -> Bool {

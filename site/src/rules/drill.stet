@@ -1,7 +1,7 @@
 // Everything that the drill knows about a presenter, and the only ways in which that can change.
 import json { Json }
 import ./dealer { Order }
-import ./level { Level, Rung, climb, level_at }
+import ./level { Level, Rung, climb, level_at, notice }
 import ./problem { Question }
 import ./round { Mark, Move, Round }
 import ./working { Slip }
@@ -22,9 +22,12 @@ pub Drill is Json
 pub fn Drill.new(take round: Round, rung: Rung = 0) -> Drill { Drill { round, rung } }
 
 pub fn opening() -> Drill {
-  Drill(
-    Round(dealer.deal(Order { level: :overnights, question: :start, focus: :ident }, opening_seed))
-  )
+  Drill(deal_round(Order { level: :overnights, question: :start, focus: :ident }, opening_seed))
+}
+
+fn deal_round(order: Order, seed: Int) -> Round {
+  plans = dealer.deal(order, seed)
+  Round(plans[0], focus: order.focus, replans: plans[1..], notice: notice(order.level))
 }
 
 pub fn Drill.level(self) -> Level { level_at(@rung) }
@@ -62,9 +65,10 @@ pub fn Drill.deal_next(edit self, seed: Int) {
 
   mark = @round.mark() else return
   asked = @round.problem.question
-  question = if mark.fits() { question_after(asked) } else { asked }
   focus = @practice.first()
-  @round = Round(dealer.deal(Order { level: @level(), question, focus }, seed), focus)
+  var question = if mark.fits() { question_after(asked) } else { asked }
+  if question == :start and focus == :overrun { question = :talk }
+  @round = deal_round(Order { level: @level(), question, focus }, seed)
 }
 
 table question_after(question: Question) -> Question {

@@ -1,4 +1,4 @@
-import ./samples { when_to_start }
+import ./samples { overrunning_guest, when_to_start }
 
 fn Drill.solve(edit self) {
   @make(:answer(@round.problem.solution()))
@@ -59,4 +59,20 @@ test "a slip is practiced until she has solved two like it unaided" {
 test "the latest slip is practiced first, and repeating one doesn't pile up cases" {
   mark = Mark { lateness: 40, is_hinted: false, slips: [:hundred], traps: [] }
   expect practice_after([:ident, :hundred], :ident, mark) == [:hundred, :hundred, :ident]
+}
+
+test "a stale plan brings two more guests who overrun" {
+  var drill = Drill(overrunning_guest(1), rung: 6)
+  drill.make(:go_live)
+  drill.make(:tick(54 * 60 + 30))
+  drill.make(:answer(:time(163)))
+  drill.deal_next(1)
+  for is_hinted in [true, false, false] {
+    expect drill.round.is_on_standby()
+    drill.make(:go_live)
+    if is_hinted { drill.make(:ask_for_hint) }
+    drill.solve()
+  }
+
+  expect drill.practice.is_empty()
 }

@@ -1,3 +1,5 @@
+import ./problem { Length }
+
 // A presenter's level is the slot that the station trusts her with.
 pub table Level | title: Str   | brings: Str {
   overnights    | "Overnights" | "One song and an ident"
@@ -10,6 +12,14 @@ pub table Level | title: Str   | brings: Str {
 pub fn Level.number(self) -> Int { Int(self) + 1 }
 
 pub fn Level.reaches(self, other: Level) -> Bool { @number() >= other.number() }
+
+// How many seconds a guest has left when she hears of the first overrun. At breakfast, the second
+// overrun then buys her more.
+pub table notice(level: Level) -> Length {
+  :breakfast => 14
+  :drivetime => 45
+  else       => 75
+}
 
 pub const fits_per_level = 3
 

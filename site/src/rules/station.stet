@@ -1,4 +1,5 @@
-// The station's record library. Every name in it is invented.
+// The station's records and guests. Every name is invented.
+import ./problem { Item, Length }
 
 // Each track is a title and its artist.
 pub const tracks: List<(Text, Text)> = [
@@ -35,3 +36,19 @@ pub const tracks: List<(Text, Text)> = [
   ("One More Lap of the Pond", "Pedalo"),
   ("Radiator Song", "Kit Amankwah"),
 ]
+
+// Each guest is a name and a claim to fame.
+pub const guests: List<(Text, Text)> = [
+  ("Mina Holt", "Keeper of the town hall bees"),
+  ("Councillor Platt", "With just a word on parking"),
+  ("Dr. Ayo Fenwick", "Historian of the mini roundabout"),
+  ("Bernard Oakes", "Grower of a very long leek"),
+  ("Sister Agnes", "County darts champion"),
+  ("Priya Lamb", "Author of a nine-volume memoir"),
+  ("Captain Rudge", "Late of the chain ferry"),
+  ("Wendeline Cho", "Collector of doorbells"),
+]
+
+pub fn song(track: (Text, Text), length: Length) -> Item {
+  Item { kind: :song, title: track.0, credit: track.1, length }
+}

@@ -19,8 +19,12 @@ pub Slip is Json
 pub type Step = still_to_play | count_back | slot_start | gap
 
 // A guess at how someone worked. A slip between the columns is made in the one step that `only_in`
-// names, or else in every step.
-pub data Theory { slips: List<Slip> = [], only_in: Step? = none }
+// names, or else in every step. A stale plan misses the latest overrun, or else every one.
+pub data Theory {
+  slips: List<Slip> = [],
+  only_in: Step? = none,
+  misses_every_overrun: Bool = false,
+}
 
 // What's written in the two columns. After a slip there may be up to 99 seconds.
 pub data Figure { minutes: Int, seconds: Int }
@@ -88,7 +92,8 @@ fn terms_for(items: [Item], theory: Theory) -> List<Term> {
     is_left_out = match item.kind {
       :ident => theory.slips.has(:ident)
       :trail => theory.slips.has(:trail)
-      :overrun => theory.slips.has(:overrun) and position == items.size - 1
+      :overrun =>
+        theory.slips.has(:overrun) and (theory.misses_every_overrun or position == items.size - 1)
       else => false
     }
 

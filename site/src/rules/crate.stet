@@ -1,0 +1,59 @@
+// Stocks the crate of songs for a question about which one fits.
+import random { Rng }
+import ./diagnosis
+import ./problem { Item, Problem, breath }
+import ./station { song, tracks }
+import ./working { Slip }
+
+const crate_size = 6
+const most_decoys = 3
+
+// Turns each of a round's plans into a question about songs. They share one crate, so it has a
+// song for the gap as planned, and one for what's left of it after each overrun.
+pub fn stock(edit rng: Rng, plans: [Problem], focus: Slip?) -> List<Problem> {
+  var lengths = List<Int>()
+  for at, plan in plans {
+    invariant lengths.size == at
+    invariant every i in 0..at { plans[i].gap - breath <= lengths[i] <= plans[i].gap }
+
+    lengths.push(plan.gap - rng.between(0, breath))
+  }
+
+  final = plans[plans.size - 1]
+  lengths.append(decoys(edit rng, final, focus))
+  lengths.append(padding(edit rng, final.gap, lengths))
+
+  playing = (final.before + final.after).map(item => item.title)
+  spare = rng.sample(tracks.filter(track => not playing.has(track.0)), lengths.size)
+  var crate = List.filled_by(lengths.size, i => song(spare[i], lengths[i]))
+  rng.shuffle(edit crate)
+  plans.map(plan => ask_which_song(plan, crate))
+}
+
+// The lengths that would seem to fit after a slip. The stale plan has its song already.
+fn decoys(edit rng: Rng, problem: Problem, focus: Slip?) -> List<Int> {
+  var slips = diagnosis.traps(problem).filter(slip => slip != :overrun)
+  rng.shuffle(edit slips)
+  slips.sort_by(slip => slip != focus)
+  slips.truncate(most_decoys)
+  costs = slips.filter_map(slip => diagnosis.cost(problem, slip))
+  costs.map(cost => problem.gap + cost - rng.between(0, breath))
+}
+
+// Most slips make the gap look longer, so the other songs lean short. One of them may fit too.
+fn padding(edit rng: Rng, gap: Int, taken: [Int]) -> List<Int> {
+  var lengths = List<Int>()
+  while taken.size + lengths.size < crate_size {
+    length = gap + (if rng.chance(0.15) { -rng.between(0, breath) } else { rng.between(-50, 20) })
+    if not taken.has(length) and not lengths.has(length) { lengths.push(length) }
+  }
+
+  lengths
+}
+
+fn ask_which_song(problem: Problem, crate: List<Item>) -> Problem {
+  proved require crate.any(item => problem.gap - breath <= item.length <= problem.gap)
+  claim never panics
+
+  Problem { ..problem, question: :pick, crate }
+}
