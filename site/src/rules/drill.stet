@@ -6,6 +6,11 @@ import ./problem { Question }
 import ./round { Mark, Move, Round }
 import ./working { Slip }
 
+pub const shift_size = 10
+
+// Her habits are judged on this shift, and on this many problems before it.
+const memory = 20
+
 // Everyone begins with the same gentle problem.
 const opening_seed = 5
 
@@ -15,6 +20,8 @@ pub type Drill {
   // A slip is here once for each case like it that she still has to solve unaided.
   pub readonly practice: List<Slip> = [],
   pub readonly shift: List<Mark> = [],
+  pub readonly earlier: List<Mark> = [],
+  pub readonly is_shift_over: Bool = false,
 }
 
 pub Drill is Json
@@ -57,6 +64,26 @@ fn practice_after(practice: [Slip], focus: Slip?, mark: Mark) -> List<Slip> {
   queue
 }
 
+pub fn Drill.is_shift_full(self) -> Bool { @shift.size >= shift_size }
+
+// The position in the shift of the problem that's showing.
+pub fn Drill.problem_number(self) -> Int {
+  @shift.size + (if @round.filler is none { 1 } else { 0 })
+}
+
+pub fn Drill.end_shift(edit self) {
+  claim identical(self, Drill { ..old self, is_shift_over: @is_shift_over })
+
+  @is_shift_over = @round.filler is not none
+}
+
+fn Drill.start_shift(edit self) {
+  remembered = @earlier + @shift
+  @earlier = remembered[max(remembered.size - memory, 0)..]
+  @shift = []
+  @is_shift_over = false
+}
+
 // Deals the next problem, once this one is marked. A miss brings the same kind of question again.
 pub fn Drill.deal_next(edit self, seed: Int) {
   claim @rung == old @rung
@@ -64,6 +91,8 @@ pub fn Drill.deal_next(edit self, seed: Int) {
   claim if old @round.filler is not none { @round.focus == @practice.first() }
 
   mark = @round.mark() else return
+  if @is_shift_over or @is_shift_full() { @start_shift() }
+
   asked = @round.problem.question
   focus = @practice.first()
   var question = if mark.fits() { question_after(asked) } else { asked }

@@ -76,3 +76,24 @@ test "a stale plan brings two more guests who overrun" {
 
   expect drill.practice.is_empty()
 }
+
+test "a shift has ten problems, and twenty more are remembered" {
+  var drill = opening()
+  for _ in 0..33 {
+    drill.make(:go_live)
+    drill.solve()
+  }
+
+  expect (drill.earlier.size, drill.problem_number(), drill.rung) == (20, 4, 15)
+}
+
+test "a shift can end early, but not in the middle of a problem" {
+  var drill = opening()
+  drill.end_shift()
+  expect not drill.is_shift_over
+  drill.make(:answer(drill.round.problem.solution()))
+  drill.end_shift()
+  expect drill.is_shift_over
+  drill.deal_next(1)
+  expect (drill.is_shift_over, drill.earlier.size, drill.problem_number()) == (false, 1, 1)
+}
