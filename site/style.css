@@ -44,3 +44,6 @@ li { margin: 0 }
 
 .actions { display: flex; flex-wrap: wrap; gap: 0.5rem 0.75rem; align-items: center; margin-top: 0.9rem }
 .actions small { flex: 1 1 14rem; color: var(--soft-ink); font-size: 0.85rem }
+
+.colophon { margin-top: 2rem; padding-top: 0.5rem; border-top: 1px solid var(--rule); color: var(--soft-ink); font-size: 0.78rem }
+.colophon .link { color: inherit; font: inherit; text-decoration: underline }

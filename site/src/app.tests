@@ -1,4 +1,6 @@
 import test_tabs { css, open_tab }
+import ./presenter { open_problem }
+import ./rules/samples { when_to_start }
 
 with test_tabs
 
@@ -9,4 +11,14 @@ test "the first problem shows its running order, and keeps its answer back" {
     == ["You, on the mic", "A Waltz for the Night Shift", "Station ident"]
   expect tab.texts(css(".length")) == ["?", "3:32", "0:13"]
   expect tab.count(css(".starts")) == 1 and not tab.screen().contains("56:15")
+}
+
+test "starting over asks first" {
+  tab = open_problem(when_to_start(), rung: 7)
+  tab.click("Start over")
+  tab.click("Cancel")
+  expect tab.is_visible("Level 3 of 5")
+  tab.click("Start over")
+  tab.click("Forget it all")
+  expect tab.is_visible("Level 1 of 5")
 }

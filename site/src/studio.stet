@@ -56,3 +56,10 @@ pub fn deal_next() {
   seed = Random.below(1_000_000_000)
   @saved.change(it => it.deal_next(seed))
 }
+
+pub fn end_shift() { @saved.change(it => it.end_shift()) }
+
+pub fn start_over() {
+  playback.stop()
+  @saved.set(opening())
+}

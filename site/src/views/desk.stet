@@ -1,5 +1,6 @@
 // One problem, from its question to its verdict.
 import ../playback
+import ../rules/drill { shift_size }
 import ../rules/problem { Answer, judge }
 import ../rules/round { Mark, Round }
 import ../studio
@@ -18,6 +19,7 @@ pub view Desk() {
 
   <div class="desk">
     <article>
+      <p class="kicker">"Problem {studio.now.problem_number()} of {shift_size}"</p>
       <Headline round={@round}/>
       <Chart problem={@round.problem} filler={@round.filler} clock={studio.clock}/>
       if playback.clock is not none {
@@ -86,7 +88,12 @@ view Asking(round: Round) {
 
 view Marked(round: Round, mark: Mark) {
   <p class="actions">
-    <button class="primary" autofocus on.click={studio.deal_next()}>"Next problem"</button>
+    if studio.now.is_shift_full() {
+      <button class="primary" autofocus on.click={studio.end_shift()}>"See your habits"</button>
+    } else {
+      <button class="primary" autofocus on.click={studio.deal_next()}>"Next problem"</button>
+      <button on.click={studio.end_shift()}>"End the shift"</button>
+    }
     <button on.click={studio.replay()}>"Replay"</button>
     <small>{progress.consequence(studio.now, mark)}</small>
   </p>

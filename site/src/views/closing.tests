@@ -1,0 +1,72 @@
+import json
+import test_tabs { BrowserTab, css }
+import ../presenter { answer, headline, open_problem }
+import ../rules/samples { when_to_start }
+
+with test_tabs
+
+const clean = Mark { lateness: -2, is_hinted: false, traps: [:hundred, :ident] }
+
+// Nine problems are put into what's saved, and she forgets the ident in the tenth.
+pub fn after_a_mixed_shift() -> BrowserTab {
+  nine: List<Mark> = [
+    Mark { ..clean, lateness: 40, slips: [:hundred] },
+    Mark { ..clean, lateness: 80, slips: [:hundred] },
+    Mark { ..clean, lateness: 32, slips: [:hundred, :fade_added] },
+    Mark { ..clean, is_hinted: true },
+    clean,
+    Mark { ..clean, lateness: -20 },
+    clean,
+    Mark { lateness: -60, is_hinted: false, is_timed_out: true },
+    clean,
+  ]
+  tab = open_problem(when_to_start())
+  saved = tab.stored(:local, "drill") else panic("the drill is saved")
+  tab.store(:local, "drill", saved.replace(`"shift":[]`, `"shift":` + json.encode(nine)))
+  expect tab.is_visible("Problem 10 of 10")
+  answer(tab, "56:25")
+  tab.click("See your habits")
+  tab
+}
+
+test "the closing graphic adds up the shift" {
+  tab = after_a_mixed_shift()
+  expect headline(tab) == "The 100-second minute strikes 3 times"
+  expect tab.texts(css(".prose")) == [
+    "You fitted 4 of 10 shows, 1 of them after a hint. Listeners lost 2:40 to the news, and sat through 1:20 of dead air.",
+  ]
+  expect tab.texts(css(".cause"))[2..8] == [
+    "The 100-second minute + The added crossfade",
+    "Fitted, after a hint",
+    "Fitted",
+    "Unexplained",
+    "Fitted",
+    "Out of time",
+  ]
+  expect tab.count(css(".ending.blamed")) == 3
+  expect tab.texts(css(".habit b"))[..3]
+    == ["The 100-second minute", "The forgotten ident", "The added crossfade"]
+  expect tab.texts(css(".habit small")) == ["Slipped 3 of 6", "Slipped 1 of 4", "Slipped 1 of 1"]
+  expect tab.texts(css(".habit em"))[..4]
+    == ["Fading", "Still catches you", "Still catches you", "Untested"]
+  expect (tab.count(css(".habit .slipped")), tab.count(css(".habit .cleared"))) == (5, 6)
+}
+
+test "each miss is drawn to scale, on its own side of the hour" {
+  tab = after_a_mixed_shift()
+  expect tab.texts(css(".miss b")) == ["0:40", "1:20", "0:32", "0:20", "1:00", "0:08"]
+  boxes = tab.bounding_boxes(css(".miss"))
+  (at_hour, per_second) = (boxes[0].x, boxes[0].width / 40.0)
+  expect boxes.map(box => (box.width / per_second).round()) == [40.0, 80.0, 32.0, 20.0, 60.0, 8.0]
+  expect boxes.map(box => ((at_hour - box.x) / per_second).round())
+    == [0.0, 0.0, 0.0, 20.0, 60.0, 0.0]
+}
+
+test "a shift can end early, and the next one keeps her level" {
+  tab = open_problem(when_to_start(), rung: 3)
+  answer(tab, "56:17")
+  tab.click("End the shift")
+  expect tab.texts(css(".prose")) == ["You fitted 1 of 1 show."]
+  tab.click("Start the next shift")
+  expect tab.is_visible("Problem 1 of 10") and tab.count(css(".climbed")) == 4
+}
