@@ -22,3 +22,8 @@ test "starting over asks first" {
   tab.click("Forget it all")
   expect tab.is_visible("Level 1 of 5")
 }
+
+test "the jargon is explained until she has met it all" {
+  expect open_problem(when_to_start(), rung: 5).is_visible("New to the studio?")
+  expect not open_problem(when_to_start(), rung: 6).is_visible("New to the studio?")
+}

@@ -56,6 +56,8 @@ pub fn Mark.fits(self) -> Bool { judge(@lateness) is :fits(_) }
 
 pub fn Round.is_on_standby(self) -> Bool { @on_air is none and not @replans.is_empty() }
 
+pub fn Round.has_more_to_come(self) -> Bool { @is_clock_running() and not @replans.is_empty() }
+
 pub fn Round.is_open(self) -> Bool { @filler is none and not @is_on_standby() }
 
 // A hint stops the clock, so that nobody has to work at a speed that they can't.

@@ -25,6 +25,11 @@
 .crate small { color: var(--soft-ink) }
 .crate strong { font-size: 1.1rem }
 
+@media (max-width: 34rem) {
+  .crate { grid-template-columns: 1fr 1fr }
+  .crate small, .crate button::before { display: none }
+}
+
 /* A seven-inch single. */
 .crate button::before {
   content: "";

@@ -45,6 +45,7 @@ figcaption {
   background: #ece9e1;
   transition: left 0.4s ease-out, width 0.4s ease-out;
 }
+.plot:not(.answered) .slot ~ .item .bar { outline-style: dashed }
 .kind-overrun .bar { background: repeating-linear-gradient(45deg, #8d897f 0 1px, #ece9e1 1px 4px) }
 .heard { background: var(--bar) }
 .kind-overrun .heard { background: repeating-linear-gradient(45deg, #57534c 0 1px, var(--bar) 1px 4px) }
@@ -103,18 +104,23 @@ figcaption {
 .starts {
   position: absolute;
   right: calc(100% + 0.3rem);
+  z-index: 2;
+  margin-top: 0.2rem;
   font-size: 0.75rem;
-  line-height: 1.25rem;
-  text-shadow: 0 0 2px var(--paper), 0 0 2px var(--paper), 0 0 3px var(--paper);
+  line-height: 0.85rem;
+  background: var(--paper);
 }
 
 @media (prefers-reduced-motion: reduce) {
   .bar { transition: none }
 }
 
+/* On a phone, each bar goes under its name and has the whole width. */
 @media (max-width: 44rem) {
   .chart { --names: 0rem; --note-height: 5.9rem }
-  .item { grid-template-columns: auto 1fr; gap: 0.2rem 0.75rem; align-items: start; padding: 0.35rem 0 }
-  .length { font-size: 1rem; line-height: 1.1; text-align: left }
-  .track { grid-column: 1 / -1 }
+  .item { grid-template-columns: 2.6rem 1fr; align-items: baseline; min-height: 3.1rem; padding: 0.2rem 0 }
+  .name { display: flex; flex-wrap: wrap; gap: 0 0.4rem; align-items: baseline }
+  .name > *, .length { z-index: 2; background: var(--paper) }
+  .length { order: -1; padding: 0; font-size: 1rem; line-height: 1.2; text-align: left }
+  .track { grid-column: 1 / -1; align-self: end }
 }

@@ -8,7 +8,8 @@ import ./scale { Scale }
 
 // Until she answers, the slot has no length and the later items wait beside it. Drawn in their
 // proper places, they'd let her read the answer off the axis. The bars are inked up to `clock`.
-pub view Chart(problem: Problem, filler: Item?, clock: Int) {
+// A spare row keeps the controls below from moving under her finger when an overrun is added.
+pub view Chart(problem: Problem, filler: Item?, clock: Int, has_spare_row: Bool) {
   live bars = playout.play(problem, filler else open_slot(problem))
   live ends_at = @bars[@bars.size - 1].to
   live axis = scale.covering(problem.opens_at(), @ends_at)
@@ -33,6 +34,7 @@ pub view Chart(problem: Problem, filler: Item?, clock: Int) {
           />
         }
       </ol>
+      if has_spare_row { <div class="item"></div> }
       <div class="overlay">
         if filler is some(item) and clock >= max(@ends_at, hour) {
           <Annotation verdict={judge(problem.lateness(item))} bars={@bars} axis={@axis}/>
@@ -43,9 +45,9 @@ pub view Chart(problem: Problem, filler: Item?, clock: Int) {
     </div>
     <figcaption>
       if filler is none {
-        "Your answer puts the outlines in their places. "
+        "Your answer will slide the dashed bars toward the news. "
       } else {
-        "Each bar has the time it started. "
+        "Each bar is labeled with its start. "
       }
       "To fit, finish on the hour or up to {spoken(breath)} early."
     </figcaption>

@@ -8,6 +8,7 @@ small, .legend { color: var(--soft-ink); font-size: 0.78rem }
 li { border-top: 1px dotted var(--bar) }
 
 .ending { display: grid; grid-template-columns: 1.5rem 2fr 4fr; align-items: center }
+.cause { padding: 0.2rem 0 }
 .sides div { display: grid; grid-column: 3; grid-template-columns: 1fr auto 1fr; gap: 0.6rem; font-size: 0.72rem }
 .sides span:first-child { text-align: right }
 .lane { position: relative; align-self: stretch; min-height: 2.05rem }

@@ -10,6 +10,7 @@ import ../words/question
 import ./answer { AnswerControls }
 import ./chart { Chart }
 import ./clock { StudioClock }
+import ./glossary { Glossary }
 import ./review { Hint, Review }
 import ./standing { Standing }
 import ./talkback { Standby, Talkback }
@@ -21,7 +22,12 @@ pub view Desk() {
     <article>
       <p class="kicker">"Problem {studio.now.problem_number()} of {shift_size}"</p>
       <Headline round={@round}/>
-      <Chart problem={@round.problem} filler={@round.filler} clock={studio.clock}/>
+      <Chart
+        problem={@round.problem}
+        filler={@round.filler}
+        clock={studio.clock}
+        has_spare_row={@round.has_more_to_come()}
+      />
       if playback.clock is not none {
         <p class="actions">
           <button autofocus on.click={playback.stop()}>"Skip to the news"</button>
@@ -32,6 +38,7 @@ pub view Desk() {
         <Standby on.go_live={studio.make(:go_live)}/>
       } else {
         <Asking round={@round}/>
+        if not studio.now.level().reaches(:afternoons) { <Glossary/> }
       }
     </article>
     <aside>

@@ -8,6 +8,11 @@
 .running .lamp { border-color: var(--red); background: var(--red); color: #fff }
 .running p { animation: call 1.5s ease-out }
 
+@media (max-width: 44rem) {
+  .talkback { justify-content: space-between }
+  .talkback p { flex-basis: 100%; order: 1; min-height: 2lh }
+}
+
 @keyframes call {
   from { background: #b9201a40 }
 }

@@ -8,7 +8,7 @@ pub table what_happened(slip: Slip) -> Str {
   :trail        => "Your answer is what comes out if the trail isn't counted. It isn't your show, but it's in your hour."
   :fade_added   => "Your answer is what comes out if a crossfade is added. In a crossfade two items play at once, so the show gets shorter, not longer."
   :fade_ignored => "Your answer is what comes out if the items play end to end. In a crossfade two play at once, so the show finishes sooner than their lengths suggest."
-  :overrun      => "Your answer is what comes out if the latest overrun isn't counted. The guest took that time, and the news won't move to give it back."
+  :overrun      => "Your answer is what comes out if an overrun isn't counted. The guest took that time, and the news won't move to give it back."
 }
 
 pub table remedy(slip: Slip) -> Str {

@@ -4,7 +4,7 @@ import ../rules/level { fits_per_level, level_at, top_rung }
 import ../rules/round { Mark }
 
 pub fn consequence(drill: Drill, mark: Mark) -> Text {
-  if not mark.slips.is_empty() { return "More like this one are coming up." }
+  if not mark.slips.is_empty() { return "You'll get more cases like this one." }
   if not mark.fits() { return "Have another go at the same kind of question." }
   if mark.is_hinted {
     return "That fits. You had a hint, so your level stays where it is."
