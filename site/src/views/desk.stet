@@ -17,10 +17,19 @@ import ./talkback { Standby, Talkback }
 
 pub view Desk() {
   live round = studio.now.round
+  live number = studio.now.problem_number()
+
+  // On a small screen, the button that brings a new problem is far below its question.
+  task show_question {
+    restart on @number
+
+    await next_draw()
+    Window.scroll_into_view("question")
+  }
 
   <div class="desk">
     <article>
-      <p class="kicker">"Problem {studio.now.problem_number()} of {shift_size}"</p>
+      <p id="question" class="kicker">"Problem {@number} of {shift_size}"</p>
       <Headline round={@round}/>
       <Chart
         problem={@round.problem}
@@ -37,7 +46,7 @@ pub view Desk() {
       } else if @round.is_on_standby() {
         <Standby on.go_live={studio.make(:go_live)}/>
       } else {
-        <Asking round={@round}/>
+        <Asking key={@number} round={@round}/>
         if not studio.now.level().reaches(:afternoons) { <Glossary/> }
       }
     </article>
