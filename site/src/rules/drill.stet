@@ -48,6 +48,11 @@ pub fn Drill.make(edit self, move: Move) {
     old @round.filler is none and move is :answer(answer) and (old @round.problem).accepts(answer)
   }
 
+  // And every unaided answer that fits takes her up a rung, until she's at the top.
+  claim if (old @round).is_open() and not old @round.is_hinted and move is :answer(given) {
+    if (old @round.problem).accepts(given) { @rung == min(old @rung + 1, 15) }
+  }
+
   mark = @round.make(move) else return
   @rung = climb(@rung, mark.fits(), mark.is_hinted)
   @practice = practice_after(@practice, @round.focus, mark)

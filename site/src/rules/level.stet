@@ -35,6 +35,11 @@ pub table level_at(rung: Rung) -> Level {
   else   => :breakfast
 }
 
+// A higher rung is never a lower level.
+pub proof fn levels_follow_rungs(lower: Rung, higher: Rung) {
+  claim if lower <= higher { level_at(higher).reaches(level_at(lower)) }
+}
+
 // A miss costs a rung, but never a level. After a hint, the answer counts for nothing either way.
 pub fn climb(rung: Rung, fits: Bool, is_hinted: Bool) -> Rung {
   claim if is_hinted { result == rung }

@@ -101,5 +101,23 @@ pub fn Problem.solution(self) -> Answer {
   }
 }
 
+// These say what fits in the terms of each question, so that they don't lean on `fill`.
+pub proof fn accepts_just_what_fits(problem: Problem, time: Int, position: Int) {
+  spec rest = airtime(problem.after)
+  spec all_but_slot = problem.opens_at() + airtime(problem.before) + rest
+
+  claim if problem.question == :start {
+    problem.accepts(:time(time)) == (3598 <= time + rest <= 3600)
+  }
+
+  claim if problem.question == :talk {
+    problem.accepts(:time(time)) == (3598 <= all_but_slot + time <= 3600)
+  }
+
+  claim if problem.question == :pick and problem.crate.get(position) is some(song) {
+    problem.accepts(:song(position)) == (3598 <= all_but_slot + song.length <= 3600)
+  }
+}
+
 // Nobody gets a problem right by letting the clock run out.
 pub proof fn silence_never_fits(problem: Problem) { claim not problem.accepts(:silence) }

@@ -82,7 +82,12 @@ pub fn Round.is_overtaken(self, answer: Answer) -> Bool {
 pub fn Round.make(edit self, move: Move) -> Mark? {
   claim if old @filler is not none { result is none and identical(self, old self) }
   claim if old @is_hinted { @is_hinted }
-  claim if result is some(mark) { mark.is_hinted == old @is_hinted }
+  claim if old @is_open() and move is :ask_for_hint { @is_hinted }
+  claim if result is some(mark) {
+    mark.is_hinted == old @is_hinted
+      and @filler is some(filler)
+      and mark.lateness == @problem.lateness(filler)
+  }
 
   // Any answer that fits the problem in front of her is accepted.
   claim if old @is_open() and move is :answer(answer) and (old @problem).accepts(answer) {
