@@ -97,3 +97,11 @@ test "a shift can end early, but not in the middle of a problem" {
   drill.deal_next(1)
   expect (drill.is_shift_over, drill.earlier.size, drill.problem_number()) == (false, 1, 1)
 }
+
+test "she has less time to replan at each level" {
+  for (level, seconds) in [(Level.afternoons, 75), (Level.drivetime, 45), (Level.breakfast, 14)] {
+    var round = deal_round(Order { level, question: :talk }, 1)
+    _ = round.make(:go_live)
+    expect round.seconds_left() == seconds
+  }
+}

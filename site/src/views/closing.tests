@@ -70,3 +70,13 @@ test "a shift can end early, and the next one keeps her level" {
   tab.click("Start the next shift")
   expect tab.is_visible("Problem 1 of 10") and tab.count(css(".climbed")) == 4
 }
+
+test "her habits carry over to the next shift's graphic, and its shows don't" {
+  tab = after_a_mixed_shift()
+  tab.click("Start the next shift")
+  answer(tab, "59:59")
+  tab.click("End the shift")
+  expect headline(tab) == "No pattern found in presenter's misses"
+  expect tab.texts(css(".cause")) == ["Unexplained"]
+  expect tab.texts(css(".habit small")) == ["Slipped 3 of 6", "Slipped 1 of 4", "Slipped 1 of 1"]
+}

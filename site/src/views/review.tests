@@ -1,6 +1,6 @@
 import test_tabs { css }
 import ../presenter { answer, open_problem, pick }
-import ../rules/samples { how_long_to_talk, when_to_start, which_song }
+import ../rules/samples { how_long_to_talk, ident, song, when_to_start, which_song }
 
 with test_tabs
 
@@ -44,4 +44,17 @@ test "a hint sets up the sums, keeps back the answer, and leaves what she had ty
     "56:58 − 54:40 = ?",
   ]
   expect tab.is_focused("Talk for") and tab.value("Talk for") == "2:"
+}
+
+test "a link that runs long is told what it cost, and what would have fitted" {
+  tab = open_problem(Problem {
+    question: :talk,
+    gap: 60,
+    after: [song("Low Tide", 175), ident(10)],
+  })
+
+  answer(tab, "1:10")
+  expect tab.is_visible("You talked for 1:10. Anything from 0:58 to 1:00 fits.")
+  expect tab.is_visible("Listeners miss the ident.")
+  expect tab.texts(css(".lesson h3")) == ["The forgotten ident"]
 }

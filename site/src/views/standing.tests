@@ -42,3 +42,9 @@ test "a slip goes on the practice list, and the next problem has the same trap" 
   tab.click("Next problem")
   expect tab.has_text(css(".chart"), "Crossfade: comes in")
 }
+
+test "the last rung is the top, and not another promotion" {
+  tab = open_problem(when_to_start(), rung: 14)
+  answer(tab, "56:17")
+  expect tab.is_visible("You're at the top of the ladder. The breakfast show is yours.")
+}
