@@ -53,6 +53,20 @@ pub fn Drill.make(edit self, move: Move) {
     if (old @round.problem).accepts(given) { @rung == min(old @rung + 1, 15) }
   }
 
+  // A miss is marked as surely as a fit is, and it's her answer that goes on the chart.
+  claim if (old @round).is_open()
+      and move is :answer(given)
+      and not (old @round).is_overtaken(given) {
+    @round.problem == old @round.problem and @round.filler == @round.problem.fill(given)
+  }
+
+  // The closing graphic gets each problem's mark, just once.
+  claim if old @round.filler is none and @round.mark() is some(shown) {
+    @shift == old @shift + [shown]
+  } else {
+    identical(self, Drill { ..old self, round: @round })
+  }
+
   mark = @round.make(move) else return
   @rung = climb(@rung, mark.fits(), mark.is_hinted)
   @practice = practice_after(@practice, @round.focus, mark)

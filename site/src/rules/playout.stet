@@ -1,6 +1,6 @@
 // Plays a running order forward, item by item, to find where the chart's bars go. The marking
 // works backward from the news and never looks at a bar, and the claims here say that they agree.
-import ./problem { Item, Problem, Verdict, airtime, judge }
+import ./problem { Answer, Item, Problem, Verdict, airtime, judge }
 import ./timing { hour }
 
 pub data Bar { item: Item, from: Int, to: Int }
@@ -58,4 +58,23 @@ pub proof fn chart_agrees_with_marking(problem: Problem, filler: Item) {
   claim (verdict is :fits(_)) == (3598 <= ends_at <= 3600)
   claim (verdict is :chopped(_)) == (ends_at > 3600)
   claim annotated(verdict) == (min(ends_at, 3600), max(ends_at, 3600))
+}
+
+// The chart shows the very answer that she gave: the track starts when she said, her link is as
+// long as she said, or the song that she chose plays in full.
+pub proof fn chart_shows_her_answer(problem: Problem, answer: Answer, filler: Item) {
+  require problem.fill(answer) == filler
+
+  spec bars = play(problem, filler)
+  spec slot = bars[problem.before.size]
+
+  claim slot.from == problem.slot_starts_at()
+  claim match answer {
+    :time(at) if problem.question == :start => bars[problem.before.size + 1].from == at
+    :time(length) => slot.to - slot.from == length
+    :song(position) => problem.crate.get(position) is some(song)
+      and slot.item.title == song.title
+      and slot.to - slot.from == song.length
+    :silence => slot.to == slot.from
+  }
 }

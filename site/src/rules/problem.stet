@@ -119,5 +119,16 @@ pub proof fn accepts_just_what_fits(problem: Problem, time: Int, position: Int) 
   }
 }
 
+// A miss is played too. All that's refused is a time that has gone, a link of over fifteen minutes,
+// a song that isn't in the crate, and an answer to another kind of question.
+pub proof fn plays_whatever_can_be_played(problem: Problem, answer: Answer) {
+  claim (problem.fill(answer) is not none) == match (problem.question, answer) {
+    (:start, :time(at)) => 0 <= at - problem.slot_starts_at() <= 15 * 60
+    (:talk, :time(length)) => 0 <= length <= 15 * 60
+    (:pick, :song(position)) => 0 <= position < problem.crate.size
+    else => answer is :silence
+  }
+}
+
 // Nobody gets a problem right by letting the clock run out.
 pub proof fn silence_never_fits(problem: Problem) { claim not problem.accepts(:silence) }

@@ -71,6 +71,11 @@ pub fn Round.is_timed_out(self) -> Bool { @seconds_left() == 0 }
 
 // Whether the plan changed just as she gave an answer that would have fitted. It goes unmarked.
 pub fn Round.is_overtaken(self, answer: Answer) -> Bool {
+  // It's no second try at an answer that was always wrong, or that came long after the change.
+  claim if result {
+    @on_air is some(air) and air.old_plan.accepts(answer) and air.clock - air.replanned_at < 3
+  }
+
   now = @on_air else return false
   @is_clock_running()
     and now.clock < now.replanned_at + reaction_time
@@ -93,6 +98,20 @@ pub fn Round.make(edit self, move: Move) -> Mark? {
   claim if old @is_open() and move is :answer(answer) and (old @problem).accepts(answer) {
     result is some(mark) and mark.fits()
   }
+
+  // Fit or miss, what's marked is the answer that she gave, to the problem that she gave it for.
+  // One that can't be played, or that was overtaken, changes nothing.
+  claim if move is :answer(given) {
+    played = (old @problem).fill(given)
+    if old @is_open() and played is not none and not (old self).is_overtaken(given) {
+      result is not none and identical(self, Round { ..old self, filler: played })
+    } else {
+      result is none and identical(self, old self)
+    }
+  }
+
+  // The mark that's returned is the one that the page shows, and no round ends without it.
+  claim if old @filler is none { result == @mark() }
 
   if @filler is not none { return none }
   match move {
@@ -123,6 +142,8 @@ fn Round.run_clock_to(edit self, clock: Int) {
 }
 
 pub fn Round.mark(self) -> Mark? {
+  claim (result is none) == (@filler is none)
+
   lateness = @problem.lateness(try @filler)
   if @is_timed_out() {
     return Mark { lateness, is_hinted: @is_hinted, is_timed_out: true }

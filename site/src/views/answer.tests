@@ -27,6 +27,21 @@ test "the crate lists its songs, and either one that fits is accepted" {
   }
 }
 
+test "the song that she presses is the one that's charted and marked" {
+  cases = [
+    ("Short", "3:10", "0:10 of dead air"),
+    ("Snug", "3:18", "Out at 59:58"),
+    ("Exact", "3:20", "Out at 60:00"),
+    ("Long", "3:34", "0:14 chopped"),
+  ]
+  for (title, length, note) in cases {
+    tab = open_problem(which_song())
+    pick(tab, title)
+    expect tab.texts(css(".slot .name b, .slot .length, .annotation strong"))
+      == [title, length, note]
+  }
+}
+
 test "a start that can't be read or played is handed back unmarked" {
   tab = open_problem(when_to_start())
   answer(tab, "")
