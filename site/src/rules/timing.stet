@@ -1,5 +1,6 @@
 // Every time in the drill is a whole number of seconds. A time on the clock counts from the start
 // of the show's hour, so the news is at 60:00.
+part proofs/timing
 
 pub const hour = 3600
 
@@ -38,4 +39,28 @@ fn read_minutes_and_seconds(text: Str) -> Int? {
 fn read_number(text: Str) -> Int? {
   if text.size > 4 { return none }
   text.parse_digits(10)
+}
+
+// Every time that the page writes can be typed back in, as a time on the clock or as a length.
+pub proof fn reads_what_is_written(seconds: Int) {
+  require 0 <= seconds < 100 * 60
+
+  claim read_clock(written(seconds)) == seconds
+  claim read_length(written(seconds)) == seconds
+}
+
+// Such as "56:15", "56.15" and "1:35".
+pub proof fn reads_minutes_and_seconds(minutes: Int, separator: Str, seconds: Int) {
+  require 0 <= minutes < 100 and 0 <= seconds < 100
+  require separator is ":" | "." | "," | " "
+
+  claim read_clock("{minutes}{separator}{seconds.zero_pad(2)}") == minutes * 60 + seconds
+  claim read_length("{minutes}{separator}{seconds.zero_pad(2)}") == minutes * 60 + seconds
+
+  spec left = decimal(minutes)
+  spec right = zero_padded(seconds, 2)
+  number_reads_back(minutes, 0)
+  number_reads_back(seconds, 2)
+  prove separator.bytes == [separator[0]]
+  tidies_to_a_colon(left, separator[0], right)
 }

@@ -18,6 +18,16 @@ test "a time can be typed on any keyboard" {
   expect read_length(each("0:45", ":45", "00.45", "45")) == 45
 }
 
+test "neither a leading zero nor spaces around it change a time" {
+  separator = each(":", ".", ",", " ")
+  for seconds in 0..=hour {
+    typed = " {(seconds / 60).zero_pad(2)}{separator}{(seconds % 60).zero_pad(2)} "
+    expect read_clock(typed) == seconds and read_length(typed) == seconds
+  }
+
+  expect read_clock(" 5615 ") == 3375 and read_length(" 095 ") == 95
+}
+
 test "a bare length is a number of seconds" { expect read_length("130") == 130 }
 
 test "seconds past 59 are taken at their word" { expect read_clock("56:75") == read_clock("57:15") }

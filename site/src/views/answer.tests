@@ -18,6 +18,18 @@ test "the headline gives the verdict to the second" {
   }
 }
 
+test "the form takes each way of typing a start" {
+  tab = open_problem(when_to_start())
+  answer(tab, each("56:15", "56.15", "5615"))
+  expect tab.is_visible("You started at 56:15. Anything from 56:15 to 56:17 fits.")
+}
+
+test "the form takes each way of typing a length" {
+  tab = open_problem(how_long_to_talk())
+  answer(tab, each("2:17", "2.17", "137"))
+  expect tab.is_visible("You talked for 2:17. Anything from 2:16 to 2:18 fits.")
+}
+
 test "the crate lists its songs, and either one that fits is accepted" {
   for title in ["Snug", "Exact"] {
     tab = open_problem(which_song())
@@ -54,6 +66,8 @@ test "a start that can't be read or played is handed back unmarked" {
 
 test "the form says how it reads a length, and refuses a time on the clock" {
   tab = open_problem(how_long_to_talk())
+  answer(tab, "2:5")
+  expect tab.texts(css("#reading")) == ["Type minutes and seconds, such as 4:05."]
   answer(tab, "56:58")
   expect tab.is_visible("Give the length of your link, which can be up to 15:00.")
   tab.type("Talk for", "138")
