@@ -1,6 +1,8 @@
 // A presenter who knows only what the page shows her, and who shares no arithmetic with it.
 import test_tabs { BrowserTab, css, open_tab, wait }
-import ./presenter { answer, headline, pick }
+import ./presenter { answer, headline, open_problem, pick }
+import ./rules/level { Rung }
+import ./rules/samples { when_to_start }
 
 with test_tabs
 
@@ -22,22 +24,28 @@ fn crossfades(tab: BrowserTab) -> Int {
   tab.texts(css(".name small")).sum(text => first_time(text.strip_prefix("Crossfade:") else "0:00"))
 }
 
+fn hear_the_guest_out(tab: BrowserTab) {
+  if not tab.is_visible("Go live") { return }
+  tab.click("Go live")
+  wait(15s)
+}
+
 // Answers the problem on the page. If she adds the crossfades, she's out by twice their length.
 fn present(tab: BrowserTab, adds_crossfades: Bool = false) {
-  if tab.is_visible("Go live") {
-    tab.click("Go live")
-    wait(15s)
-  }
-
+  hear_the_guest_out(tab)
   listed = total(tab, ".item:not(.slot) .length")
   to_play = if adds_crossfades { listed + crossfades(tab) } else { listed - crossfades(tab) }
   gap = 3600 - to_play - total(tab, ".prose")
-  if tab.is_visible("Start at") { return answer(tab, clock_text(3600 - to_play)) }
-  if tab.is_visible("Talk for") { return answer(tab, clock_text(gap)) }
+  give(tab, if tab.is_visible("Start at") { 3600 - to_play } else { gap })
+}
 
+// Types the time that her sums came to, or picks a song of that length.
+fn give(tab: BrowserTab, time: Int) {
   lengths = tab.texts(css(".crate strong")).map(text => first_time(text))
+  if lengths.is_empty() { return answer(tab, clock_text(time)) }
+
   position =
-    lengths.find_where(length => gap - 2 <= length <= gap) else panic("no song suits her sums")
+    lengths.find_where(length => time - 2 <= length <= time) else panic("no song suits her sums")
   pick(tab, tab.texts(css(".crate b"))[position])
 }
 
@@ -79,4 +87,34 @@ test "a presenter who adds crossfades gets nothing else until she stops" {
 
   present(tab)
   expect tab.count(css(".practice li")) == 0
+}
+
+// Does a sum such as "3:35 + 0:12 − 0:04 = ?".
+fn add_up(line: Str) -> Int {
+  terms = line.cut('=').0.replace("+ ", "").replace("− ", "-")
+  terms.words().list().sum(term => if term.strip_prefix("-") is some(time) {
+    -first_time(time)
+  } else {
+    first_time(term)
+  })
+}
+
+test "at every level, doing the hint's sum gives a fit that leaves her where she was" {
+  set_time_limit(120s)
+  rung: Rung = each(2, 5, 8, 11, 14)
+  tab = open_problem(when_to_start(), rung)
+  for _ in 0..4 {
+    hear_the_guest_out(tab)
+    expect tab.count(css(".sum")) == 0
+    tab.click("Show a hint")
+    hint = tab.texts(css(".hint .sum"))
+    reached = add_up(hint[hint.size - 1])
+    give(tab, reached)
+    expect headline(tab).starts_with("Show finishes") and tab.count(css(".climbed")) == rung
+
+    worked = tab.texts(css(".correct .sum"))
+    expect worked == hint.map(line => line.replace("?", clock_text(reached)))
+    expect worked.all(line => line.ends_with("= {clock_text(add_up(line))}"))
+    move_on(tab)
+  }
 }

@@ -101,6 +101,23 @@ pub fn Problem.solution(self) -> Answer {
   }
 }
 
+// The earliest and the latest start, or the shortest and the longest link.
+pub fn Problem.fitting_times(self) -> (Int, Int) {
+  require @question != :pick
+  claim every time: Int { @accepts(:time(time)) == (result.0 <= time <= result.1) }
+
+  exact = if @question == :start { @slot_starts_at() + @gap } else { @gap }
+  (exact - breath, exact)
+}
+
+pub fn Problem.fitting_songs(self) -> List<Item> {
+  require @question == :pick
+  claim every position, song in @crate { result.has(song) == @accepts(:song(position)) }
+  claim every song in result { @crate.has(song) }
+
+  @crate.filter(song => @gap - breath <= song.length <= @gap)
+}
+
 // These say what fits in the terms of each question, so that they don't lean on `fill`.
 pub proof fn accepts_just_what_fits(problem: Problem, time: Int, position: Int) {
   spec rest = airtime(problem.after)

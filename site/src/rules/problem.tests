@@ -1,4 +1,4 @@
-import ./samples { how_long_to_talk, when_to_start, which_song }
+import ./samples { how_long_to_talk, song, when_to_start, which_song }
 import ./timing { written }
 
 fn accepted_times(problem: Problem) -> List<Text> {
@@ -19,6 +19,11 @@ test "a time fits if it's exact or up to two seconds short, and not otherwise" {
 
 test "either of two songs that fit is accepted" {
   expect [0, 1, 2, 3].filter(position => which_song().accepts(:song(position))) == [1, 2]
+}
+
+test "a song in the crate is named by its full length, which is how it's played" {
+  crate = [song("Fits", 200), song("Too long", 205)].map(song => Item { ..song, crossfade: 5 })
+  expect Problem { ..which_song(), crate }.fitting_songs() == [crate[0]]
 }
 
 test "an answer that can't be played fills nothing" {

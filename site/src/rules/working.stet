@@ -1,7 +1,7 @@
 // Does a problem's sums as a person would, in columns of minutes and seconds, either correctly or
 // with slips.
 import json { Json }
-import ./problem { Item, Problem }
+import ./problem { Item, Problem, airtime }
 import ./timing { hour }
 
 pub table Slip | label: Str {
@@ -61,8 +61,35 @@ pub fn Sum.written(self) -> Text {
   if text.is_empty() { "0:00" } else { text }
 }
 
+spec fn exact(figure: Figure) -> Int { figure.minutes * 60 + figure.seconds }
+
+spec fn total(terms: [Term]) -> Int {
+  terms.sum(term => if term.is_subtracted { -exact(term.figure) } else { exact(term.figure) })
+}
+
+spec fn true_result(problem: Problem, step: Step) -> Int {
+  match step {
+    :still_to_play => airtime(problem.after)
+    :count_back => 3600 - airtime(problem.after)
+    :slot_start => problem.slot_starts_at()
+    :gap => problem.gap
+  }
+}
+
 // The sums in order. The last one gives the time to start, or the length of the gap.
 pub fn work(problem: Problem, theory: Theory) -> List<Sum> {
+  // With no slip, every line adds up, and gives the figure that its label names.
+  claim if theory.slips.is_empty() {
+    every sum in result {
+      0 <= sum.result.seconds < 60
+        and exact(sum.result) == total(sum.terms)
+        and exact(sum.result) == true_result(problem, sum.step)
+    }
+  }
+
+  claim result.size == if problem.question == :start { 2 } else { 4 }
+  claim result[result.size - 1].step == if problem.question == :start { :count_back } else { :gap }
+
   to_play = add_up(:still_to_play, terms_for(problem.after, theory), theory)
   count_back = add_up(:count_back, [plus(figure(hour)), minus(to_play.result)], theory)
   if problem.question == :start { return [to_play, count_back] }
@@ -71,6 +98,24 @@ pub fn work(problem: Problem, theory: Theory) -> List<Sum> {
   slot_start = add_up(:slot_start, on_air, theory)
   gap = add_up(:gap, [plus(count_back.result), minus(slot_start.result)], theory)
   [to_play, count_back, slot_start, gap]
+}
+
+// "How it works out" ends with a sum and its result, and the hint ends with that sum for her to do.
+// Either leads her to an answer that's accepted, even if she types the result as it's written.
+pub proof fn correct_working_is_accepted(problem: Problem) {
+  spec sums = work(problem, Theory {})
+  spec last = sums[sums.size - 1]
+  spec reached = last.result.in_seconds()
+
+  claim total(last.terms) == reached
+  claim if reached >= 0 { last.result.written() == timing.written(reached) }
+  claim if problem.question == :pick {
+    every position, song in problem.crate {
+      problem.accepts(:song(position)) == (reached - 2 <= song.length <= reached)
+    }
+  } else {
+    problem.accepts(:time(reached))
+  }
 }
 
 // How many seconds after the hour the show would end for someone who worked this way.
@@ -87,6 +132,8 @@ pub fn lateness(problem: Problem, theory: Theory) -> Int {
 }
 
 fn terms_for(items: [Item], theory: Theory) -> List<Term> {
+  claim if theory.slips.is_empty() { total(result) == airtime(items) }
+
   var terms = List<Term>()
   for position, item in items {
     is_left_out = match item.kind {
@@ -110,6 +157,8 @@ fn terms_for(items: [Item], theory: Theory) -> List<Term> {
 }
 
 fn add_up(step: Step, take terms: List<Term>, theory: Theory) -> Sum {
+  claim if theory.slips.is_empty() { exact(result.result) == total(result.terms) }
+
   slips_here = theory.only_in is none or theory.only_in == step
   minute = if slips_here and theory.slips.has(:hundred) { 100 } else { 60 }
 

@@ -1,6 +1,6 @@
 // The words that report how a show ended.
 import ../rules/playout { Bar }
-import ../rules/problem { Item, Problem, Verdict, breath, judge }
+import ../rules/problem { Item, Problem, Verdict }
 import ../rules/timing { hour, spoken, written }
 
 pub fn headline(verdict: Verdict) -> Text {
@@ -41,27 +41,30 @@ fn name(item: Item) -> Text {
 
 // What she answered, and every answer that would have been accepted.
 pub fn summary(problem: Problem, filler: Item, is_timed_out: Bool) -> Text {
-  opens = problem.slot_starts_at()
-  (given, fitting) = match problem.question {
-    :start =>
-      ("You started at {written(opens + filler.length)}.", fitting_times(opens + problem.gap))
-    :talk => ("You talked for {written(filler.length)}.", fitting_times(problem.gap))
-    :pick => ("Your song ran {written(filler.length)}.", fitting_songs(problem))
+  given = match problem.question {
+    _ if is_timed_out => "Your guest finished before you answered."
+    :start => "You started at {written(problem.slot_starts_at() + filler.length)}."
+    :talk => "You talked for {written(filler.length)}."
+    :pick => "Your song ran {written(filler.length)}."
   }
 
-  if is_timed_out {
-    "Your guest finished before you answered. {fitting}"
-  } else {
-    "{given} {fitting}"
+  "{given} {what_fits(problem)}"
+}
+
+fn what_fits(problem: Problem) -> Text {
+  // The two times that it names are the ends of just what's accepted.
+  claim problem.question == :pick or any from: Int {
+    any to: Int {
+      result == "Anything from {written(from)} to {written(to)} fits."
+        and every time: Int { problem.accepts(:time(time)) == (from <= time <= to) }
+    }
   }
-}
 
-fn fitting_times(exact: Int) -> Text {
-  "Anything from {written(exact - breath)} to {written(exact)} fits."
-}
+  if problem.question == :pick {
+    names = problem.fitting_songs().map(song => "“{song.title}” ({written(song.length)})")
+    return "The gap was {written(problem.gap)}, which {names.join(" or ")} fits."
+  }
 
-fn fitting_songs(problem: Problem) -> Text {
-  songs = problem.crate.filter(song => judge(problem.lateness(song)) is :fits(_))
-  names = songs.map(song => "“{song.title}” ({written(song.length)})").join(" or ")
-  "The gap was {written(problem.gap)}, which {names} fits."
+  (first, last) = problem.fitting_times()
+  "Anything from {written(first)} to {written(last)} fits."
 }
