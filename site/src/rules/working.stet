@@ -1,7 +1,7 @@
 // Does a problem's sums as a person would, in columns of minutes and seconds, either correctly or
 // with slips.
 import json { Json }
-import ./problem { Item, Problem, airtime }
+import ./problem { Item, Kind, Problem, airtime }
 import ./timing { hour }
 
 pub table Slip | label: Str {
@@ -62,6 +62,8 @@ pub fn Sum.written(self) -> Text {
 }
 
 spec fn exact(figure: Figure) -> Int { figure.minutes * 60 + figure.seconds }
+
+spec fn digits(figure: Figure) -> Int { figure.minutes * 100 + figure.seconds }
 
 spec fn total(terms: [Term]) -> Int {
   terms.sum(term => if term.is_subtracted { -exact(term.figure) } else { exact(term.figure) })
@@ -131,11 +133,59 @@ pub fn lateness(problem: Problem, theory: Theory) -> Int {
   believed_gap - problem.gap
 }
 
+spec fn airtime_of(items: [Item], kind: Kind) -> Int {
+  items.sum(item => if item.kind == kind { item.length - item.crossfade } else { 0 })
+}
+
+spec fn overlap(items: [Item]) -> Int { items.sum(item => item.crossfade) }
+
+// How much of these items' airtime goes uncounted after one slip in reading the running order.
+spec fn uncounted(items: [Item], slip: Slip, misses_every_overrun: Bool) -> Int {
+  match slip {
+    :ident => airtime_of(items, :ident)
+    :trail => airtime_of(items, :trail)
+    :fade_added => -2 * overlap(items)
+    :fade_ignored => -overlap(items)
+    :overrun if misses_every_overrun => airtime_of(items, :overrun)
+    :overrun => if items.last() is some(item) and item.kind == :overrun {
+      item.length - item.crossfade
+    } else {
+      0
+    }
+    :hundred | :carry => 0
+  }
+}
+
+// A slip in reading the running order makes the show late by just what went uncounted.
+pub proof fn misreading_costs_what_it_says(problem: Problem, theory: Theory, slip: Slip) {
+  require theory.slips == [slip] and slip is not (:hundred | :carry)
+
+  spec before = uncounted(problem.before, slip, theory.misses_every_overrun)
+  spec after = uncounted(problem.after, slip, theory.misses_every_overrun)
+
+  claim lateness(problem, theory) == if problem.question == :start { after } else { before + after }
+}
+
 fn terms_for(items: [Item], theory: Theory) -> List<Term> {
   claim if theory.slips.is_empty() { total(result) == airtime(items) }
+  claim if theory.slips is [slip] {
+    total(result) == airtime(items) - uncounted(items, slip, theory.misses_every_overrun)
+  }
 
   var terms = List<Term>()
   for position, item in items {
+    invariant if theory.slips is [slip] {
+      is_yet_to_slip =
+        slip == :overrun and not theory.misses_every_overrun and position < items.size
+      lost = if is_yet_to_slip {
+        0
+      } else {
+        uncounted(items[..position], slip, theory.misses_every_overrun)
+      }
+
+      total(terms) == airtime(items[..position]) - lost
+    }
+
     is_left_out = match item.kind {
       :ident => theory.slips.has(:ident)
       :trail => theory.slips.has(:trail)
@@ -157,13 +207,38 @@ fn terms_for(items: [Item], theory: Theory) -> List<Term> {
 }
 
 fn add_up(step: Step, take terms: List<Term>, theory: Theory) -> Sum {
-  claim if theory.slips.is_empty() { exact(result.result) == total(result.terms) }
+  spec is_here = theory.only_in is none or theory.only_in == step
+  spec written = result.result
+
+  claim match (is_here and theory.slips.has(:hundred), is_here and theory.slips.has(:carry)) {
+    (false, false) => exact(written) == total(result.terms)
+
+    // A 100-second minute gives what a calculator would, with 3:35 keyed in as 335.
+    (true, false) => 0 <= written.seconds < 100
+      and digits(written) == result.terms.sum(term => if term.is_subtracted {
+        -digits(term.figure)
+      } else {
+        digits(term.figure)
+      })
+
+    // An uncarried minute leaves the seconds right, and the minutes as their own column has them.
+    (false, true) => written.seconds == total(result.terms).floor_mod(60)
+      and written.minutes == result.terms.sum(term => if term.is_subtracted {
+        -term.figure.minutes
+      } else {
+        term.figure.minutes
+      })
+
+    // These two are never blamed together.
+    (true, true) => true
+  }
 
   slips_here = theory.only_in is none or theory.only_in == step
   minute = if slips_here and theory.slips.has(:hundred) { 100 } else { 60 }
 
   minutes = terms.sum(term => term.sign() * term.figure.minutes)
   seconds = terms.sum(term => term.sign() * term.figure.seconds)
+  prove total(terms) == minutes * 60 + seconds
   carried = if slips_here and theory.slips.has(:carry) { 0 } else { seconds.floor_div(minute) }
   Sum {
     step,
