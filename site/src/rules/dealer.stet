@@ -54,7 +54,7 @@ fn plans_leading_to(take problem: Problem) -> List<Problem> {
 }
 
 fn minutes_crossed(problem: Problem) -> Int {
-  diagnosis.theories(:carry).count(theory => working.lateness(problem, theory) != 0)
+  diagnosis.theories([:carry]).count(theory => working.lateness(problem, theory) != 0)
 }
 
 // A question about songs is drafted as one about talk, and gets its crate afterward.

@@ -1,3 +1,4 @@
+import ./pencil { ways_to_make }
 import ./working { Theory }
 
 // Calls `check` with every plan of a few deals for each level, question and focus, and with
@@ -42,7 +43,7 @@ test "a practice problem sets the trap, and its crate has the bait" {
 test "no slip is mistaken for another" {
   for_every_order((_, problem, _) => {
     for slip in Slip.all {
-      for theory in diagnosis.theories(slip) {
+      for theory in diagnosis.theories([slip]) {
         lateness = working.lateness(problem, theory)
         if lateness == 0 { continue }
 
@@ -50,6 +51,51 @@ test "no slip is mistaken for another" {
         is_tie = lateness == 120 and working.lateness(problem, Theory { slips: [:hundred] }) == 120
         expected = if is_tie { Slip.hundred } else { slip }
         expect diagnosis.diagnose(problem, lateness)?.slips == some([expected])
+      }
+    }
+  })
+}
+
+// Each miss that one slip can cause, with the slips in README.md's order.
+fn single_slips(problem: Problem) -> List<(Slip, Int)> {
+  misses = Slip.all.flat_map(slip => ways_to_make([slip]).map(way => (slip, way.lateness(problem))))
+  misses.filter(((_, lateness)) => lateness != 0)
+}
+
+test "a slip that's made with a pencil is named, even if she leaves a breath" {
+  set_time_limit(120s)
+  var named = Set<Slip>()
+  for_every_order((_, problem, _) => {
+    misses = single_slips(problem)
+    expect diagnosis.traps(problem) == Slip.all.filter(slip => misses.any(miss => miss.0 == slip))
+    for (slip, lateness) in misses {
+      is_tie = slip == :carry and misses.has((Slip.hundred, lateness))
+      expected = if is_tie { Slip.hundred } else { slip }
+      for breath in 0..=2 {
+        expect diagnosis.diagnose(problem, lateness - breath)?.slips == some([expected])
+      }
+
+      named.add(expected)
+    }
+  })
+
+  expect named.size == 7
+}
+
+test "two slips that are made with a pencil are blamed on slips that give that answer" {
+  set_time_limit(120s)
+  first = each(Slip.hundred, Slip.carry, Slip.ident, Slip.trail, Slip.fade_added, Slip.fade_ignored)
+  for_every_order((_, problem, _) => {
+    for second in Slip.all[Int(first) + 1..] {
+      if (first, second) is (:hundred, :carry) | (:fade_added, :fade_ignored) { continue }
+      for lateness in Set.of(ways_to_make([first, second]).map(way => way.lateness(problem))) {
+        // The two may cancel out.
+        if -2 <= lateness <= 0 { continue }
+
+        blamed = diagnosis.diagnose(problem, lateness)?.slips else []
+        expect not blamed.is_empty()
+        breath = if blamed.size == 1 { 2 } else { 0 }
+        expect ways_to_make(blamed).any(way => 0 <= way.lateness(problem) - lateness <= breath)
       }
     }
   })

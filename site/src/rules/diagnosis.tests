@@ -1,5 +1,5 @@
-import ./problem { Answer }
-import ./samples { how_long_to_talk, when_to_start, which_song }
+import ./problem { Answer, Item }
+import ./samples { how_long_to_talk, song, when_to_start, which_song }
 import ./timing { read_length }
 
 fn blamed(problem: Problem, answer: Answer) -> List<Slip> {
@@ -32,6 +32,21 @@ test "a song is blamed on the slip that would have made it look right" {
 test "two slips at once are both found" {
   // 3:35 + 0:12 + 0:04 is 3:51, and 6000 − 351 is 5649.
   expect blamed(when_to_start(), typed("56:49")) == [:hundred, :fade_added]
+}
+
+test "a plan that missed both overruns is found beside another slip" {
+  // The plan on standby left 2:43, and the ident takes 0:10 − 0:03.
+  once = how_long_to_talk()
+  again = Item { kind: :overrun, title: "One more thing", length: 33 }
+  twice = Problem { ..once, before: once.before + [again], gap: 105 }
+  expect blamed(twice, typed("2:50")) == [:ident, :overrun]
+}
+
+test "a slip is found where only another slip gave her the chance to make it" {
+  // 3:00 + 2:05 − 0:05 has nothing to borrow. Without the crossfade, 6000 − 505 is 5495.
+  after = [song("Round", 180), Item { ..song("Faded", 125), crossfade: 5 }]
+  expect blamed(Problem { question: :start, gap: 90, after }, typed("54:95"))
+    == [:hundred, :fade_ignored]
 }
 
 test "a fit, or a guess, is blamed on nothing" {
