@@ -4,7 +4,7 @@ import ./presenter { answer, headline, open_drill, open_problem }
 import ./rules/dealer { Order }
 import ./rules/drill { Drill }
 import ./rules/round { Round }
-import ./rules/samples { how_long_to_talk, when_to_start }
+import ./rules/samples { how_long_to_talk, overrunning_guest, when_to_start }
 import ./rules/problem
 
 with test_tabs
@@ -60,6 +60,15 @@ test "a saved problem that has no answer isn't served" {
   tab = open_problem(how_long_to_talk())
   saved = tab.stored(:local, "drill") else panic("the drill is saved")
   tab.store(:local, "drill", saved.replace(`"question":"talk"`, `"question":"pick"`))
+  tab.reload()
+  expect headline(tab) == "When must the final track start?"
+}
+
+test "a saved overrun that would leave her no time isn't served" {
+  tab = open_drill(Drill(overrunning_guest(1)))
+  expect tab.is_visible("Go live")
+  saved = tab.stored(:local, "drill") else panic("the drill is saved")
+  tab.store(:local, "drill", saved.replace(`"notice":20`, `"notice":0`))
   tab.reload()
   expect headline(tab) == "When must the final track start?"
 }

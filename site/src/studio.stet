@@ -19,7 +19,7 @@ pub live clock = playback.clock else resting_time(@now)
 fn resting_time(drill: Drill) -> Int {
   round = drill.round
   if round.filler is some(filler) { return playback.last_second(round.problem.lateness(filler)) }
-  round.on_air?.clock else round.problem.opens_at()
+  round.clock()
 }
 
 // Each tick names the time and doesn't add to it, so two tabs don't run the clock twice as fast.

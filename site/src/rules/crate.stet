@@ -11,6 +11,12 @@ const most_decoys = 3
 // Turns each of a round's plans into a question about songs. They share one crate, so it has a
 // song for the gap as planned, and one for what's left of it after each overrun.
 pub fn stock(edit rng: Rng, plans: [Problem], focus: Slip?) -> List<Problem> {
+  claim result.size == plans.size
+  claim every i, plan in result {
+    plan.question == :pick
+      and (plan.before, plan.gap, plan.after) == (plans[i].before, plans[i].gap, plans[i].after)
+  }
+
   var lengths = List<Int>()
   for at, plan in plans {
     invariant lengths.size == at

@@ -5,12 +5,15 @@ import random { Rng }
 import ./crate
 import ./diagnosis
 import ./level { Level }
-import ./problem { Item, Length, Problem, Question }
+import ./problem { Item, Length, Problem, Question, airtime }
+import ./round { are_spaced }
 import ./station { guests, song, tracks }
 import ./working { Slip }
 
 // Neither one of these nor the sum of two is within a breath of what another slip costs.
 const overrun_lengths: List<Length> = [33, 34, 36, 50, 52, 55, 57]
+
+const shortest_interview = 100
 
 const drafts_for_columns = 8
 
@@ -26,6 +29,10 @@ fn Order.overruns(self) -> Int {
 
 // The problem as it's planned, and then as it stands after each overrun.
 pub fn deal(order: Order, seed: Int) -> List<Problem> {
+  claim result.size == order.overruns() + 1 and are_spaced(result)
+  claim every plan in result { plan.question == order.question }
+  claim if result.size > 1 { airtime(result[1].before) >= shortest_interview }
+
   var rng = random.new(seed)
   var problem = draft(edit rng, order)
 
@@ -37,20 +44,34 @@ pub fn deal(order: Order, seed: Int) -> List<Problem> {
     }
   }
 
-  plans = plans_leading_to(problem)
+  plans = plans_leading_to(problem, order.overruns())
   if order.question == :pick { crate.stock(edit rng, plans, order.focus) } else { plans }
 }
 
 // The tightest problem is drafted first. Taking an overrun away only widens its gap, so the earlier
 // plans are workable too.
-fn plans_leading_to(take problem: Problem) -> List<Problem> {
-  var plans: List<Problem> = [problem]
-  while plans[0].before.last() is some(item) and item.kind == :overrun {
-    before = plans[0].before[..plans[0].before.size - 1]
-    plans.insert(0, Problem { ..plans[0], before, gap: plans[0].gap + item.length })
-  }
+fn plans_leading_to(problem: Problem, overruns: Int) -> List<Problem> {
+  proved require overruns == 0 or is_interview(problem.before, overruns)
+  claim result.size == overruns + 1 and are_spaced(result)
+  claim every plan in result { plan.question == problem.question }
+  claim if overruns > 0 { airtime(result[1].before) >= shortest_interview }
 
-  plans
+  List.filled_by(overruns + 1, heard => {
+    known = problem.before.size - overruns + heard
+    Problem {
+      ..problem,
+      before: problem.before[..known],
+      gap: problem.gap + airtime(problem.before[known..]),
+    }
+  })
+}
+
+// A guest, and then this many overruns.
+spec fn is_interview(items: [Item], overruns: Int) -> Bool {
+  items.size == overruns + 1
+    and items.size > 0
+    and items[0].length >= shortest_interview
+    and every item in items { item.length >= 30 and item.crossfade == 0 }
 }
 
 fn minutes_crossed(problem: Problem) -> Int {
@@ -60,6 +81,8 @@ fn minutes_crossed(problem: Problem) -> Int {
 // A question about songs is drafted as one about talk, and gets its crate afterward.
 fn draft(edit rng: Rng, order: Order) -> Problem {
   claim never panics
+  claim order.overruns() == 0 or is_interview(result.before, order.overruns())
+  claim order.question == :pick or result.question == order.question
 
   var names = Names { next: rng.below(tracks.size) }
   var before = List<Item>(), after = List<Item>()
@@ -84,9 +107,16 @@ fn draft(edit rng: Rng, order: Order) -> Problem {
 }
 
 fn interview(edit rng: Rng, overruns: Int) -> List<Item> {
+  claim if overruns >= 0 { is_interview(result, overruns) }
+
   (name, fame) = guests[rng.below(guests.size)]
   var items: List<Item> = [
-    Item { kind: :guest, title: name, credit: fame, length: 5 * rng.between(20, 36) },
+    Item {
+      kind: :guest,
+      title: name,
+      credit: fame,
+      length: shortest_interview + 5 * rng.between(0, 16),
+    },
   ]
   for count in 0..overruns {
     title = if count == 0 { "Overrun" } else { "“Just one more thing”" }

@@ -109,6 +109,17 @@ pub fn Drill.deal_next(edit self, seed: Int) {
   claim if old @round.filler is none { identical(self, old self) }
   claim if old @round.filler is not none { @round.focus == @practice.first() }
 
+  // Guests overrun from level three, with 75 seconds' notice, or 45 at level four. At level five,
+  // the 14 are nine until she hears of a second overrun, and five more.
+  claim if old @round.filler is not none and @round.problem.question != :start {
+    match @level().number() {
+      5 => @round.replans.size == 2 and @round.notice == 14
+      4 => @round.replans.size == 1 and @round.notice == 45
+      3 => @round.replans.size == 1 and @round.notice == 75
+      else => @round.replans.is_empty() or @round.focus == :overrun
+    }
+  }
+
   mark = @round.mark() else return
   if @is_shift_over or @is_shift_full() { @start_shift() }
 

@@ -105,3 +105,15 @@ test "she has less time to replan at each level" {
     expect round.seconds_left() == seconds
   }
 }
+
+test "a drill can be saved and loaded at any second of a live round" (rung: Rung, seed: Int) {
+  var drill = Drill(Round(when_to_start()), rung)
+  drill.make(:answer(drill.round.problem.solution()))
+  drill.deal_next(seed)
+  expect json.try_decode<Drill>(json.encode(drill)) == drill
+  drill.make(:go_live)
+  while drill.round.is_clock_running() {
+    drill.make(:tick(drill.round.clock() + 1))
+    expect json.try_decode<Drill>(json.encode(drill)) == drill
+  }
+}

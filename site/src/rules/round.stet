@@ -22,10 +22,43 @@ pub type Round {
   // What her answer put in the slot, once she has given it.
   pub readonly filler: Item? = none,
   // The problem as it will be after each overrun that's still to come.
-  replans: List<Problem> = [],
+  pub readonly replans: List<Problem> = [],
   // How many seconds the guest has left when she hears of the first overrun.
-  notice: Length = 0,
+  pub readonly notice: Length = 0,
   pub readonly on_air: Live? = none,
+}
+  // A round always leaves her time to answer. A saved one is checked for this as it's loaded.
+  claim if @on_air is some(now) {
+    is_on_schedule(@problem, @replans, now.clock, @filler)
+  } else {
+    can_go_live(@problem, @replans, @notice)
+  }
+
+// Each overrun keeps the guest on for at least another half a minute.
+pub spec fn are_spaced(plans: [Problem]) -> Bool {
+  every i in 1..plans.size {
+    plans[i].slot_starts_at() >= plans[i - 1].slot_starts_at() + 30
+  }
+}
+
+// The clock starts after the guest does, and early enough for her to take in the first overrun
+// before she hears of a second.
+pub spec fn can_go_live(problem: Problem, replans: [Problem], notice: Int) -> Bool {
+  replans.is_empty()
+    or (are_spaced(replans)
+      and warning + reaction_time < notice <= replans[0].slot_starts_at() - problem.opens_at())
+}
+
+// The clock hasn't passed the next announcement, and only reaches the gap if nothing was cued.
+spec fn is_on_schedule(problem: Problem, replans: [Problem], clock: Int, filler: Item?) -> Bool {
+  ends_at = problem.slot_starts_at()
+  if replans.is_empty() {
+    clock < ends_at or (clock == ends_at and filler?.length == 0)
+  } else {
+    clock < ends_at - warning
+      and replans[0].slot_starts_at() >= ends_at + 30
+      and are_spaced(replans)
+  }
 }
 
 pub Round is Json
@@ -36,6 +69,8 @@ pub fn Round.new(
   take replans: List<Problem> = [],
   notice: Length = 0,
 ) -> Round {
+  proved require can_go_live(problem, replans, notice)
+
   Round { problem, focus, replans, notice }
 }
 
@@ -65,16 +100,21 @@ pub fn Round.is_clock_running(self) -> Bool {
   @on_air is not none and @filler is none and not @is_hinted
 }
 
+// What the studio clock reads while she works.
+pub fn Round.clock(self) -> Int { @on_air?.clock else @problem.opens_at() }
+
 pub fn Round.seconds_left(self) -> Int? { @problem.slot_starts_at() - (try @on_air).clock }
 
 pub fn Round.is_timed_out(self) -> Bool { @seconds_left() == 0 }
 
 // Whether the plan changed just as she gave an answer that would have fitted. It goes unmarked.
 pub fn Round.is_overtaken(self, answer: Answer) -> Bool {
-  // It's no second try at an answer that was always wrong, or that came long after the change.
-  claim if result {
+  spec was_just_right =
     @on_air is some(air) and air.old_plan.accepts(answer) and air.clock - air.replanned_at < 3
-  }
+
+  // It's no second try at an answer that was always wrong, or that came long after the change.
+  claim if result { was_just_right }
+  claim if was_just_right and @is_clock_running() { result or @problem.accepts(answer) }
 
   now = @on_air else return false
   @is_clock_running()
@@ -113,6 +153,45 @@ pub fn Round.make(edit self, move: Move) -> Mark? {
   // The mark that's returned is the one that the page shows, and no round ends without it.
   claim if old @filler is none { result == @mark() }
 
+  // The clock never goes back. A tick moves it only while it's running, and then takes it to the
+  // time that's named, or to the next announcement or the guest's last word if that comes first.
+  claim @clock() >= old @clock()
+  claim if move is :tick(time) {
+    next_event = old @problem.slot_starts_at() - (if old @has_more_to_come() { 5 } else { 0 })
+    if old @is_clock_running() {
+      @clock() == max(old @clock(), min(time, next_event))
+    } else {
+      identical(self, old self)
+    }
+  }
+
+  // Time runs out just when the guest has finished, with no overrun still to come. Then the whole
+  // gap is dead air, and no slip is blamed. Nothing else but her answer ends a round.
+  spec runs_out = old @is_clock_running()
+    and not old @has_more_to_come()
+    and move is :tick(time)
+    and time >= old @problem.slot_starts_at()
+  claim if runs_out {
+    result is some(mark)
+      and mark.is_timed_out
+      and mark.lateness == -old @problem.gap
+      and mark.slips.is_empty()
+  } else if result is some(mark) {
+    move is :answer(_) and not mark.is_timed_out
+  }
+
+  // Going live gives her the full notice, and each later overrun leaves her 35 seconds or more.
+  claim if old @is_on_standby() and old @filler is none and move is :go_live {
+    @problem == old @replans[0] and @is_open() and @seconds_left() == old @notice
+  } else if @problem != old @problem {
+    @problem == old @replans[0] and @is_open() and @seconds_left() is some(left) and left >= 35
+  }
+
+  // Her three seconds to notice a change count from when it's announced.
+  claim if @problem != old @problem {
+    @on_air is some(air) and air.old_plan == old @problem and air.replanned_at == air.clock
+  }
+
   if @filler is not none { return none }
   match move {
     :ask_for_hint if @is_open() => @is_hinted = true
@@ -126,12 +205,16 @@ pub fn Round.make(edit self, move: Move) -> Mark? {
 }
 
 fn Round.replan(edit self, clock: Int) {
+  proved require @replans.size > 0 and is_on_schedule(@replans[0], @replans[1..], clock, @filler)
+
   old_plan = replace(edit @problem, @replans.remove(0))
   @on_air = Live { clock, replanned_at: clock, old_plan }
 }
 
 // The clock never goes back, and however far it jumps, it stops at the next thing that happens.
 fn Round.run_clock_to(edit self, clock: Int) {
+  proved require @is_clock_running()
+
   guest_ends_at = @problem.slot_starts_at()
   if not @replans.is_empty() and clock >= guest_ends_at - warning {
     return @replan(guest_ends_at - warning)

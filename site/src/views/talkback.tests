@@ -1,12 +1,13 @@
 import test_tabs { BrowserTab, css, open_tab, wait }
 import ../presenter { answer, headline, open_drill }
 import ../rules/drill { Drill }
+import ../rules/level { Rung }
 import ../rules/samples { overrunning_guest }
 
 with test_tabs
 
-fn gone_live(overruns: Int) -> BrowserTab {
-  tab = open_drill(Drill(overrunning_guest(overruns), rung: 7))
+fn gone_live(overruns: Int, rung: Rung = 7) -> BrowserTab {
+  tab = open_drill(Drill(overrunning_guest(overruns), rung))
   tab.click("Go live")
   tab
 }
@@ -67,4 +68,31 @@ test "a reload doesn't wind the clock back, and a second tab doesn't speed it up
   other = open_tab("/")
   wait(5500ms)
   expect clocks(tab) == ["54:30", "0:10"] and clocks(other) == ["54:30", "0:10"]
+}
+
+test "time runs out on the second that the guest finishes, and two tabs cost her only one rung" {
+  tab = gone_live(2, rung: 8)
+  other = open_tab("/")
+  wait(52500ms)
+  expect clocks(tab) == ["55:12", "0:01"] and clocks(other) == ["55:12", "0:01"]
+  wait(1s)
+  expect not tab.is_visible("Talk for") and not other.is_visible("Talk for")
+  wait(5s)
+  for either in [tab, other] {
+    expect either.is_visible(
+      "Your guest finished before you answered. Anything from 1:43 to 1:45 fits."
+    )
+    expect either.is_visible("Problem 1 of 10") and either.count(css(".climbed")) == 7
+  }
+}
+
+test "closing the page pauses the clock" {
+  tab = gone_live(1)
+  wait(5500ms)
+  tab.close()
+  wait(1h)
+  reopened = open_tab("/")
+  expect clocks(reopened) == ["54:25", "0:15"]
+  wait(2500ms)
+  expect clocks(reopened) == ["54:27", "0:13"]
 }
