@@ -2,7 +2,7 @@
 // its hint, so neither a reload nor a second tab gives her a fresh try.
 import storage
 import ./playback
-import ./rules/drill { Drill, opening }
+import ./rules/drill { Change, Drill, opening }
 import ./rules/round { Move }
 
 live saved = storage.slot("drill", opening(), on.outside_change: playback.stop())
@@ -35,10 +35,12 @@ task run_clock {
   }
 }
 
+// Every change to the saved drill comes through here, as the claims in app.stet say.
+fn apply(change: Change) { @saved.change(it => it.apply(change)) }
+
 pub fn make(move: Move) {
-  // Another tab may have dealt a problem that this one hasn't shown yet.
   shown = copy @now
-  @saved.change(it => if it.round.problem == shown.round.problem { it.make(move) })
+  apply(:make(move, shown.round.problem))
 
   is_just_marked = shown.round.filler is none and @now.round.filler is not none
   if is_just_marked and not Window.matches_media("(prefers-reduced-motion: reduce)") {
@@ -52,12 +54,9 @@ pub fn replay() {
   playback.play(@now.round.problem.opens_at(), resting_time(@now))
 }
 
-pub fn deal_next() {
-  seed = Random.below(1_000_000_000)
-  @saved.change(it => it.deal_next(seed))
-}
+pub fn deal_next() { apply(:deal_next(Random.below(1_000_000_000))) }
 
-pub fn end_shift() { @saved.change(it => it.end_shift()) }
+pub fn end_shift() { apply(:end_shift) }
 
 pub fn start_over() {
   playback.stop()

@@ -2,7 +2,7 @@
 import json { Json }
 import ./dealer { Order }
 import ./level { Level, Rung, climb, level_at, notice }
-import ./problem { Question }
+import ./problem { Problem, Question }
 import ./round { Mark, Move, Round }
 import ./working { Slip }
 
@@ -23,12 +23,38 @@ pub type Drill {
   pub readonly earlier: List<Mark> = [],
   pub readonly is_shift_over: Bool = false,
 }
+  // Whatever methods are added, her rung moves only as an open problem is marked with no hint.
+  claim every method {
+    if @rung != old @rung {
+      (old @round).is_open() and not old @round.is_hinted and @round.filler is not none
+    }
+  }
+  // It rises only for a fit, and only by one. It never falls to a lower level.
+  claim every method {
+    if @rung > old @rung {
+      @rung == old @rung + 1
+        and @round.filler is some(filler)
+        and -2 <= (old @round.problem).lateness(filler) <= 0
+    } else {
+      level_at(@rung) == level_at(old @rung)
+    }
+  }
+  // No method forgets a hint before the problem is marked.
+  claim every method {
+    if old @round.is_hinted and old @round.filler is none { @round.is_hinted }
+  }
+  // Only the next deal takes away a mark, so she can't try again once she has seen the working.
+  claim every method except [apply, deal_next] {
+    if old @round.filler is not none { identical(@round, old @round) }
+  }
 
 pub Drill is Json
 
 pub fn Drill.new(take round: Round, rung: Rung = 0) -> Drill { Drill { round, rung } }
 
 pub fn opening() -> Drill {
+  claim result.rung == 0
+
   Drill(deal_round(Order { level: :overnights, question: :start, focus: :ident }, opening_seed))
 }
 
@@ -38,6 +64,33 @@ fn deal_round(order: Order, seed: Int) -> Round {
 }
 
 pub fn Drill.level(self) -> Level { level_at(@rung) }
+
+// All that the page can ask of a drill. A move comes with the problem that was on her screen.
+pub type Change = make(move: Move, shown: Problem) | deal_next(seed: Int) | end_shift
+
+pub fn Drill.apply(edit self, change: Change) {
+  claim if old @round.filler is not none and change is not :deal_next(_) {
+    identical(@round, old @round)
+  }
+
+  // Another tab may have moved on to a problem that hers hasn't shown yet.
+  claim if change is :make(_, shown) and shown != old @round.problem { identical(self, old self) }
+
+  // Otherwise her hint is recorded, and her answer is played.
+  claim if change is :make(move, shown) and shown == old @round.problem and (old @round).is_open() {
+    match move {
+      :ask_for_hint => @round.is_hinted
+      :answer(given) => (old @round).is_overtaken(given) or @round.filler == shown.fill(given)
+      else => true
+    }
+  }
+
+  match change {
+    :make(move, shown) => if shown == @round.problem { @make(move) }
+    :deal_next(seed) => @deal_next(seed)
+    :end_shift => @end_shift()
+  }
+}
 
 pub fn Drill.make(edit self, move: Move) {
   // A hint can't be taken back, and nothing that follows it moves her on the ladder.

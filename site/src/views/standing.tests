@@ -1,5 +1,7 @@
+import json
 import test_tabs { BrowserTab, css, open_tab }
-import ../presenter { answer, open_problem }
+import ../presenter { answer, open_drill, open_problem }
+import ../rules/round { Round }
 import ../rules/samples { when_to_start }
 
 with test_tabs
@@ -33,6 +35,33 @@ test "a hint that's read in another tab counts in this one" {
   open_tab("/").click("Show a hint")
   answer(tab, "56:17")
   expect place(tab) == ("Overnights", 2)
+}
+
+// Saves a drill as another tab would while this one was frozen, so that it doesn't hear of it.
+fn save_unheard(tab: BrowserTab, drill: Drill) {
+  tab.store(:local, "drill", json.encode(drill), is_heard: false)
+}
+
+test "a hint counts in a tab that slept through it" {
+  var drill = Drill(Round(when_to_start()), rung: 2)
+  tab = open_drill(drill)
+  drill.make(:ask_for_hint)
+  save_unheard(tab, drill)
+  expect tab.is_visible("Show a hint")
+  answer(tab, "56:17")
+  expect tab.is_visible("That fits. You had a hint, so your level stays where it is.")
+  expect place(tab) == ("Overnights", 2)
+}
+
+test "a tab that slept through a miss gives her no second try" {
+  var drill = Drill(Round(when_to_start()), rung: 2)
+  tab = open_drill(drill)
+  drill.make(:answer(:time(55 * 60)))
+  has_moved_on = each(false, true)
+  if has_moved_on { drill.deal_next(1) }
+  save_unheard(tab, drill)
+  answer(tab, "56:17")
+  expect place(tab) == ("Overnights", 1) and tab.is_visible("Show a hint") == has_moved_on
 }
 
 test "a slip goes on the practice list, and the next problem has the same trap" {
