@@ -120,6 +120,22 @@ pub fn Drill.make(edit self, move: Move) {
     identical(self, Drill { ..old self, round: @round })
   }
 
+  // Each slip that's named has two cases to solve, and one of them is next. Any other slip keeps
+  // its cases, until she solves one that was dealt for it, unaided.
+  claim if old @round.filler is none and @round.mark() is some(shown) {
+    (shown.slips.is_empty() or @practice.first() == shown.slips.first()) and every slip: Slip {
+      is_solved = shown.fits()
+        and not shown.is_hinted
+        and old @round.focus == slip
+        and old @practice.first() == slip
+      if shown.slips.has(slip) {
+        @practice.count_of(slip) == 2
+      } else {
+        @practice.count_of(slip) == (old @practice).count_of(slip) - (if is_solved { 1 } else { 0 })
+      }
+    }
+  }
+
   mark = @round.make(move) else return
   @rung = climb(@rung, mark.fits(), mark.is_hinted)
   @practice = practice_after(@practice, @round.focus, mark)

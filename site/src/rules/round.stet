@@ -227,6 +227,11 @@ fn Round.run_clock_to(edit self, clock: Int) {
 pub fn Round.mark(self) -> Mark? {
   claim (result is none) == (@filler is none)
 
+  // The slips that she'll practice are the ones that are explained to her.
+  claim if result is some(mark) and not mark.is_timed_out {
+    mark.slips == (diagnosis.diagnose(@problem, mark.lateness)?.slips else [])
+  }
+
   lateness = @problem.lateness(try @filler)
   if @is_timed_out() {
     return Mark { lateness, is_hinted: @is_hinted, is_timed_out: true }

@@ -1,5 +1,6 @@
 import test_tabs { css }
 import ../presenter { answer, open_problem, pick }
+import ../rules/problem { Item }
 import ../rules/samples { how_long_to_talk, ident, song, when_to_start, which_song }
 
 with test_tabs
@@ -12,6 +13,36 @@ test "a slip is named, and its working is set beside the correct one" {
   expect tab.texts(css(".mistaken .sum")) == ["3:35 + 0:12 − 0:04 = 3:43", "60:00 − 3:43 = 56:57"]
   expect tab.texts(css(".correct .sum")) == ["3:35 + 0:12 − 0:04 = 3:43", "60:00 − 3:43 = 56:17"]
   expect tab.texts(css(".wrong")) == ["56:57"]
+}
+
+test "each slip gets its own name, explanation and remedy" {
+  // 2:55 + 0:30 − 0:03 + 0:10 is 3:32, which starts at 56:28. The guest ends at 54:40, so the gap
+  // is 1:48.
+  trail = Item { kind: :trail, title: "Trail", length: 30, crossfade: 3 }
+  guest = how_long_to_talk().before
+  before = [guest[0], Item { ..guest[1], length: 50 }]
+  problem = Problem {
+    question: :talk,
+    before,
+    gap: 108,
+    after: [song("Low Tide", 175), trail, ident(10)],
+  }
+
+  cases = [
+    ("2:28", "The 100-second minute", "if a minute has 100 seconds", "write 60:00 as 59:60"),
+    ("2:48", "The uncarried minute", "the minutes don't follow", "change the minutes at once"),
+    ("1:58", "The forgotten ident", "ident isn't counted", "the ident is the first thing"),
+    ("2:15", "The forgotten trail", "trail isn't counted", "a finger on each row"),
+    ("1:42", "The added crossfade", "if a crossfade is added", "An overlap gives time back"),
+    ("1:45", "The ignored crossfade", "if the items play end to end", "Look at every join"),
+    ("2:38", "The stale plan", "if an overrun isn't counted", "Whatever the guest adds"),
+  ]
+  for (typed, name, explanation, remedy) in cases {
+    tab = open_problem(problem)
+    answer(tab, typed)
+    expect tab.texts(css(".lesson h3, .practice li")) == [name, "{name} 2 to solve"]
+    expect tab.has_text(css(".lesson"), explanation) and tab.has_text(css(".lesson em"), remedy)
+  }
 }
 
 test "two slips are both explained, and a guess is blamed on neither" {
