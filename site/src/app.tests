@@ -1,6 +1,7 @@
 import test_tabs { css, open_tab }
 import ./presenter { open_problem }
-import ./rules/samples { when_to_start }
+import ./rules/problem { Problem }
+import ./rules/samples { ident, song, when_to_start }
 
 with test_tabs
 
@@ -11,6 +12,15 @@ test "the first problem shows its running order, and keeps its answer back" {
     == ["You, on the mic", "A Waltz for the Night Shift", "Station ident"]
   expect tab.texts(css(".length")) == ["?", "3:32", "0:13"]
   expect tab.count(css(".starts")) == 1 and not tab.screen().contains("56:15")
+}
+
+test "the question names the track that she has to start" {
+  two_tracks = [song("First", 200), song("Second", 150), ident(12)]
+  tab = open_problem(Problem { ..when_to_start(), after: two_tracks })
+  expect tab.texts(css(".headline, .prose")) == [
+    "When must the last two tracks start?",
+    "The studio clock reads 51:58. Count back from the news at 60:00 to find when “First” has to start.",
+  ]
 }
 
 test "starting over asks first" {

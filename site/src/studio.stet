@@ -25,7 +25,7 @@ fn resting_time(drill: Drill) -> Int {
 // Each tick names the time and doesn't add to it, so two tabs don't run the clock twice as fast.
 task run_clock {
   run while @now.round.is_clock_running()
-  restart on @now.round.problem.gap
+  restart on @now.round.problem
 
   (from, started) = (resting_time(@now), Clock.monotonic())
   loop {

@@ -166,6 +166,10 @@ pub fn Drill.end_shift(edit self) {
 }
 
 fn Drill.start_shift(edit self) {
+  // It's the latest twenty problems that are remembered.
+  spec all = old @earlier + old @shift
+  claim @earlier.size == min(all.size, 20) and @earlier == all[all.size - @earlier.size..]
+
   remembered = @earlier + @shift
   @earlier = remembered[max(remembered.size - memory, 0)..]
   @shift = []

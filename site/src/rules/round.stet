@@ -227,9 +227,11 @@ fn Round.run_clock_to(edit self, clock: Int) {
 pub fn Round.mark(self) -> Mark? {
   claim (result is none) == (@filler is none)
 
-  // The slips that she'll practice are the ones that are explained to her.
+  // The slips that she'll practice are the ones that are explained to her, and she gets no credit
+  // for avoiding one that the problem gave no chance to make.
   claim if result is some(mark) and not mark.is_timed_out {
     mark.slips == (diagnosis.diagnose(@problem, mark.lateness)?.slips else [])
+      and mark.traps == diagnosis.traps(@problem)
   }
 
   lateness = @problem.lateness(try @filler)

@@ -52,3 +52,24 @@ test "a single second over shows, and a fit has no red" {
   expect tab.texts(css(".annotation.fits strong")) == ["Out at 59:58"]
   expect tab.count(css(".lost, .silence")) == 0
 }
+
+test "three seconds early is the least that's shaded as dead air" {
+  expect measured(played(how_long_to_talk(), "2:15"), ".silence") == ["59:57-60:00"]
+}
+
+test "the longest link that can be played still ends on the chart" {
+  tab = played(how_long_to_talk(), "15:00")
+  expect tab.texts(css(".annotation p > *"))
+    == ["12:42 chopped", "Listeners miss the last 9:40 of your link, and all that follows."]
+  track = tab.bounding_boxes(css(".track"))[0]
+  for box in tab.bounding_boxes(css(".bar")) + [tab.bounding_box(css(".bracket"))] {
+    expect track.x <= box.x and box.x + box.width <= track.x + track.width
+  }
+}
+
+test "until she answers, neither the bars nor their labels do her sums for her" {
+  tab = open_problem(how_long_to_talk())
+  tab.set_reduced_motion(true)
+  expect measured(tab, ".bar") == ["51:05-54:15", "54:15-54:40", "54:40-57:35", "57:32-57:42"]
+  expect tab.texts(css(".starts")) == ["51:05"]
+}

@@ -1,8 +1,10 @@
+import json
 import test_tabs { BrowserTab, css, open_tab, wait }
 import ../presenter { answer, headline, open_drill }
 import ../rules/drill { Drill }
 import ../rules/level { Rung }
-import ../rules/samples { overrunning_guest }
+import ../rules/problem { Problem }
+import ../rules/samples { overrunning_guest, song }
 
 with test_tabs
 
@@ -95,4 +97,30 @@ test "closing the page pauses the clock" {
   expect clocks(reopened) == ["54:25", "0:15"]
   wait(2500ms)
   expect clocks(reopened) == ["54:27", "0:13"]
+}
+
+test "no sums show while the clock runs, until she asks for them" {
+  tab = gone_live(2)
+  for _ in 0..52 {
+    expect tab.count(css(".sum")) == 0
+    wait(1s)
+  }
+
+  tab.click("Show a hint")
+  expect tab.count(css(".sum")) == 4
+}
+
+test "a problem that another tab has put on air keeps its own clock, even with the same gap" {
+  tab = gone_live(1)
+  wait(5500ms)
+
+  // One more song of 2:00 brings everything else forward by that much.
+  sample = overrunning_guest(1)
+  after = sample.problem.after + [song("Encore", 120)]
+  replan = Problem { ..sample.replans[0], after }
+  var drill = Drill(Round(Problem { ..sample.problem, after }, replans: [replan], notice: 20))
+  drill.make(:go_live)
+  tab.store(:local, "drill", json.encode(drill))
+  wait(2500ms)
+  expect clocks(tab) == ["52:22", "0:18"]
 }
