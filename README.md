@@ -23,15 +23,50 @@ The brief leaves these open, and this is how the page settles them.
 
 ## The rules that it keeps
 
-**Every problem has a workable answer.** It's proved that every problem has an answer that's accepted, including after each overrun, and that each crate of songs that's dealt has one that fits. A saved problem is checked as it's loaded. That dealing always finishes, and never panics on the way, is only tested, on about a thousand deals.
+A proof covers every call that returns. No proof says what a view draws, or which control makes which move, so those are always only tested.
 
-**Any answer that fits is accepted.** It's proved, for each kind of question, that an answer is accepted just when the show would end from 59:58 to 60:00, and that an open problem marks it as a fit. Reading what you type is only tested.
+**Every problem has a workable answer.**
 
-**The chart and the marking agree to the second.** The bars are laid out forward and the marking counts backward. It's proved that each bar has its item's length and overlap, that the last one ends on the second that was marked, and that the annotation's span runs from there to the hour. Turning those seconds into pixels and words is only tested, by measuring the drawn chart against its axis.
+- *Proved:* every problem has an answer that's accepted, including after each overrun, and each crate of songs that's dealt has one that fits.
+- *Checked at run time:* a saved problem, as it's loaded. If it has no answer, or its overruns leave no time for one, the drill starts afresh.
+- *Only tested:* that dealing always finishes, and never panics on the way, on about a thousand deals.
 
-**Problems solved after a hint never raise your level.** It's proved that asking for a hint is recorded, that no later move in that problem forgets it or changes your rung, and that you climb only by an unaided fit to an open problem. That the hint shows only once it's recorded, and that a reload or a second tab remembers it, are only tested.
+**Any answer that fits is accepted.**
 
-It's also proved that no slip is found in a fit, and that the working which is blamed for a miss comes within two seconds of your answer. Whether that working is what its slip's name says is only tested. So are the choice of practice, the running clock and the closing graphic.
+- *Proved:* for each kind of question, an answer is accepted just when the show would end from 59:58 to 60:00, and an open problem marks it as a fit.
+- *Proved:* each way of typing a time that's offered above is read as those seconds, for any time under 100 minutes. So is each such time as the page writes it.
+- *Only tested:* extra zeros or spaces around a time, refusing what isn't a time, and that the form reads a start as a time on the clock and a link as a length.
+
+**The chart and the marking agree to the second.** The bars are laid out forward and the marking counts backward.
+
+- *Proved:* what's charted and marked is the answer that you gave. An open problem marks every answer, fit or miss, unless it was overtaken or can't be played, such as a start that has gone or a link of over 15 minutes. Those change nothing.
+- *Proved:* each bar has its item's length and overlap, the last one ends on the second that was marked, and the annotation's span runs from there to the hour.
+- *Only tested:* turning those seconds into pixels and words, by measuring the drawn chart against its axis, and that the chart doesn't give the answer away beforehand.
+
+**Problems solved after a hint never raise your level.**
+
+- *Proved:* asking for a hint is recorded, and nothing forgets it before the problem is marked. Your rung moves only as an open problem is marked with no hint, and rises only for a fit. A marked problem can't be answered again.
+- *Checked by the compiler:* every handler saves through the one-line function `studio.apply`, which hands the change to those rules, or through `studio.start_over`. It's proved that you're asked before starting over.
+- *Only tested:* those two functions themselves, that the hint shows only once it's recorded, and that a reload or a second tab remembers it, even one that was asleep.
+- *Not kept:* if the browser refuses to save, the page says so, and the hint counts only in that tab until it's reloaded.
+
+**What it tells you is right is accepted.**
+
+- *Proved:* each line of the hint and of "How it works out" adds up, and the last gives a time that's accepted, or the gap that a song must fit. "Anything from … to … fits" names the ends of just what's accepted, and the songs that are chosen to be named are just those that are.
+- *Only tested:* writing out the sums and the songs. A presenter who just does the hint's sum gets a fit at every level.
+
+**It finds the slip, and deals more cases like it.**
+
+- *Proved:* no slip is found in a fit. If one slip's working gives a miss, and yours is that or up to two seconds short of it, then that slip is named, or an earlier one whose working comes as close. A miss that two slips would give exactly never goes unexplained. Whatever is blamed comes within two seconds of your answer.
+- *Proved:* made alone, a forgotten ident, trail or overrun costs just its airtime, an ignored crossfade its length, and an added one twice that. A line with a 100-second minute gives what a calculator would, and one with an uncarried minute has the right seconds and carries nothing.
+- *Proved:* each slip that's named gets two cases, which only unaided fits work off, and the next problem is ordered for the first case in line.
+- *Only tested:* how a slip runs on through the later lines, how two combine, and that the dealt problems keep the slips apart. Those tests take their wrong answers from a presenter who shares no code with the working. That a problem sets the trap that was ordered, the words of each lesson, and the closing graphic are only tested too.
+
+**The running clock is fair.**
+
+- *Proved:* no move takes the clock back, and it stands still after a hint. Time runs out just when the guest finishes, with no overrun still to come. Then the whole gap is dead air, and no slip is blamed.
+- *Proved:* going live gives you 75 seconds at level three and 45 at level four. At level five, the second overrun comes after nine seconds, however far the clock jumps, and leaves you at least 35. Whether that's enough for a real presenter hasn't been tried.
+- *Only tested:* that the clock moves one second for each real one, with two tabs open too, and that it pauses while the page is closed.
 
 ## The code
 
