@@ -187,6 +187,18 @@ pub fn Round.make(edit self, move: Move) -> Mark? {
     @problem == old @replans[0] and @is_open() and @seconds_left() is some(left) and left >= 35
   }
 
+  // Overruns come one at a time, each later one five seconds before the guest would have finished.
+  // Apart from going live, only a tick can bring one, or move the clock.
+  claim if old @is_on_standby() and old @filler is none and move is :go_live {
+    @replans == (old @replans)[1..]
+  } else if move is :tick(_) and @problem != old @problem {
+    @replans == (old @replans)[1..] and @clock() == old @problem.slot_starts_at() - 5
+  } else {
+    @problem == old @problem
+      and @replans == old @replans
+      and (move is :tick(_) or @clock() == old @clock())
+  }
+
   // Her three seconds to notice a change count from when it's announced.
   claim if @problem != old @problem {
     @on_air is some(air) and air.old_plan == old @problem and air.replanned_at == air.clock
