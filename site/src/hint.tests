@@ -1,7 +1,9 @@
 // However she comes back to a problem whose hint she has read, solving it doesn't raise her level.
 import test_tabs { BrowserTab, css, open_blank_tab, open_tab }
-import ./presenter { answer, open_problem }
-import ./rules/samples { when_to_start }
+import ./journey { hear_the_guest_out, move_on, present }
+import ./presenter { answer, open_drill, open_problem }
+import ./rules/drill { Drill }
+import ./rules/samples { overrunning_guest, when_to_start }
 
 with test_tabs
 
@@ -37,4 +39,50 @@ test "if the storage fills up, a reload can't give her both a hint and a promoti
   tab.reload()
   answer(tab, "56:17")
   expect tab.count(css(".climbed")) == if has_read_hint { 2 } else { 3 }
+}
+
+type Start = first_visit | open_problem | on_standby
+type Detour = stay | reload | new_tab | start_over
+
+// She may ask for a hint, then takes a detour, and may then solve whatever is in front of her.
+type Turn { is_storage_full: Bool, asks: Bool, is_freed: Bool, detour: Detour, solves: Bool }
+
+test "a fit climbs just when she has never seen its hint" (start: Start, turns: [Turn; 3]) {
+  set_time_limit(120s)
+  var hinted = List<List<Text>>()
+  var tab = match start {
+    :first_visit => open_tab("/")
+    :open_problem => open_problem(when_to_start(), rung: 2)
+    :on_standby => open_drill(Drill(overrunning_guest(1), rung: 7))
+  }
+
+  for turn in turns {
+    tab.set_storage_full(turn.is_storage_full)
+    if turn.asks {
+      hear_the_guest_out(tab)
+      if tab.is_visible("Show a hint") { tab.click("Show a hint") }
+      if tab.count(css(".hint")) == 1 {
+        hinted.push(running_order(tab))
+      } else {
+        expect turn.is_storage_full
+      }
+    }
+
+    if turn.is_freed { tab.set_storage_full(false) }
+    match turn.detour {
+      :stay => {}
+      :reload => tab.reload()
+      :new_tab => tab = open_tab("/")
+      :start_over => {
+        tab.click("Start over")
+        tab.click("Forget it all")
+      }
+    }
+
+    if not turn.solves { continue }
+    earned = tab.count(css(".climbed")) + (if hinted.has(running_order(tab)) { 0 } else { 1 })
+    present(tab)
+    expect tab.count(css(".climbed")) == earned
+    move_on(tab)
+  }
 }

@@ -24,14 +24,14 @@ fn crossfades(tab: BrowserTab) -> Int {
   tab.texts(css(".name small")).sum(text => first_time(text.strip_prefix("Crossfade:") else "0:00"))
 }
 
-fn hear_the_guest_out(tab: BrowserTab) {
+pub fn hear_the_guest_out(tab: BrowserTab) {
   if not tab.is_visible("Go live") { return }
   tab.click("Go live")
   wait(15s)
 }
 
 // Answers the problem on the page. If she adds the crossfades, she's out by twice their length.
-fn present(tab: BrowserTab, adds_crossfades: Bool = false) {
+pub fn present(tab: BrowserTab, adds_crossfades: Bool = false) {
   hear_the_guest_out(tab)
   listed = total(tab, ".item:not(.slot) .length")
   to_play = if adds_crossfades { listed + crossfades(tab) } else { listed - crossfades(tab) }
@@ -49,7 +49,7 @@ fn give(tab: BrowserTab, time: Int) {
   pick(tab, tab.texts(css(".crate b"))[position])
 }
 
-fn move_on(tab: BrowserTab) {
+pub fn move_on(tab: BrowserTab) {
   if tab.is_visible("Next problem") { return tab.click("Next problem") }
   tab.click("See your habits")
   tab.click("Start the next shift")
