@@ -48,7 +48,8 @@ A proof covers every call that returns. No proof says what a view draws, or whic
 - *Proved:* asking for a hint is recorded, and nothing forgets it before the problem is marked. Your rung moves only as an open problem is marked with no hint, and rises only for a fit. A marked problem can't be answered again.
 - *Checked by the compiler:* every handler saves through the one-line function `studio.apply`, which hands the change to those rules, or through `studio.start_over`. It's proved that you're asked before starting over.
 - *Only tested:* those two functions themselves, that the hint shows only once it's recorded, and that a reload or a second tab remembers it, even one that was asleep.
-- *Not kept:* if the browser refuses to save, the page says so, and the hint counts only in that tab until it's reloaded.
+- *Only tested:* that no problem comes back without its hint. Starting over deals a new one. If the browser stops saving, the page says so, and gives no hint for the one problem that a reload would bring back.
+- *Not kept:* a hint is forgotten if the browser loses a save that it had accepted, as it may if it's killed, or if two tabs save in the same instant. While it refuses to save, a reload also gives a second try at that one problem.
 
 **What it tells you is right is accepted.**
 

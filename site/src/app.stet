@@ -8,7 +8,7 @@ claim before studio.start_over() { dialog.confirm returned true }
 
 // No handler can go around the drill's own rules. Short of starting over, it can only ask for a
 // Change, so it can't choose a rung, put back an earlier drill or write to the storage itself.
-claim never uses Storage.set except [studio.apply, studio.start_over]
+claim never uses Storage.set except [studio.apply, studio.start_over, studio.can_save]
 claim never uses drill.Drill.new except [drill.opening]
 
 action ask_to_start_over() {

@@ -1,17 +1,24 @@
 import test_tabs { css, open_tab }
-import ./presenter { open_problem }
+import ./presenter { open_drill, open_problem }
 import ./rules/problem { Problem }
 import ./rules/samples { ident, song, when_to_start }
 
 with test_tabs
 
 test "the first problem shows its running order, and keeps its answer back" {
-  tab = open_tab("/")
+  tab = open_drill(drill.opening(5))
   expect tab.texts(css(".headline")) == ["When must the final track start?"]
   expect tab.texts(css(".name b"))
     == ["You, on the mic", "A Waltz for the Night Shift", "Station ident"]
   expect tab.texts(css(".length")) == ["?", "3:32", "0:13"]
   expect tab.count(css(".starts")) == 1 and not tab.screen().contains("56:15")
+}
+
+test "a newcomer is asked when to start one song, with just an ident after it" {
+  tab = open_tab("/")
+  expect tab.texts(css(".headline")) == ["When must the final track start?"]
+  expect tab.texts(css(".name b")) is ["You, on the mic", _, "Station ident"]
+  expect not tab.has_text(css(".chart"), "Crossfade")
 }
 
 test "the question names the track that she has to start" {

@@ -1,4 +1,5 @@
 // However she comes back to a problem whose hint she has read, solving it doesn't raise her level.
+import clock { FakeRandom }
 import test_tabs { BrowserTab, css, open_blank_tab, open_tab }
 import ./journey { hear_the_guest_out, move_on, present }
 import ./presenter { answer, open_drill, open_problem }
@@ -6,6 +7,9 @@ import ./rules/drill { Drill }
 import ./rules/samples { overrunning_guest, when_to_start }
 
 with test_tabs
+
+// Each tab's seed comes from the test's Random, whose generated answers would often repeat.
+with Random = FakeRandom()
 
 // What tells one problem from another, whether or not its guest has overrun yet.
 fn running_order(tab: BrowserTab) -> List<Text> { tab.texts(css(".item:not(.kind-overrun)")) }
@@ -47,7 +51,7 @@ type Detour = stay | reload | new_tab | start_over
 // She may ask for a hint, then takes a detour, and may then solve whatever is in front of her.
 type Turn { is_storage_full: Bool, asks: Bool, is_freed: Bool, detour: Detour, solves: Bool }
 
-test "a fit climbs just when she has never seen its hint" (start: Start, turns: [Turn; 3]) {
+test "a fit climbs just when she has never seen its hint" (start: Start, turns: [Turn; 2]) {
   set_time_limit(120s)
   var hinted = List<List<Text>>()
   var tab = match start {

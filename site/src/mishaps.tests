@@ -1,5 +1,6 @@
 // Slips of the hand and failures of the browser, none of which should cost her a problem.
 import test_tabs { css, open_tab, wait }
+import ./journey { present }
 import ./presenter { answer, headline, open_drill, open_problem }
 import ./rules/dealer { Order }
 import ./rules/drill { Drill }
@@ -52,7 +53,13 @@ test "the drill goes on if the browser can't save it" {
   tab = open_problem(when_to_start())
   tab.set_storage_full(true)
   tab.click("Show a hint")
+  expect tab.has_text(css(".desk [role=alert]"), "so this problem has none. The next one will.")
   answer(tab, "56:17")
+  expect tab.is_visible("2 more like that to reach Weekends.")
+
+  tab.click("Next problem")
+  tab.click("Show a hint")
+  present(tab)
   expect tab.is_visible("That fits. You had a hint, so your level stays where it is.")
 }
 

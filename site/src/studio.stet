@@ -1,11 +1,20 @@
 // The page's state. The whole drill is saved, down to the open problem and whether she has seen
 // its hint, so neither a reload nor a second tab gives her a fresh try.
+import json
 import storage
 import ./playback
 import ./rules/drill { Change, Drill, opening }
+import ./rules/problem { Problem }
 import ./rules/round { Move }
 
-live saved = storage.slot("drill", opening(), on.outside_change: playback.stop())
+const storage_key = "drill"
+
+// Even the first problem is dealt at random, or it would come back after she had read its hint.
+var opening_seed = new_seed()
+
+fn new_seed() -> Int { Random.below(1_000_000_000) }
+
+live saved = storage.slot(storage_key, opening(@opening_seed), on.outside_change: playback.stop())
 
 pub live now = @saved.value
 
@@ -38,8 +47,26 @@ task run_clock {
 // Every change to the saved drill comes through here, as the claims in app.stet say.
 fn apply(change: Change) { @saved.change(it => it.apply(change)) }
 
+// The only way to learn whether the browser will save the drill is to try it with a copy.
+fn can_save() -> Bool {
+  claim before Storage.set(_, key, _) { key != storage_key }
+
+  is_saved = Storage.set(:local, "trial", json.encode(@now))
+  _ = Storage.set(:local, "trial", none)
+  is_saved
+}
+
+// A browser that has stopped saving may still hold this problem, and would serve it again unhinted.
+fn would_forget_hint(problem: Problem) -> Bool {
+  if can_save() { return false }
+
+  text = Storage.get(:local, storage_key) else return false
+  json.try_decode<Drill>(text) is some(stored) and stored.round.could_credit(problem)
+}
+
 pub fn make(move: Move) {
   shown = copy @now
+  if move is :ask_for_hint and would_forget_hint(shown.round.problem) { return }
   apply(:make(move, shown.round.problem))
 
   is_just_marked = shown.round.filler is none and @now.round.filler is not none
@@ -54,11 +81,11 @@ pub fn replay() {
   playback.play(@now.round.problem.opens_at(), resting_time(@now))
 }
 
-pub fn deal_next() { apply(:deal_next(Random.below(1_000_000_000))) }
+pub fn deal_next() { apply(:deal_next(new_seed())) }
 
 pub fn end_shift() { apply(:end_shift) }
 
 pub fn start_over() {
   playback.stop()
-  @saved.set(opening())
+  @saved.set(opening(new_seed()))
 }

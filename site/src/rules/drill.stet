@@ -11,9 +11,6 @@ pub const shift_size = 10
 // Her habits are judged on this shift, and on this many problems before it.
 const memory = 20
 
-// Everyone begins with the same gentle problem.
-const opening_seed = 5
-
 pub type Drill {
   pub readonly round: Round,
   pub readonly rung: Rung = 0,
@@ -52,10 +49,11 @@ pub Drill is Json
 
 pub fn Drill.new(take round: Round, rung: Rung = 0) -> Drill { Drill { round, rung } }
 
-pub fn opening() -> Drill {
+// Everyone begins with the same gentle kind of problem.
+pub fn opening(seed: Int) -> Drill {
   claim result.rung == 0
 
-  Drill(deal_round(Order { level: :overnights, question: :start, focus: :ident }, opening_seed))
+  Drill(deal_round(Order { level: :overnights, question: :start, focus: :ident }, seed))
 }
 
 fn deal_round(order: Order, seed: Int) -> Round {

@@ -13,7 +13,7 @@ fn after_forgetting_the_ident(rung: Rung = 0) -> Drill {
 }
 
 test "three unaided fits raise her a level, and ask each kind of question" {
-  var drill = opening()
+  var drill = opening(5)
   for question in Question.all {
     expect drill.level() == :overnights and drill.round.problem.question == question
     drill.solve()
@@ -78,7 +78,7 @@ test "a stale plan brings two more guests who overrun" {
 }
 
 test "a shift has ten problems, and twenty more are remembered" {
-  var drill = opening()
+  var drill = opening(5)
   for _ in 0..33 {
     drill.make(:go_live)
     drill.solve()
@@ -88,7 +88,7 @@ test "a shift has ten problems, and twenty more are remembered" {
 }
 
 test "a shift can end early, but not in the middle of a problem" {
-  var drill = opening()
+  var drill = opening(5)
   drill.end_shift()
   expect not drill.is_shift_over
   drill.make(:answer(drill.round.problem.solution()))

@@ -95,6 +95,11 @@ pub fn Round.has_more_to_come(self) -> Bool { @is_clock_running() and not @repla
 
 pub fn Round.is_open(self) -> Bool { @filler is none and not @is_on_standby() }
 
+// Whether solving this problem could still count, now or after an overrun.
+pub fn Round.could_credit(self, problem: Problem) -> Bool {
+  @filler is none and not @is_hinted and (@problem == problem or @replans.has(problem))
+}
+
 // A hint stops the clock, so that nobody has to work at a speed that they can't.
 pub fn Round.is_clock_running(self) -> Bool {
   @on_air is not none and @filler is none and not @is_hinted

@@ -71,6 +71,7 @@ view Headline(round: Round) {
 
 view Asking(round: Round) {
   var was_overtaken = false
+  var was_hint_refused = false
 
   fn give(answer: Answer) {
     @was_overtaken = round.is_overtaken(answer)
@@ -79,6 +80,7 @@ view Asking(round: Round) {
 
   fn ask_for_hint() {
     studio.make(:ask_for_hint)
+    @was_hint_refused = not studio.now.round.is_hinted
     Window.focus("answer")
   }
 
@@ -99,6 +101,11 @@ view Asking(round: Round) {
         "After a hint, this problem won't count toward your level."
       </small>
     </p>
+    if @was_hint_refused {
+      <p class="actions" role="alert">
+        "This browser can't save that you've had a hint, so this problem has none. The next one will."
+      </p>
+    }
   }
 }
 
