@@ -44,3 +44,12 @@ test "the jargon is explained until she has met it all" {
   expect open_problem(when_to_start(), rung: 5).is_visible("New to the studio?")
   expect not open_problem(when_to_start(), rung: 6).is_visible("New to the studio?")
 }
+
+test "starting over on the first problem leaves nothing of it behind" {
+  tab = open_problem(when_to_start())
+  tab.type("Start at", "3:43")
+  tab.click("Play it out")
+  tab.click("Start over")
+  tab.click("Forget it all")
+  expect tab.value("Start at") == "" and tab.count(css(".desk [role=alert]")) == 0
+}
