@@ -1,7 +1,8 @@
 import test_tabs { css, open_tab }
-import ./presenter { open_drill, open_problem }
+import ./presenter { answer, open_drill, open_problem }
+import ./rules/drill { Drill }
 import ./rules/problem { Problem }
-import ./rules/samples { ident, song, when_to_start }
+import ./rules/samples { ident, overrunning_guest, song, when_to_start }
 
 with test_tabs
 
@@ -52,4 +53,24 @@ test "starting over on the first problem leaves nothing of it behind" {
   tab.click("Start over")
   tab.click("Forget it all")
   expect tab.value("Start at") == "" and tab.count(css(".desk [role=alert]")) == 0
+}
+
+test "however a new problem arrives, the page looks as it would if she had just opened it" {
+  tab = open_drill(Drill(overrunning_guest(1)))
+  tab.click("Go live")
+
+  // The first can't be read, and the second is overtaken.
+  answer(tab, each("soon", "2:43"))
+  expect tab.count(css(".time-form [role=alert], .actions[role=alert]")) == 1
+
+  acting = if each(false, true) { open_tab("/") } else { tab }
+  ways: List<List<Text>> = [
+    ["Start over", "Forget it all"],
+    ["Next problem"],
+    ["End the shift", "Start the next shift"],
+  ]
+  presses = ways[each(0..3)]
+  if presses[0] != "Start over" { answer(acting, "2:18") }
+  for label in presses { acting.click(label) }
+  expect tab.screen() == open_tab("/").screen()
 }
