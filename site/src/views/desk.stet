@@ -19,9 +19,12 @@ pub view Desk() {
   live round = studio.now.round
   live number = studio.now.problem_number()
 
+  // This tells one problem from the next. An overrun leaves it alone, and starting over doesn't.
+  live identity = (@number, @round.problem.after)
+
   // On a small screen, the button that brings a new problem is far below its question.
   task show_question {
-    restart on @number
+    restart on @identity
 
     await next_draw()
     Window.scroll_into_view("question")
@@ -46,7 +49,7 @@ pub view Desk() {
       } else if @round.is_on_standby() {
         <Standby on.go_live={studio.make(:go_live)}/>
       } else {
-        <Asking key={@number} round={@round}/>
+        <Asking key={@identity} round={@round}/>
         if not studio.now.level().reaches(:afternoons) { <Glossary/> }
       }
     </article>
