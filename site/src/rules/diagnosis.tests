@@ -1,5 +1,5 @@
 import ./problem { Answer, Item }
-import ./samples { how_long_to_talk, song, when_to_start, which_song }
+import ./samples { how_long_to_talk, ident, overrunning_guest, song, when_to_start, which_song }
 import ./timing { read_length }
 
 fn blamed(problem: Problem, answer: Answer) -> List<Slip> {
@@ -56,4 +56,27 @@ test "a fit, or a guess, is blamed on nothing" {
 test "a problem has only the traps that its items set" {
   expect traps(when_to_start()) == [:hundred, :carry, :ident, :fade_added, :fade_ignored]
   expect traps(how_long_to_talk()).has(:overrun)
+}
+
+test "a slip at just one of two crossfades is found" {
+  // 3:35 + 2:45 − 0:06 + 0:12 − 0:03 is 6:23, so the tracks start at 53:37.
+  after = [
+    song("First", 215),
+    Item { ..song("Second", 165), crossfade: 6 },
+    ident(12, crossfade: 3),
+  ]
+  problem = Problem { question: :start, gap: 100, after }
+  expect blamed(problem, typed("53:34")) == [:fade_ignored]
+  expect blamed(problem, typed("53:25")) == [:fade_added]
+}
+
+test "a plan that counts the second overrun but not the first is found" {
+  // The plan on standby left 2:43, and the second overrun takes 0:33.
+  expect blamed(overrunning_guest(2).replans[1], typed("2:10")) == [:overrun]
+}
+
+test "a minute that's carried when she adds, but not when she subtracts, is found" {
+  // 2:55 + 2:50 is 5:45. She takes that from 60:00 to get 55:15, and 52:58 from that to get 3:17.
+  problem = Problem { question: :talk, gap: 77, after: [song("First", 175), song("Second", 170)] }
+  expect blamed(problem, typed("3:17")) == [:carry]
 }
