@@ -1,4 +1,4 @@
-import ./pencil { ways_to_make }
+import ./pencil { usual_ways_to_make, ways_to_make }
 import ./working { Theory }
 
 // Calls `check` with every plan of a few deals for each level, question and focus, and with
@@ -56,9 +56,10 @@ test "no slip is mistaken for another" {
   })
 }
 
-// Each miss that one slip can cause, with the slips in README.md's order.
+// Each miss that one slip usually causes, with the slips in README.md's order.
 fn single_slips(problem: Problem) -> List<(Slip, Int)> {
-  misses = Slip.all.flat_map(slip => ways_to_make([slip]).map(way => (slip, way.lateness(problem))))
+  misses =
+    Slip.all.flat_map(slip => usual_ways_to_make([slip]).map(way => (slip, way.lateness(problem))))
   misses.filter(((_, lateness)) => lateness != 0)
 }
 
@@ -80,6 +81,24 @@ test "a slip that's made with a pencil is named, even if she leaves a breath" {
   })
 
   expect named.size == 7
+}
+
+test "a slip is named at whichever of its chances she makes it" {
+  set_time_limit(120s)
+  for_every_order((_, problem, _) => {
+    misses =
+      Slip.all.flat_map(slip => ways_to_make([slip]).map(way => (slip, way.lateness(problem))))
+    for (_, lateness) in Set.of(misses) {
+      if lateness == 0 { continue }
+      for breath in 0..=2 {
+        // Nobody could tell apart two slips that give the same answer, so either will do.
+        given = lateness - breath
+        culprits = misses.filter(miss => 0 <= miss.1 - given <= 2).map(miss => miss.0)
+        blamed = diagnosis.diagnose(problem, given)?.slips else []
+        expect blamed.size == 1 and culprits.has(blamed[0])
+      }
+    }
+  })
 }
 
 test "two slips that are made with a pencil are blamed on slips that give that answer" {

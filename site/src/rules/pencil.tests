@@ -3,21 +3,46 @@
 import ./problem { Item, Problem }
 import ./working { Slip }
 
-// A slip between the columns is made on the lines of her working that `lines` has, counting from
-// one. A stale plan leaves out her last `overruns_missed` overruns.
-pub data Pencil { slips: List<Slip>, lines: List<Int>, overruns_missed: Int }
+// She needn't slip at every chance. The last three fields say where she does, counting from one:
+// on which lines of her working, at which crossfades, and at which overruns.
+pub data Pencil {
+  slips: List<Slip>,
+  lines: List<Int> = [],
+  crossfades: List<Int> = [],
+  overruns: List<Int> = [],
+}
 
 // Every way to make these slips together.
 pub fn ways_to_make(slips: [Slip]) -> List<Pencil> {
-  var places: List<List<Int>> = [[1, 2, 3, 4]]
-  if slips.has(:hundred) or slips.has(:carry) { places.extend([[1], [2], [3], [4]]) }
-  counts: List<Int> = if slips.has(:overrun) { [1, 2] } else { [0] }
-  places.flat_map(lines => counts.map(overruns_missed => Pencil { slips, lines, overruns_missed }))
+  var ways = List<Pencil>()
+  for lines in choices(4, slips.has(:hundred) or slips.has(:carry)) {
+    for crossfades in choices(2, slips.has(:fade_added) or slips.has(:fade_ignored)) {
+      for overruns in choices(2, slips.has(:overrun)) {
+        ways.push(Pencil { slips, lines, crossfades, overruns })
+      }
+    }
+  }
+
+  ways
+}
+
+// Every choice of one or more chances, or just the empty one if she makes no such slip.
+fn choices(chances: Int, is_made: Bool) -> List<List<Int>> {
+  var all: List<List<Int>> = [[]]
+  if not is_made { return all }
+  for chance in 1..=chances { all += all.map(choice => choice + [chance]) }
+
+  all[1..]
+}
+
+// Those where she slips on one line or on all, at every crossfade, and at the latest overrun.
+pub fn usual_ways_to_make(slips: [Slip]) -> List<Pencil> {
+  ways_to_make(slips).filter(way => way.lines.size is not (2 | 3) and way.crossfades.size != 1 and way.overruns != [1])
 }
 
 // How many seconds late the show ends if she acts on her sums.
 pub fn Pencil.lateness(self, problem: Problem) -> Int {
-  careful = Pencil { slips: [], lines: [], overruns_missed: 0 }
+  careful = Pencil { slips: [] }
   in_seconds(@answer(problem)) - in_seconds(careful.answer(problem))
 }
 
@@ -25,21 +50,22 @@ fn Pencil.answer(self, problem: Problem) -> Int {
   start = @add(2, [6000, -@add(1, @jot_down(problem.after))])
   if problem.question == :start { return start }
 
-  missed = min(@overruns_missed, problem.before.count(item => item.kind == :overrun))
-  heard = problem.before[..problem.before.size - missed]
-  @add(4, [start, -@add(3, [in_digits(problem.opens_at())] + @jot_down(heard))])
+  @add(4, [start, -@add(3, [in_digits(problem.opens_at())] + @jot_down(problem.before))])
 }
 
 fn Pencil.jot_down(self, items: [Item]) -> List<Int> {
-  var figures = List<Int>()
+  var figures = List<Int>(), crossfade = 0, overrun = 0
   for item in items {
+    if item.crossfade > 0 { crossfade += 1 }
+    if item.kind == :overrun { overrun += 1 }
+    if item.kind == :overrun and @overruns.has(overrun) { continue }
     if item.kind == :ident and @slips.has(:ident) { continue }
     if item.kind == :trail and @slips.has(:trail) { continue }
     figures.push(in_digits(item.length))
-    if @slips.has(:fade_added) {
-      figures.push(in_digits(item.crossfade))
-    } else if not @slips.has(:fade_ignored) {
+    if not @crossfades.has(crossfade) {
       figures.push(-in_digits(item.crossfade))
+    } else if @slips.has(:fade_added) {
+      figures.push(in_digits(item.crossfade))
     }
   }
 
