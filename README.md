@@ -17,7 +17,7 @@ The brief leaves these open, and this is how the page settles them.
 
 - **A fit** ends on the hour, or up to two seconds before it. One second over is a chop.
 - **Levels.** There are five, each with three rungs. An unaided fit climbs a rung. A miss costs one, but never a level. After a hint, the answer counts neither way.
-- **Slips.** It knows seven: a 100-second minute, an uncarried minute, a forgotten ident or trail, a crossfade that's added or ignored, and an overrun that isn't counted. It also finds two made together. Each comes back until you've solved two like it unaided. It only sees your answer, so it can be wrong about the cause. Where two slips give the same answer, it names the earlier in that list.
+- **Slips.** It knows seven: a 100-second minute, an uncarried minute, a forgotten ident or trail, a crossfade that's added or ignored, and an overrun that isn't counted. It also finds two made together, and one that's made on only some lines, or at only one of two crossfades or overruns. Each comes back until you've solved two like it unaided. It only sees your answer, so it can be wrong about the cause. Where two slips give the same answer, it prefers one that's made in a usual way: on one line or all, at every crossfade, or missing the latest overrun. Then it names the earlier in that list. So adding just one of two crossfades is often taken for ignoring both.
 - **Guests** overrun from level three. Plan on standby for as long as you like, then go live, and you have 75 seconds, or 45 at level four. At level five, a second overrun follows after nine seconds. An answer that it overtakes by under three seconds isn't marked. If time runs out, the gap becomes dead air. A hint stops the clock, and closing the page pauses it.
 - **A shift** is ten problems, or fewer if you end it. It closes with a graphic of how your shows ended, and of your habits over that shift and the twenty problems before it.
 
@@ -58,10 +58,10 @@ A proof covers every call that returns. No proof says what a view draws, or whic
 
 **It finds the slip, and deals more cases like it.**
 
-- *Proved:* no slip is found in a fit. If one slip's working gives a miss, and yours is that or up to two seconds short of it, then that slip is named, or an earlier one whose working comes as close. A miss that two slips would give exactly never goes unexplained. Whatever is blamed comes within two seconds of your answer.
+- *Proved:* no slip is found in a fit. If one slip's working gives a miss, and yours is that or up to two seconds short of it, then that slip is named, or a preferred one whose working is also within two seconds. A miss that two slips would give exactly never goes unexplained. Whatever is blamed comes within two seconds of your answer.
 - *Proved:* made alone, a forgotten ident, trail or overrun costs just its airtime, an ignored crossfade its length, and an added one twice that. A line with a 100-second minute gives what a calculator would, and one with an uncarried minute has the right seconds and carries nothing.
 - *Proved:* each slip that's named gets two cases, which only unaided fits work off, and the next problem is ordered for the first case in line.
-- *Only tested:* how a slip runs on through the later lines, how two combine, and that the dealt problems keep the slips apart. Those tests take their wrong answers from a presenter who shares no code with the working. That a problem sets the trap that was ordered, the words of each lesson, and the closing graphic are only tested too.
+- *Only tested:* how a slip runs on through the later lines, how two combine, and that the dealt problems keep the usual ways of slipping apart. Those tests take their wrong answers from a presenter who shares no code with the working. That a problem sets the trap that was ordered, the words of each lesson, and the closing graphic are only tested too.
 
 **The running clock is fair.**
 

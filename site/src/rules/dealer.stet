@@ -75,7 +75,7 @@ spec fn is_interview(items: [Item], overruns: Int) -> Bool {
 }
 
 fn minutes_crossed(problem: Problem) -> Int {
-  diagnosis.theories([:carry]).count(theory => working.lateness(problem, theory) != 0)
+  diagnosis.usual_theories(:carry).count(theory => working.lateness(problem, theory) != 0)
 }
 
 // A question about songs is drafted as one about talk, and gets its crate afterward.

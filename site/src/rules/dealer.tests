@@ -43,7 +43,7 @@ test "a practice problem sets the trap, and its crate has the bait" {
 test "no slip is mistaken for another" {
   for_every_order((_, problem, _) => {
     for slip in Slip.all {
-      for theory in diagnosis.theories([slip]) {
+      for theory in diagnosis.usual_theories(slip) {
         lateness = working.lateness(problem, theory)
         if lateness == 0 { continue }
 

@@ -1,30 +1,63 @@
 // Works out which slip would produce an answer, by doing the sums with each slip in turn.
 import ./problem { Problem, breath, judge }
-import ./working { Slip, Step, Theory }
+import ./working { Crossfades, Lines, Overruns, Slip, Theory }
 
-// Only a slip between the columns is made in one step, and only a stale plan misses overruns.
+// A theory says where a slip was made only if it has that slip.
 spec fn makes_sense(theory: Theory) -> Bool {
-  (theory.only_in is none or theory.slips.has(:hundred) or theory.slips.has(:carry))
-    and (not theory.misses_every_overrun or theory.slips.has(:overrun))
+  slips = theory.slips
+  (theory.lines == :every_line or slips.has(:hundred) or slips.has(:carry))
+    and (theory.crossfades == :both or slips.has(:fade_added) or slips.has(:fade_ignored))
+    and (theory.overruns == :latest or slips.has(:overrun))
 }
 
-// The ways to make these slips together, likeliest first.
+// People tend to slip on one line or on all, to treat crossfades alike, and to miss the latest
+// news.
+pub fn is_usual(theory: Theory) -> Bool {
+  theory.lines is :first | :second | :third | :fourth | :every_line
+    and theory.crossfades == :both
+    and theory.overruns != :earlier
+}
+
+// The ways to make these slips together.
 pub fn theories(slips: [Slip]) -> List<Theory> {
   claim every theory in result { theory.slips == slips and makes_sense(theory) }
   claim every theory: Theory {
     if theory.slips == slips and makes_sense(theory) { result.has(theory) }
   }
 
-  places: List<Step?> = if slips.has(:hundred) or slips.has(:carry) {
-    [:count_back, :gap, :still_to_play, :slot_start, none]
-  } else {
-    [none]
+  is_in_columns = slips.has(:hundred) or slips.has(:carry)
+  is_at_crossfade = slips.has(:fade_added) or slips.has(:fade_ignored)
+  combinations(
+    slips,
+    if is_in_columns { Lines.all } else { [:every_line] },
+    if is_at_crossfade { Crossfades.all } else { [:both] },
+    if slips.has(:overrun) { Overruns.all } else { [:latest] },
+  )
+}
+
+fn combinations(
+  slips: [Slip],
+  places: [Lines],
+  joins: [Crossfades],
+  missed: [Overruns],
+) -> List<Theory> {
+  claim every way: Theory {
+    result.has(way)
+      == (way.slips == slips
+        and places.has(way.lines)
+        and joins.has(way.crossfades)
+        and missed.has(way.overruns))
   }
 
-  ways = places.map(only_in => Theory { slips, only_in })
-  if not slips.has(:overrun) { return ways }
-  ways + ways.map(way => Theory { ..way, misses_every_overrun: true })
+  missed.flat_map(overruns => joins.flat_map(crossfades => places.map(lines => Theory {
+    slips,
+    lines,
+    crossfades,
+    overruns,
+  })))
 }
+
+pub fn usual_theories(slip: Slip) -> List<Theory> { theories([slip]).filter(is_usual) }
 
 table can_go_together(first: Slip, second: Slip) -> Bool {
   :hundred    | :carry        => false
@@ -34,7 +67,7 @@ table can_go_together(first: Slip, second: Slip) -> Bool {
 
 // How late the show would end after this slip, or none if the problem gives no chance to make it.
 pub fn cost(problem: Problem, slip: Slip) -> Int? {
-  costs = theories([slip]).map(theory => working.lateness(problem, theory))
+  costs = usual_theories(slip).map(theory => working.lateness(problem, theory))
   costs.first_where(lateness => judge(lateness) is not :fits(_))
 }
 
@@ -58,7 +91,8 @@ spec fn is_pair(slips: [Slip]) -> Bool {
   }
 }
 
-// Explains why a show ended `lateness` seconds after the hour. One slip is preferred to two.
+// Explains why a show ended `lateness` seconds after the hour. One slip is preferred to two, and
+// then a usual way of slipping to a rare one.
 // Someone who made one slip may also have left a breath before the news, but two have to match
 // exactly, as there are enough pairs to explain almost anything loosely.
 pub fn diagnose(problem: Problem, lateness: Int) -> Theory? {
@@ -70,10 +104,16 @@ pub fn diagnose(problem: Problem, lateness: Int) -> Theory? {
     is_pair(theory.slips) and explains(theory, problem, lateness, 0)
   }
 
-  // If one slip explains a miss, then one is named: that one, or an earlier one that does too.
+  // If one slip explains a miss, then one is named: that one, or a likelier one that does too.
   claim every made: Theory {
     if is_miss and made.slips is [slip] and explains(made, problem, lateness, 2) {
-      result is some(theory) and theory.slips is [named] and Int(named) <= Int(slip)
+      result is some(theory)
+        and theory.slips is [named]
+        and if is_usual(theory) == is_usual(made) {
+          Int(named) <= Int(slip)
+        } else {
+          is_usual(theory)
+        }
     }
   }
 
@@ -84,31 +124,48 @@ pub fn diagnose(problem: Problem, lateness: Int) -> Theory? {
 
   if judge(lateness) is :fits(_) { return none }
 
-  for slip in Slip.all {
-    if find_way(problem, [slip], lateness, breath) is some(theory) { return theory }
+  for may_be_rare in [false, true] {
+    for slip in Slip.all {
+      if find_way(problem, [slip], lateness, breath, may_be_rare) is some(theory) { return theory }
+    }
   }
 
   // These aren't limited to the problem's traps, since one slip can set the trap for another.
-  for first in Slip.all {
-    for second in Slip.all {
-      if Int(first) >= Int(second) or not can_go_together(first, second) { continue }
-      if find_way(problem, [first, second], lateness, 0) is some(theory) { return theory }
+  for may_be_rare in [false, true] {
+    for first in Slip.all {
+      for second in Slip.all {
+        if Int(first) >= Int(second) or not can_go_together(first, second) { continue }
+        if find_way(problem, [first, second], lateness, 0, may_be_rare) is some(theory) {
+          return theory
+        }
+      }
     }
   }
 
   none
 }
 
-fn find_way(problem: Problem, slips: [Slip], lateness: Int, leeway: Int) -> Theory? {
+fn find_way(
+  problem: Problem,
+  slips: [Slip],
+  lateness: Int,
+  leeway: Int,
+  may_be_rare: Bool,
+) -> Theory? {
   claim if result is some(theory) {
-    theory.slips == slips and explains(theory, problem, lateness, leeway)
+    theory.slips == slips
+      and explains(theory, problem, lateness, leeway)
+      and (may_be_rare or is_usual(theory))
   } else {
     every made: Theory {
-      made.slips != slips or not explains(made, problem, lateness, leeway)
+      if made.slips == slips and (may_be_rare or is_usual(made)) {
+        not explains(made, problem, lateness, leeway)
+      }
     }
   }
 
   theories(slips).first_where(theory => {
+    if not may_be_rare and not is_usual(theory) { return false }
     reached = working.lateness(problem, theory)
     judge(reached) is not :fits(_) and reached - leeway <= lateness <= reached
   })

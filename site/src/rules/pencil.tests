@@ -37,7 +37,9 @@ fn choices(chances: Int, is_made: Bool) -> List<List<Int>> {
 
 // Those where she slips on one line or on all, at every crossfade, and at the latest overrun.
 pub fn usual_ways_to_make(slips: [Slip]) -> List<Pencil> {
-  ways_to_make(slips).filter(way => way.lines.size is not (2 | 3) and way.crossfades.size != 1 and way.overruns != [1])
+  ways_to_make(slips).filter(
+    way => way.lines.size is not (2 | 3) and way.crossfades.size != 1 and way.overruns != [1]
+  )
 }
 
 // How many seconds late the show ends if she acts on her sums.

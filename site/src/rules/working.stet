@@ -18,12 +18,61 @@ pub Slip is Json
 
 pub type Step = still_to_play | count_back | slot_start | gap
 
-// A guess at how someone worked. A slip between the columns is made in the one step that `only_in`
-// names, or else in every step. A stale plan misses the latest overrun, or else every one.
+// Every choice of lines from her working, with the likeliest places for a slip first.
+pub table Lines     | still_to_play: Bool | count_back: Bool | slot_start: Bool | gap: Bool {
+  second            | false               | true             | false            | false
+  fourth            | false               | false            | false            | true
+  first             | true                | false            | false            | false
+  third             | false               | false            | true             | false
+  every_line        | true                | true             | true             | true
+  second_and_fourth | false               | true             | false            | true
+  first_and_third   | true                | false            | true             | false
+  first_and_second  | true                | true             | false            | false
+  first_and_fourth  | true                | false            | false            | true
+  second_and_third  | false               | true             | true             | false
+  third_and_fourth  | false               | false            | true             | true
+  all_but_first     | false               | true             | true             | true
+  all_but_second    | true                | false            | true             | true
+  all_but_third     | true                | true             | false            | true
+  all_but_fourth    | true                | true             | true             | false
+}
+
+fn Lines.has(self, step: Step) -> Bool {
+  match step {
+    :still_to_play => @still_to_play
+    :count_back => @count_back
+    :slot_start => @slot_start
+    :gap => @gap
+  }
+}
+
+pub proof fn any_lines_can_be_blamed(slipped_in: [Step]) {
+  claim slipped_in.is_empty() or any lines: Lines {
+    every step: Step { lines.has(step) == slipped_in.has(step) }
+  }
+}
+
+// A dealt problem has at most two crossfades: one into a song, and one into the trail or the ident.
+pub type Crossfades = both | into_song | into_station_item
+
+fn Crossfades.has(self, into: Kind) -> Bool {
+  match self {
+    :both => true
+    :into_song => into == :song
+    :into_station_item => into != :song
+  }
+}
+
+pub type Overruns = latest | both | earlier
+
+// A guess at how someone worked: which slips she made, and at which of her chances. A slip between
+// the columns is made on `lines`, one with a crossfade at `crossfades`, and a stale plan misses
+// `overruns`.
 pub data Theory {
   slips: List<Slip> = [],
-  only_in: Step? = none,
-  misses_every_overrun: Bool = false,
+  lines: Lines = :every_line,
+  crossfades: Crossfades = :both,
+  overruns: Overruns = :latest,
 }
 
 // What's written in the two columns. After a slip there may be up to 99 seconds.
@@ -137,20 +186,29 @@ spec fn airtime_of(items: [Item], kind: Kind) -> Int {
   items.sum(item => if item.kind == kind { item.length - item.crossfade } else { 0 })
 }
 
-spec fn overlap(items: [Item]) -> Int { items.sum(item => item.crossfade) }
+spec fn overlap(items: [Item], crossfades: Crossfades) -> Int {
+  items.sum(item => if crossfades.has(item.kind) { item.crossfade } else { 0 })
+}
+
+spec fn latest_overrun(items: [Item]) -> Int {
+  if items.last() is some(item) and item.kind == :overrun {
+    item.length - item.crossfade
+  } else {
+    0
+  }
+}
 
 // How much of these items' airtime goes uncounted after one slip in reading the running order.
-spec fn uncounted(items: [Item], slip: Slip, misses_every_overrun: Bool) -> Int {
+spec fn uncounted(items: [Item], slip: Slip, theory: Theory) -> Int {
   match slip {
     :ident => airtime_of(items, :ident)
     :trail => airtime_of(items, :trail)
-    :fade_added => -2 * overlap(items)
-    :fade_ignored => -overlap(items)
-    :overrun if misses_every_overrun => airtime_of(items, :overrun)
-    :overrun => if items.last() is some(item) and item.kind == :overrun {
-      item.length - item.crossfade
-    } else {
-      0
+    :fade_added => -2 * overlap(items, theory.crossfades)
+    :fade_ignored => -overlap(items, theory.crossfades)
+    :overrun => match theory.overruns {
+      :latest => latest_overrun(items)
+      :both => airtime_of(items, :overrun)
+      :earlier => airtime_of(items, :overrun) - latest_overrun(items)
     }
     :hundred | :carry => 0
   }
@@ -160,8 +218,8 @@ spec fn uncounted(items: [Item], slip: Slip, misses_every_overrun: Bool) -> Int 
 pub proof fn misreading_costs_what_it_says(problem: Problem, theory: Theory, slip: Slip) {
   require theory.slips == [slip] and slip is not (:hundred | :carry)
 
-  spec before = uncounted(problem.before, slip, theory.misses_every_overrun)
-  spec after = uncounted(problem.after, slip, theory.misses_every_overrun)
+  spec before = uncounted(problem.before, slip, theory)
+  spec after = uncounted(problem.after, slip, theory)
 
   claim lateness(problem, theory) == if problem.question == :start { after } else { before + after }
 }
@@ -169,18 +227,17 @@ pub proof fn misreading_costs_what_it_says(problem: Problem, theory: Theory, sli
 fn terms_for(items: [Item], theory: Theory) -> List<Term> {
   claim if theory.slips.is_empty() { total(result) == airtime(items) }
   claim if theory.slips is [slip] {
-    total(result) == airtime(items) - uncounted(items, slip, theory.misses_every_overrun)
+    total(result) == airtime(items) - uncounted(items, slip, theory)
   }
 
   var terms = List<Term>()
   for position, item in items {
     invariant if theory.slips is [slip] {
-      is_yet_to_slip =
-        slip == :overrun and not theory.misses_every_overrun and position < items.size
-      lost = if is_yet_to_slip {
-        0
-      } else {
-        uncounted(items[..position], slip, theory.misses_every_overrun)
+      lost = match theory.overruns {
+        _ if slip != :overrun or position == items.size =>
+          uncounted(items[..position], slip, theory)
+        :latest => 0
+        :both | :earlier => airtime_of(items[..position], :overrun)
       }
 
       total(terms) == airtime(items[..position]) - lost
@@ -189,17 +246,21 @@ fn terms_for(items: [Item], theory: Theory) -> List<Term> {
     is_left_out = match item.kind {
       :ident => theory.slips.has(:ident)
       :trail => theory.slips.has(:trail)
-      :overrun =>
-        theory.slips.has(:overrun) and (theory.misses_every_overrun or position == items.size - 1)
+      :overrun => theory.slips.has(:overrun) and match theory.overruns {
+        :latest => position == items.size - 1
+        :both => true
+        :earlier => position < items.size - 1
+      }
       else => false
     }
 
     if is_left_out { continue }
 
     terms.push(plus(figure(item.length)))
-    if item.crossfade > 0 and not theory.slips.has(:fade_ignored) {
-      crossfade = figure(item.crossfade)
-      terms.push(if theory.slips.has(:fade_added) { plus(crossfade) } else { minus(crossfade) })
+    slips_here = theory.crossfades.has(item.kind)
+    if item.crossfade > 0 and not (slips_here and theory.slips.has(:fade_ignored)) {
+      is_added = slips_here and theory.slips.has(:fade_added)
+      terms.push(Term { figure: figure(item.crossfade), is_subtracted: not is_added })
     }
   }
 
@@ -207,7 +268,7 @@ fn terms_for(items: [Item], theory: Theory) -> List<Term> {
 }
 
 fn add_up(step: Step, take terms: List<Term>, theory: Theory) -> Sum {
-  spec is_here = theory.only_in is none or theory.only_in == step
+  spec is_here = theory.lines.has(step)
   spec written = result.result
 
   claim match (is_here and theory.slips.has(:hundred), is_here and theory.slips.has(:carry)) {
@@ -233,7 +294,7 @@ fn add_up(step: Step, take terms: List<Term>, theory: Theory) -> Sum {
     (true, true) => true
   }
 
-  slips_here = theory.only_in is none or theory.only_in == step
+  slips_here = theory.lines.has(step)
   minute = if slips_here and theory.slips.has(:hundred) { 100 } else { 60 }
 
   minutes = terms.sum(term => term.sign() * term.figure.minutes)

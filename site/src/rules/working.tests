@@ -1,7 +1,8 @@
 import ./samples { how_long_to_talk, when_to_start }
 
-fn lines(problem: Problem, slips: List<Slip>, only_in: Step? = none) -> List<Text> {
-  work(problem, Theory { slips, only_in }).map(sum => "{sum.written()} = {sum.result.written()}")
+fn lines(problem: Problem, slips: List<Slip>, only_in: Lines = :every_line) -> List<Text> {
+  work(problem, Theory { slips, lines: only_in })
+    .map(sum => "{sum.written()} = {sum.result.written()}")
 }
 
 test "the correct working reaches the answer" {
@@ -30,7 +31,7 @@ test "a hundred-second minute gives what a calculator would" {
 
 test "a minute can go uncarried in one step, or in all of them" {
   problem = how_long_to_talk()
-  expect lines(problem, [:carry], only_in: :still_to_play)[0] == "2:55 + 0:10 − 0:03 = 2:02"
-  expect lateness(problem, Theory { slips: [:carry], only_in: :still_to_play }) == 60
+  expect lines(problem, [:carry], only_in: :first)[0] == "2:55 + 0:10 − 0:03 = 2:02"
+  expect lateness(problem, Theory { slips: [:carry], lines: :first }) == 60
   expect lateness(problem, Theory { slips: [:carry] }) == 120
 }
