@@ -36,3 +36,14 @@ test "the playback stops if another tab moves on" {
   open_tab("/").click("Next problem")
   expect tab.is_visible("Talk for")
 }
+
+test "pressing Skip a moment too late doesn't skip the lesson" {
+  tab = open_problem(when_to_start())
+  tab.type("Start at", "56:57")
+  tab.press("enter")
+  wait(3900ms)
+  expect tab.is_focused("Skip to the news")
+  wait(300ms)
+  tab.press("enter")
+  expect tab.texts(css(".lesson h3")) == ["The 100-second minute"]
+}
