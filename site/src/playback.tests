@@ -1,6 +1,7 @@
 import test_tabs { css, open_tab, wait }
-import ./presenter { answer, headline, open_problem }
-import ./rules/samples { when_to_start }
+import ./presenter { answer, headline, open_drill, open_problem }
+import ./rules/drill { Drill }
+import ./rules/samples { overrunning_guest, when_to_start }
 
 with test_tabs
 
@@ -46,4 +47,35 @@ test "pressing Skip a moment too late doesn't skip the lesson" {
   wait(300ms)
   tab.press("enter")
   expect tab.texts(css(".lesson h3")) == ["The 100-second minute"]
+}
+
+type Ending = answered | timed_out | replayed
+
+test "however a verdict appears unasked, no press in its first half second takes it away" {
+  set_time_limit(120s)
+  tab = open_drill(Drill(overrunning_guest(1)))
+  tab.set_frame_rate(10)
+  if each(false, true) { tab.set_reduced_motion(true) }
+  tab.click("Go live")
+  match each(Ending.answered, Ending.timed_out, Ending.replayed) {
+    :answered => {
+      tab.type("Talk for", "2:25")
+      tab.press("enter")
+    }
+    :timed_out => wait(19s)
+    :replayed => {
+      answer(tab, "2:25")
+      tab.click("Replay")
+    }
+  }
+
+  while tab.count(css(".lesson")) == 0 { wait(200ms) }
+
+  wait(500ms)
+  way_on = each("Next problem", "End the shift")
+  tab.click(way_on)
+  expect tab.count(css(".lesson")) == 1
+  wait(500ms)
+  tab.click(way_on)
+  expect tab.count(css(".lesson")) == 0
 }
