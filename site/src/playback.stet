@@ -25,6 +25,17 @@ pub action play(from: Int, to: Int) {
   }
 
   @clock = none
+  settle()
+}
+
+// Just after a verdict appears unasked, a press was probably meant for the control that it
+// replaced.
+pub live is_settling = settle.running
+
+pub action settle() {
+  restart if running
+
+  await sleep(750ms)
 }
 
 pub fn stop() {

@@ -70,7 +70,10 @@ pub fn make(move: Move) {
   apply(:make(move, shown.round.problem))
 
   is_just_marked = shown.round.filler is none and @now.round.filler is not none
-  if is_just_marked and not Window.matches_media("(prefers-reduced-motion: reduce)") {
+  if not is_just_marked { return }
+  if Window.matches_media("(prefers-reduced-motion: reduce)") {
+    playback.settle()
+  } else {
     playback.play(resting_time(shown), resting_time(@now))
     @before_answer = shown
   }
@@ -81,9 +84,13 @@ pub fn replay() {
   playback.play(@now.round.problem.opens_at(), resting_time(@now))
 }
 
-pub fn deal_next() { apply(:deal_next(new_seed())) }
+fn move_on(change: Change) {
+  if not playback.is_settling { apply(change) }
+}
 
-pub fn end_shift() { apply(:end_shift) }
+pub fn deal_next() { move_on(:deal_next(new_seed())) }
+
+pub fn end_shift() { move_on(:end_shift) }
 
 pub fn start_over() {
   playback.stop()
