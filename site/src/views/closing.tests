@@ -1,6 +1,7 @@
 import json
 import test_tabs { BrowserTab, css }
-import ../presenter { answer, headline, open_problem }
+import ../presenter { answer, headline, open_drill, open_problem }
+import ../rules/round { Round }
 import ../rules/samples { when_to_start }
 
 with test_tabs
@@ -79,4 +80,19 @@ test "her habits carry over to the next shift's graphic, and its shows don't" {
   expect headline(tab) == "No pattern found in presenter's misses"
   expect tab.texts(css(".cause")) == ["Unexplained"]
   expect tab.texts(css(".habit small")) == ["Slipped 3 of 6", "Slipped 1 of 4", "Slipped 1 of 1"]
+}
+
+test "Next problem in a tab that slept through the shift doesn't skip the closing graphic" {
+  var drill = Drill(Round(when_to_start()))
+  drill.make(:answer(when_to_start().solution()))
+  tab = open_drill(drill)
+  for seed in 0..9 {
+    drill.deal_next(seed)
+    drill.make(:go_live)
+    drill.make(:answer(drill.round.problem.solution()))
+  }
+
+  tab.store(:local, "drill", json.encode(drill), is_heard: false)
+  tab.click("Next problem")
+  expect tab.is_visible("See your habits")
 }
