@@ -45,7 +45,10 @@ task run_clock {
 }
 
 // Every change to the saved drill comes through here, as the claims in app.stet say.
-fn apply(change: Change) { @saved.change(it => it.apply(change)) }
+fn apply(change: Change) {
+  shown = copy @now.round.problem
+  @saved.change(it => it.apply(change, shown))
+}
 
 // The only way to learn whether the browser will save the drill is to try it with a copy.
 fn can_save() -> Bool {
@@ -67,7 +70,7 @@ fn would_forget_hint(problem: Problem) -> Bool {
 pub fn make(move: Move) {
   shown = copy @now
   if move is :ask_for_hint and would_forget_hint(shown.round.problem) { return }
-  apply(:make(move, shown.round.problem))
+  apply(:make(move))
 
   is_just_marked = shown.round.filler is none and @now.round.filler is not none
   if not is_just_marked { return }

@@ -63,19 +63,20 @@ fn deal_round(order: Order, seed: Int) -> Round {
 
 pub fn Drill.level(self) -> Level { level_at(@rung) }
 
-// All that the page can ask of a drill. A move comes with the problem that was on her screen.
-pub type Change = make(move: Move, shown: Problem) | deal_next(seed: Int) | end_shift
+// All that the page can ask of a drill.
+pub type Change = make(Move) | deal_next(seed: Int) | end_shift
 
-pub fn Drill.apply(edit self, change: Change) {
+// `shown` is the problem that was on her screen.
+pub fn Drill.apply(edit self, change: Change, shown: Problem) {
   claim if old @round.filler is not none and change is not :deal_next(_) {
     identical(@round, old @round)
   }
 
   // Another tab may have moved on to a problem that hers hasn't shown yet.
-  claim if change is :make(_, shown) and shown != old @round.problem { identical(self, old self) }
+  claim if shown != old @round.problem { identical(self, old self) }
 
   // Otherwise her hint is recorded, and her answer is played.
-  claim if change is :make(move, shown) and shown == old @round.problem and (old @round).is_open() {
+  claim if change is :make(move) and shown == old @round.problem and (old @round).is_open() {
     match move {
       :ask_for_hint => @round.is_hinted
       :answer(given) => (old @round).is_overtaken(given) or @round.filler == shown.fill(given)
@@ -84,7 +85,7 @@ pub fn Drill.apply(edit self, change: Change) {
   }
 
   match change {
-    :make(move, shown) => if shown == @round.problem { @make(move) }
+    :make(move) => if shown == @round.problem { @make(move) }
     :deal_next(seed) => @deal_next(seed)
     :end_shift => @end_shift()
   }
