@@ -84,8 +84,9 @@ pub fn Drill.apply(edit self, change: Change, shown: Problem) {
     }
   }
 
+  if shown != @round.problem { return }
   match change {
-    :make(move) => if shown == @round.problem { @make(move) }
+    :make(move) => @make(move)
     :deal_next(seed) => @deal_next(seed)
     :end_shift => @end_shift()
   }
