@@ -46,7 +46,7 @@ A proof covers every call that returns. No proof says what a view draws, or whic
 
 **Problems solved after a hint never raise your level.**
 
-- *Proved:* asking for a hint is recorded, and nothing forgets it before the problem is marked. Your rung moves only as an open problem is marked with no hint, and rises only for a fit. A marked problem can't be answered again.
+- *Proved:* asking for a hint is recorded, and nothing forgets it before the problem is marked. Your rung moves only as an open problem is marked with no hint, and rises only for a fit. A miss then costs just one, unless you're on your level's first. A marked problem can't be answered again.
 - *Checked by the compiler:* every handler saves through the one-line function `studio.apply`, which hands the change to those rules, or through `studio.start_over`. It's proved that you're asked before starting over.
 - *Only tested:* those two functions themselves, that the hint shows only once it's recorded, and that a reload or a second tab remembers it, even one that was asleep.
 - *Only tested:* that no problem comes back without its hint. Starting over deals a new one. If the browser stops saving, the page says so, and gives no hint for the one problem that a reload would bring back.
@@ -61,8 +61,8 @@ A proof covers every call that returns. No proof says what a view draws, or whic
 
 - *Proved:* no slip is found in a fit. If one slip's working gives a miss, and yours is that or up to two seconds short of it, then that slip is named, or a preferred one whose working is also within two seconds. A miss that two slips would give exactly never goes unexplained. Whatever is blamed comes within two seconds of your answer.
 - *Proved:* made alone, a forgotten ident, trail or overrun costs just its airtime, an ignored crossfade its length, and an added one twice that. A line with a 100-second minute gives what a calculator would, and one with an uncarried minute has the right seconds and carries nothing.
-- *Proved:* each slip that's named gets two cases, which only unaided fits work off, and the next problem is ordered for the first case in line.
-- *Only tested:* how a slip runs on through the later lines, how two combine, and that the dealt problems keep the usual ways of slipping apart. Those tests take their wrong answers from a presenter who shares no code with the working. That a problem sets the trap that was ordered, the words of each lesson, and the closing graphic are only tested too.
+- *Proved:* each slip that's named gets two cases, which only unaided fits work off, even from one shift to the next, and the next problem counts as the first case in line. Every mark stays in its shift until that's over.
+- *Only tested:* how a slip runs on through the later lines, how two combine, and that the dealt problems keep the usual ways of slipping apart. Those tests take their wrong answers from a presenter who shares no code with the working. That such a problem sets that slip's trap, the words of each lesson, and the closing graphic are only tested too.
 
 **The running clock is fair.**
 

@@ -44,6 +44,43 @@ pub type Drill {
   claim every method except [apply, deal_next] {
     if old @round.filler is not none { identical(@round, old @round) }
   }
+  // However a problem ends, its mark joins the shift. Only the next shift takes marks away.
+  claim every method {
+    if old @round.filler is none and @round.mark() is some(shown) {
+      @shift == old @shift + [shown]
+    } else {
+      @shift == old @shift or old @is_shift_over or (old @shift).size >= 10
+    }
+  }
+  // An unaided miss costs one rung, unless she's on the first of her level.
+  claim every method {
+    if old @round.filler is none
+        and @round.mark() is some(shown)
+        and not shown.fits()
+        and not shown.is_hinted {
+      @rung == old @rung - (if (old @rung) is 0 | 3 | 6 | 9 | 12 { 0 } else { 1 })
+    }
+  }
+  // Each slip that's named has two cases to solve, and one of them is next. Any other slip keeps
+  // its cases, until she solves one that was dealt for it, unaided.
+  claim every method {
+    if old @round.filler is none and @round.mark() is some(shown) {
+      (shown.slips.is_empty() or @practice.first() == shown.slips.first()) and every slip: Slip {
+        is_solved = shown.fits()
+          and not shown.is_hinted
+          and old @round.focus == slip
+          and old @practice.first() == slip
+        if shown.slips.has(slip) {
+          @practice.count_of(slip) == 2
+        } else {
+          @practice.count_of(slip)
+            == (old @practice).count_of(slip) - (if is_solved { 1 } else { 0 })
+        }
+      }
+    } else {
+      @practice == old @practice
+    }
+  }
 
 pub Drill is Json
 
@@ -120,22 +157,6 @@ pub fn Drill.make(edit self, move: Move) {
     identical(self, Drill { ..old self, round: @round })
   }
 
-  // Each slip that's named has two cases to solve, and one of them is next. Any other slip keeps
-  // its cases, until she solves one that was dealt for it, unaided.
-  claim if old @round.filler is none and @round.mark() is some(shown) {
-    (shown.slips.is_empty() or @practice.first() == shown.slips.first()) and every slip: Slip {
-      is_solved = shown.fits()
-        and not shown.is_hinted
-        and old @round.focus == slip
-        and old @practice.first() == slip
-      if shown.slips.has(slip) {
-        @practice.count_of(slip) == 2
-      } else {
-        @practice.count_of(slip) == (old @practice).count_of(slip) - (if is_solved { 1 } else { 0 })
-      }
-    }
-  }
-
   mark = @round.make(move) else return
   @rung = climb(@rung, mark.fits(), mark.is_hinted)
   @practice = practice_after(@practice, @round.focus, mark)
@@ -166,6 +187,8 @@ pub fn Drill.end_shift(edit self) {
 }
 
 fn Drill.start_shift(edit self) {
+  proved require @is_shift_over or @is_shift_full()
+
   // It's the latest twenty problems that are remembered.
   spec all = old @earlier + old @shift
   claim @earlier.size == min(all.size, 20) and @earlier == all[all.size - @earlier.size..]

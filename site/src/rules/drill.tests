@@ -1,4 +1,5 @@
 import ./samples { overrunning_guest, when_to_start }
+import ./diagnosis
 
 fn Drill.solve(edit self) {
   @make(:answer(@round.problem.solution()))
@@ -54,6 +55,22 @@ test "a slip is practiced until she has solved two like it unaided" {
   expect drill.round.focus == :ident
   drill.solve()
   expect drill.round.focus is none
+}
+
+test "whichever slip she makes, the next two problems set its trap" (rung: Rung) {
+  for slip in Slip.all {
+    plans = dealer.deal(Order { level: :overnights, question: :talk, focus: slip }, 1)
+    problem = plans[plans.size - 1]
+    cost = diagnosis.cost(problem, slip) else panic("it was dealt with that trap")
+    var drill = Drill(Round(problem), rung)
+    drill.make(:answer(:time(problem.gap + cost)))
+    drill.deal_next(Random.below(1_000_000))
+    for _ in 0..2 {
+      drill.make(:go_live)
+      expect diagnosis.traps(drill.round.problem).has(slip)
+      drill.solve()
+    }
+  }
 }
 
 test "the latest slip is practiced first, and repeating one doesn't pile up cases" {
