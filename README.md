@@ -18,7 +18,7 @@ The brief leaves these open, and this is how the page settles them.
 - **A fit** ends on the hour, or up to two seconds before it. One second over is a chop.
 - **Levels.** There are five, each with three rungs. An unaided fit climbs a rung. A miss costs one, but never a level. After a hint, the answer counts neither way.
 - **Slips.** It knows seven: a 100-second minute, an uncarried minute, a forgotten ident or trail, a crossfade that's added or ignored, and an overrun that isn't counted. It also finds two made together, and one that's made on only some lines, or at only one of two crossfades or overruns. Each comes back until you've solved two like it unaided. It only sees your answer, so it can be wrong about the cause. Where two slips give the same answer, it prefers one that's made in a usual way: on one line or all, at every crossfade, or missing the latest overrun. Then it names the earlier in that list. So adding just one of two crossfades is often taken for ignoring both.
-- **Guests** overrun from level three. Plan on standby for as long as you like, then go live, and you have 75 seconds, or 45 at level four. At level five, a second overrun follows after nine seconds. An answer that it overtakes by under three seconds isn't marked. If time runs out, the gap becomes dead air. A hint stops the clock, and closing the page pauses it.
+- **Guests** overrun from level three. Plan on standby for as long as you like, then go live, and you have 75 seconds, or 45 at level four. At level five, a second overrun follows after nine seconds. For three seconds after any overrun, an answer that would have fitted before it isn't marked. Any other is marked against the new plan. If time runs out, the gap becomes dead air. A hint stops the clock, and closing the page pauses it.
 - **A verdict** that appears by itself can't be dismissed for three quarters of a second, so that a late press doesn't skip its lesson.
 - **A shift** is ten problems, or fewer if you end it. It closes with a graphic of how your shows ended, and of your habits over that shift and the twenty problems before it.
 
@@ -47,7 +47,7 @@ A proof covers every call that returns. No proof says what a view draws, or whic
 **Problems solved after a hint never raise your level.**
 
 - *Proved:* asking for a hint is recorded, and nothing forgets it before the problem is marked. Your rung moves only as an open problem is marked with no hint, and rises only for a fit. A miss then costs just one, unless you're on your level's first. A marked problem can't be answered again.
-- *Checked by the compiler:* every handler saves through the one-line function `studio.apply`, which hands the change to those rules, or through `studio.start_over`. It's proved that you're asked before starting over.
+- *Checked by the compiler:* every handler saves through the one-line function `studio.apply`, which hands the change to those rules, or through `studio.start_over`. It's proved that you're asked before starting over, and that the trial save before a hint never touches the drill.
 - *Only tested:* those two functions themselves, that the hint shows only once it's recorded, and that a reload or a second tab remembers it, even one that was asleep.
 - *Only tested:* that no problem comes back without its hint. Starting over deals a new one. If the browser stops saving, the page says so, and gives no hint for the one problem that a reload would bring back.
 - *Not kept:* a hint is forgotten if the browser loses a save that it had accepted, as it may if it's killed, or if two tabs save in the same instant. While it refuses to save, a reload also gives a second try at that one problem.
@@ -62,7 +62,7 @@ A proof covers every call that returns. No proof says what a view draws, or whic
 - *Proved:* no slip is found in a fit. If one slip's working gives a miss, and yours is that or up to two seconds short of it, then that slip is named, or a preferred one whose working is also within two seconds. A miss that two slips would give exactly never goes unexplained. Whatever is blamed comes within two seconds of your answer.
 - *Proved:* made alone, a forgotten ident, trail or overrun costs just its airtime, an ignored crossfade its length, and an added one twice that. A line with a 100-second minute gives what a calculator would, and one with an uncarried minute has the right seconds and carries nothing.
 - *Proved:* each slip that's named gets two cases, which only unaided fits work off, even from one shift to the next, and the next problem counts as the first case in line. Every mark stays in its shift until that's over.
-- *Only tested:* how a slip runs on through the later lines, how two combine, and that the dealt problems keep the usual ways of slipping apart. Those tests take their wrong answers from a presenter who shares no code with the working. That such a problem sets that slip's trap, the words of each lesson, and the closing graphic are only tested too.
+- *Only tested:* how a slip runs on through the later lines, how two combine, which ways count as usual, and that the dealt problems keep the usual ways of slipping apart. Those tests take their wrong answers from a presenter who shares no code with the working. That such a problem sets that slip's trap, the words of each lesson, and the closing graphic are only tested too.
 
 **The running clock is fair.**
 

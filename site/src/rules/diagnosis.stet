@@ -92,9 +92,9 @@ spec fn is_pair(slips: [Slip]) -> Bool {
 }
 
 // Explains why a show ended `lateness` seconds after the hour. One slip is preferred to two, and
-// then a usual way of slipping to a rare one.
-// Someone who made one slip may also have left a breath before the news, but two have to match
-// exactly, as there are enough pairs to explain almost anything loosely.
+// then a usual way of slipping to a rare one. Someone who made one slip may also have left a breath
+// before the news, but two have to match exactly, as there are enough pairs to explain almost
+// anything loosely.
 pub fn diagnose(problem: Problem, lateness: Int) -> Theory? {
   spec is_miss = not -2 <= lateness <= 0
 
