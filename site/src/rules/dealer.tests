@@ -160,3 +160,11 @@ test "an overrun changes nothing but the gap" (seed: Int) {
     expect plan.after == plans[0].after and plan.crate == plans[0].crate
   }
 }
+
+test "adding just the second of two crossfades isn't called ignoring one" {
+  presenter = pencil.Pencil { slips: [:fade_added], crossfades: [2] }
+  for seed in 0..20 {
+    problem = deal(Order { level: :drivetime, question: :start, focus: :fade_added }, seed)[0]
+    expect diagnosis.diagnose(problem, presenter.lateness(problem))?.slips == some(presenter.slips)
+  }
+}
