@@ -3,7 +3,7 @@
 // columns costs a multiple of 40 or 60, and a crossfade is always more than a breath.
 import random { Rng }
 import ./crate
-import ./diagnosis
+import ./diagnosis { has_telling_crossfades }
 import ./level { Level }
 import ./problem { Item, Length, Problem, Question, airtime }
 import ./round { are_spaced }
@@ -31,6 +31,7 @@ fn Order.overruns(self) -> Int {
 pub fn deal(order: Order, seed: Int) -> List<Problem> {
   claim result.size == order.overruns() + 1 and are_spaced(result)
   claim every plan in result { plan.question == order.question }
+  claim every plan in result { has_telling_crossfades(plan) }
   claim if result.size > 1 { airtime(result[1].before) >= shortest_interview }
 
   var rng = random.new(seed)
@@ -83,6 +84,7 @@ fn draft(edit rng: Rng, order: Order) -> Problem {
   claim never panics
   claim order.overruns() == 0 or is_interview(result.before, order.overruns())
   claim order.question == :pick or result.question == order.question
+  claim has_telling_crossfades(result)
 
   var names = Names { next: rng.below(tracks.size) }
   var before = List<Item>(), after = List<Item>()

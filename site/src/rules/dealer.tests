@@ -168,3 +168,25 @@ test "adding just the second of two crossfades isn't called ignoring one" {
     expect diagnosis.diagnose(problem, presenter.lateness(problem))?.slips == some(presenter.slips)
   }
 }
+
+fn crossfades_in(problem: Problem) -> List<Int> {
+  (problem.before + problem.after).map(item => Int(item.crossfade)).filter(length => length > 0)
+}
+
+test "a slip at either of two crossfades, or both, is named, even if she leaves a breath" {
+  var dealt = Set<(Int, Int)>()
+  for_every_order((_, problem, _) => {
+    [first, second] = crossfades_in(problem) else return
+    dealt.add((first, second))
+    for length in [first, second, first + second] {
+      for breath in 0..=2 {
+        expect diagnosis.diagnose(problem, -length - breath)?.slips == some([Slip.fade_ignored])
+        expect diagnosis.diagnose(problem, -2 * length - breath)?.slips == some([Slip.fade_added])
+      }
+    }
+  })
+
+  // Both lengths vary, and only the one between songs is ever long.
+  expect Set.of(dealt.map(pair => pair.0)).size >= 3 and Set.of(dealt.map(pair => pair.1)).size >= 3
+  expect dealt.all(pair => pair.0 <= 12 and pair.1 <= 6)
+}

@@ -1,6 +1,6 @@
 // Works out which slip would produce an answer, by doing the sums with each slip in turn.
 import ./problem { Problem, breath, judge }
-import ./working { Crossfades, Lines, Overruns, Slip, Theory }
+import ./working { Crossfades, Lines, Overruns, Slip, Theory, overlap }
 
 // A theory says where a slip was made only if it has that slip.
 spec fn makes_sense(theory: Theory) -> Bool {
@@ -169,4 +169,45 @@ fn find_way(
     reached = working.lateness(problem, theory)
     judge(reached) is not :fits(_) and reached - leeway <= lateness <= reached
   })
+}
+
+// Ignoring a crossfade leaves its length in dead air, and adding it leaves twice that. Whichever of
+// these two she slips at, those are more than a breath apart, and fall short of the 40 seconds that
+// a 100-second minute can leave. A length of 0 means that there's no such crossfade.
+pub spec fn are_telling(into_song: Int, into_station_item: Int) -> Bool {
+  lengths = [into_song, into_station_item, into_song + into_station_item]
+  every added in lengths {
+    added == 0
+      or (2 * added + breath < 40
+        and every ignored in lengths { not -breath <= 2 * added - ignored <= breath })
+  }
+}
+
+pub spec fn has_telling_crossfades(problem: Problem) -> Bool {
+  problem.before.all(item => item.crossfade == 0)
+    and are_telling(overlap(problem.after, :into_song), overlap(problem.after, :into_station_item))
+}
+
+// If her only slip is at one such crossfade or both, it's the one that's named.
+pub proof fn names_a_slip_at_a_crossfade(problem: Problem, made: Theory, lateness: Int) {
+  require has_telling_crossfades(problem)
+  require made.slips is [:fade_added] | [:fade_ignored] and makes_sense(made)
+
+  spec reached = working.lateness(problem, made)
+
+  claim if reached != 0 and reached - 2 <= lateness <= reached {
+    diagnose(problem, lateness) is some(named) and named.slips == made.slips
+  }
+
+  working.misreading_costs_what_it_says(problem, made, made.slips[0])
+  prove overlap(problem.after, :both)
+    == overlap(problem.after, :into_song) + overlap(problem.after, :into_station_item)
+  prove reached == 0 or -38 < reached < -2
+  if diagnose(problem, lateness) is some(found) and found.slips is [slip] {
+    if slip is :hundred | :carry {
+      working.column_slips_are_large(problem, found)
+    } else {
+      working.misreading_costs_what_it_says(problem, found, slip)
+    }
+  }
 }

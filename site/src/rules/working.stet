@@ -127,6 +127,12 @@ spec fn true_result(problem: Problem, step: Step) -> Int {
   }
 }
 
+// Each time that it's made, a 100-second minute puts her 40 seconds out, and an uncarried one 60.
+spec fn could_be_out_by(theory: Theory, seconds: Int) -> Bool {
+  (if theory.slips == [:hundred] { seconds.floor_mod(40) == 0 })
+    and (if theory.slips == [:carry] { seconds.floor_mod(60) == 0 })
+}
+
 // The sums in order. The last one gives the time to start, or the length of the gap.
 pub fn work(problem: Problem, theory: Theory) -> List<Sum> {
   // With no slip, every line adds up, and gives the figure that its label names.
@@ -138,6 +144,9 @@ pub fn work(problem: Problem, theory: Theory) -> List<Sum> {
     }
   }
 
+  claim result.last() is some(last)
+    and could_be_out_by(theory, exact(last.result) - true_result(problem, last.step))
+
   claim result.size == if problem.question == :start { 2 } else { 4 }
   claim result[result.size - 1].step == if problem.question == :start { :count_back } else { :gap }
 
@@ -148,6 +157,9 @@ pub fn work(problem: Problem, theory: Theory) -> List<Sum> {
   on_air = [plus(figure(problem.opens_at()))] + terms_for(problem.before, theory)
   slot_start = add_up(:slot_start, on_air, theory)
   gap = add_up(:gap, [plus(count_back.result), minus(slot_start.result)], theory)
+  prove could_be_out_by(theory, exact(count_back.result) - true_result(problem, :count_back))
+  prove could_be_out_by(theory, exact(slot_start.result) - true_result(problem, :slot_start))
+  prove total(gap.terms) == exact(count_back.result) - exact(slot_start.result)
   [to_play, count_back, slot_start, gap]
 }
 
@@ -186,7 +198,7 @@ spec fn airtime_of(items: [Item], kind: Kind) -> Int {
   items.sum(item => if item.kind == kind { item.length - item.crossfade } else { 0 })
 }
 
-spec fn overlap(items: [Item], crossfades: Crossfades) -> Int {
+pub spec fn overlap(items: [Item], crossfades: Crossfades) -> Int {
   items.sum(item => if crossfades.has(item.kind) { item.crossfade } else { 0 })
 }
 
@@ -222,6 +234,13 @@ pub proof fn misreading_costs_what_it_says(problem: Problem, theory: Theory, sli
   spec after = uncounted(problem.after, slip, theory)
 
   claim lateness(problem, theory) == if problem.question == :start { after } else { before + after }
+}
+
+// A slip between the columns that costs anything costs at least 40 seconds, one way or the other.
+pub proof fn column_slips_are_large(problem: Problem, theory: Theory) {
+  require theory.slips is [:hundred] | [:carry]
+
+  claim lateness(problem, theory) == 0 or not -40 < lateness(problem, theory) < 40
 }
 
 fn terms_for(items: [Item], theory: Theory) -> List<Term> {
@@ -271,6 +290,7 @@ fn add_up(step: Step, take terms: List<Term>, theory: Theory) -> Sum {
   spec is_here = theory.lines.has(step)
   spec written = result.result
 
+  claim could_be_out_by(theory, exact(written) - total(result.terms))
   claim match (is_here and theory.slips.has(:hundred), is_here and theory.slips.has(:carry)) {
     (false, false) => exact(written) == total(result.terms)
 
