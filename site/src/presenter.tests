@@ -6,12 +6,14 @@ import ./rules/level { Rung }
 import ./rules/problem { Problem }
 import ./rules/round { Round }
 
-pub fn open_drill(drill: Drill) -> BrowserTab {
+pub fn open_saved(text: Str) -> BrowserTab {
   tab = open_tab("/")
-  tab.store(:local, "drill", json.encode(drill))
+  tab.store(:local, "drill", text)
   tab.reload()
   tab
 }
+
+pub fn open_drill(drill: Drill) -> BrowserTab { open_saved(json.encode(drill)) }
 
 pub fn open_problem(problem: Problem, rung: Rung = 0) -> BrowserTab {
   open_drill(Drill(Round(problem), rung))

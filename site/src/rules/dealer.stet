@@ -13,6 +13,12 @@ import ./working { Slip }
 // Neither one of these nor the sum of two is within a breath of what another slip costs.
 const overrun_lengths: List<Length> = [33, 34, 36, 50, 52, 55, 57]
 
+// A crossfade into a song, and one into the trail or the ident. Within their limits of 12 and 6
+// seconds, these are all the pairs that tell adding a crossfade from ignoring one.
+const crossfade_pairs: List<(Length, Length)> = [
+  (9, 3), (10, 3), (11, 3), (12, 3), (11, 4), (12, 4), (9, 6),
+]
+
 const shortest_interview = 100
 
 const drafts_for_columns = 8
@@ -26,6 +32,8 @@ fn Order.overruns(self) -> Int {
   if @level == :breakfast { return 2 }
   if @level.reaches(:afternoons) or @focus == :overrun { 1 } else { 0 }
 }
+
+fn Order.has_extra_song(self) -> Bool { @level.reaches(:drivetime) }
 
 // The problem as it's planned, and then as it stands after each overrun.
 pub fn deal(order: Order, seed: Int) -> List<Problem> {
@@ -55,6 +63,10 @@ fn plans_leading_to(problem: Problem, overruns: Int) -> List<Problem> {
   proved require overruns == 0 or is_interview(problem.before, overruns)
   claim result.size == overruns + 1 and are_spaced(result)
   claim every plan in result { plan.question == problem.question }
+  claim if has_telling_crossfades(problem) {
+    every plan in result { has_telling_crossfades(plan) }
+  }
+
   claim if overruns > 0 { airtime(result[1].before) >= shortest_interview }
 
   List.filled_by(overruns + 1, heard => {
@@ -95,11 +107,12 @@ fn draft(edit rng: Rng, order: Order) -> Problem {
   }
 
   if order.question != :pick { after.push(names.song(rng.between(140, 260))) }
-  if order.level.reaches(:drivetime) {
-    after.push(Item { ..names.song(rng.between(125, 200)), crossfade: crossfade(edit rng, order) })
+  (song_fade, station_fade) = crossfades(edit rng, order)
+  if order.has_extra_song() {
+    after.push(Item { ..names.song(rng.between(125, 200)), crossfade: song_fade })
   }
 
-  after.append(station_items(edit rng, order))
+  after.append(station_items(edit rng, order, station_fade))
   match order.question {
     // allow(slow-guard): only a crate makes the check loop, and this has none.
     :start => Problem { question: :start, gap: rng.between(70, 130), after }
@@ -133,8 +146,7 @@ fn interview(edit rng: Rng, overruns: Int) -> List<Item> {
 }
 
 // The trail and the ident that follow the music. The first of them may fade in over it.
-fn station_items(edit rng: Rng, order: Order) -> List<Item> {
-  fade = crossfade(edit rng, order)
+fn station_items(edit rng: Rng, order: Order, fade: Length) -> List<Item> {
   has_trail = order.focus == :trail or (order.level.reaches(:weekends) and rng.chance(0.3))
   needs_ident = order.focus == :ident or order.question == :pick or fade > 0
 
@@ -155,6 +167,15 @@ fn station_items(edit rng: Rng, order: Order) -> List<Item> {
   }
 
   items
+}
+
+// The crossfade into the extra song, and the one into the trail or the ident. Either may be 0.
+fn crossfades(edit rng: Rng, order: Order) -> (Length, Length) {
+  song_fade = if order.has_extra_song() { crossfade(edit rng, order) } else { 0 }
+  station_fade = crossfade(edit rng, order)
+  if song_fade == 0 or station_fade == 0 { return (song_fade, station_fade) }
+
+  crossfade_pairs[rng.below(crossfade_pairs.size)]
 }
 
 fn crossfade(edit rng: Rng, order: Order) -> Length {
