@@ -1,6 +1,6 @@
 import test_tabs { css, wait }
 import ../presenter { answer, headline, open_problem, pick }
-import ../rules/samples { how_long_to_talk, when_to_start, which_song }
+import ../rules/samples { how_long_to_talk, ident, song, when_to_start, which_song }
 
 with test_tabs
 
@@ -89,4 +89,29 @@ test "a reload doesn't reopen a problem that's been marked" {
   answer(tab, "56:57")
   tab.reload()
   expect headline(tab) == "News cuts off the last 40 seconds" and not tab.is_visible("Play it out")
+}
+
+// It's 54:27, and 3:05 + 0:10 has to start at 56:45, which leaves 2:18.
+fn plain_link() -> Problem {
+  Problem { question: :talk, gap: 138, after: [song("Low Tide", 185), ident(10)] }
+}
+
+const ask_for_a_point = "Put a point or a colon between the minutes and the seconds, such as 4.05."
+
+test "a link of 218 is handed back, and 2.18 then fits" {
+  tab = open_problem(plain_link(), rung: 4)
+  for typed in ["218", "138", "100", "0218"] {
+    answer(tab, typed)
+    expect tab.count(css(".climbed")) == 4 and tab.is_visible("Problem 1 of 10")
+    expect tab.texts(css("#reading")) == [ask_for_a_point]
+  }
+
+  answer(tab, "2.18")
+  expect headline(tab) == "Show finishes dead on the hour" and tab.count(css(".climbed")) == 5
+}
+
+test "a link of 99 is played as 1:39" {
+  tab = open_problem(plain_link())
+  answer(tab, "99")
+  expect tab.texts(css(".slot .length, .annotation strong")) == ["1:39", "0:39 of dead air"]
 }
