@@ -16,6 +16,11 @@ pub fn spoken(seconds: Int) -> Text {
 
 // Reads a length such as "1:35", or a bare number of seconds such as "95".
 pub fn read_length(text: Str) -> Int? {
+  // Bare digits are read only if they mean the same as seconds, and as minutes and seconds.
+  claim if text.trim().parse_digits(10) is some(digits) and result is some(seconds) {
+    seconds == digits and seconds == digits / 100 * 60 + digits % 100
+  }
+
   read_number(text.trim()) else read_minutes_and_seconds(text)
 }
 
@@ -63,4 +68,15 @@ pub proof fn reads_minutes_and_seconds(minutes: Int, separator: Str, seconds: In
   number_reads_back(seconds, 2)
   prove separator.bytes == [separator[0]]
   tidies_to_a_colon(left, separator[0], right)
+}
+
+// Such as "5615" on the clock, and "95" for a length.
+pub proof fn reads_bare_digits(number: Int) {
+  require 0 <= number < 10_000
+
+  claim read_clock(number.zero_pad(4)) == number / 100 * 60 + number % 100
+  claim if number < 100 { read_length("{number}") == number }
+
+  number_reads_back(number, 0)
+  number_reads_back(number, 4)
 }

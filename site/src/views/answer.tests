@@ -110,6 +110,24 @@ test "a link of 218 is handed back, and 2.18 then fits" {
   expect headline(tab) == "Show finishes dead on the hour" and tab.count(css(".climbed")) == 5
 }
 
+test "no bare number from 100 up has a reading or is marked, whichever reading would fit" {
+  tab = open_problem(plain_link(), rung: 4)
+  saved = tab.stored(:local, "drill")
+  numbers = [
+    "100", "136", "160", "199", "217", "900", "901", "1500", "5645", "10000",
+    "99999999999999999999",
+  ]
+  for number in numbers {
+    for typed in [number, "0{number}", " 000{number} "] {
+      tab.type("Talk for", typed)
+      expect tab.texts(css("#reading")).join("") == ""
+      tab.press("enter")
+      expect tab.texts(css("#reading")) == [ask_for_a_point]
+      expect tab.stored(:local, "drill") == saved
+    }
+  }
+}
+
 test "a link of 99 is played as 1:39" {
   tab = open_problem(plain_link())
   answer(tab, "99")

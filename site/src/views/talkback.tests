@@ -53,6 +53,13 @@ test "a second overrun keeps what she typed, and doesn't mark an answer that it 
   expect headline(tab) == "Show finishes dead on the hour"
 }
 
+test "the clock runs on when a length is handed back" {
+  tab = gone_live(1)
+  answer(tab, "218")
+  wait(5500ms)
+  expect clocks(tab) == ["54:25", "0:15"]
+}
+
 test "a hint stops the clock, and the fit doesn't count" {
   tab = gone_live(1)
   wait(5500ms)
