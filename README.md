@@ -11,7 +11,7 @@ It's written in Stet, whose pages are experimental, and building it needs Node 2
 
 ## How to use it
 
-The clock counts minutes and seconds past the hour, so the news is at 60:00. Type a time as `56:15`, `56.15` or `5615`, and a length as `1:35` or as plain seconds. An answer that can't be read or played is handed back unmarked.
+The clock counts minutes and seconds past the hour, so the news is at 60:00. Type a time as `56:15`, `56.15` or `5615`, and a length as `1:35`, `1.35` or plain seconds up to 99. An answer that can't be read or played is handed back unmarked, and a running clock keeps running. That includes a bare length of 100 or more, since `218` could mean 2:18 or 3:38. The form shows no reading for it, and asks for a point or a colon.
 
 The brief leaves these open, and this is how the page settles them.
 
@@ -37,7 +37,8 @@ A proof covers every call that returns. No proof says what a view draws, or whic
 
 - *Proved:* for each kind of question, an answer is accepted just when the show would end from 59:58 to 60:00, and an open problem marks it as a fit.
 - *Proved:* each way of typing a time that's offered above is read as those seconds, for any time under 100 minutes. So is each such time as the page writes it.
-- *Only tested:* extra zeros or spaces around a time, refusing what isn't a time, and that the form reads a start as a time on the clock and a link as a length.
+- *Proved:* a bare number of 100 or more, with up to 18 digits, is never read as a length.
+- *Only tested:* extra zeros or spaces around a time, refusing anything else that isn't a time, and that the form reads a start as a time on the clock and a link as a length, and hands back what it can't read.
 
 **The chart and the marking agree to the second.** The bars are laid out forward and the marking counts backward.
 

@@ -14,14 +14,20 @@ pub fn spoken(seconds: Int) -> Text {
   if seconds < 60 { rest } else if seconds % 60 == 0 { whole } else { "{whole} {rest}" }
 }
 
-// Reads a length such as "1:35", or a bare number of seconds such as "95".
+// Reads a length such as "1:35", or a bare number of seconds such as "95". It doesn't guess
+// whether "218" is 2:18 or 3:38.
 pub fn read_length(text: Str) -> Int? {
   // Bare digits are read only if they mean the same as seconds, and as minutes and seconds.
   claim if text.trim().parse_digits(10) is some(digits) and result is some(seconds) {
     seconds == digits and seconds == digits / 100 * 60 + digits % 100
   }
 
-  read_number(text.trim()) else read_minutes_and_seconds(text)
+  number = read_number(text.trim()) else return read_minutes_and_seconds(text)
+  if number < 100 { number } else { none }
+}
+
+pub fn is_bare_number(text: Str) -> Bool {
+  not text.is_blank() and text.trim().bytes.all(c => c.is_digit())
 }
 
 // Reads a time on the clock such as "56:20", or its four digits alone.

@@ -28,7 +28,15 @@ test "neither a leading zero nor spaces around it change a time" {
   expect read_clock(" 5615 ") == 3375 and read_length(" 095 ") == 95
 }
 
-test "a bare length is a number of seconds" { expect read_length("130") == 130 }
+test "a bare length is a number of seconds up to 99, and from 100 isn't read" {
+  for number in 0..100 {
+    expect read_length("{number}") == number and read_length(number.zero_pad(4)) == number
+  }
+
+  for number in 100..=10_000 {
+    expect read_length("{number}") is none and read_length(number.zero_pad(4)) is none
+  }
+}
 
 test "seconds past 59 are taken at their word" { expect read_clock("56:75") == read_clock("57:15") }
 

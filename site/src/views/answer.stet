@@ -1,6 +1,6 @@
 // The controls with which she answers.
 import ../rules/problem { Answer, Problem, longest_item }
-import ../rules/timing { hour, read_clock, read_length, spoken, written }
+import ../rules/timing { hour, is_bare_number, read_clock, read_length, spoken, written }
 
 pub view AnswerControls(problem: Problem, on.answer: Answer) {
   if problem.question == :pick {
@@ -57,7 +57,7 @@ view TimeForm(problem: Problem, on.answer: Answer) {
     <button class="primary">"Play it out"</button>
     <p id="reading">
       if @is_refused {
-        <span role="alert">{refusal(problem, @seconds)}</span>
+        <span role="alert">{refusal(problem, @typed, @seconds)}</span>
       } else if @seconds is some(seconds) {
         if @is_clock { "{written(seconds)} on the studio clock" } else { {spoken(seconds)} }
       }
@@ -65,11 +65,13 @@ view TimeForm(problem: Problem, on.answer: Answer) {
   </form>
 }
 
-fn refusal(problem: Problem, seconds: Int?) -> Text {
+fn refusal(problem: Problem, typed: Str, seconds: Int?) -> Text {
   match (problem.question, seconds) {
     (:start, none) => "Type a time on the clock, such as 52:05."
     (:start, _) =>
       "Give a time on the clock, from {written(problem.slot_starts_at())} to {written(hour)}."
+    (_, none) if is_bare_number(typed) =>
+      "Put a point or a colon between the minutes and the seconds, such as 4.05."
     (_, none) => "Type minutes and seconds, such as 4:05."
     else => "Give the length of your link, which can be up to {written(longest_item)}."
   }

@@ -25,9 +25,9 @@ test "the form takes each way of typing a start" {
 }
 
 test "the form takes each way of typing a length" {
-  tab = open_problem(how_long_to_talk())
-  answer(tab, each("2:17", "2.17", "137"))
-  expect tab.is_visible("You talked for 2:17. Anything from 2:16 to 2:18 fits.")
+  tab = open_problem(Problem { ..how_long_to_talk(), gap: 78 })
+  answer(tab, each("1:17", "1.17", "77"))
+  expect tab.is_visible("You talked for 1:17. Anything from 1:16 to 1:18 fits.")
 }
 
 test "the crate lists its songs, and either one that fits is accepted" {
@@ -70,8 +70,8 @@ test "the form says how it reads a length, and refuses a time on the clock" {
   expect tab.texts(css("#reading")) == ["Type minutes and seconds, such as 4:05."]
   answer(tab, "56:58")
   expect tab.is_visible("Give the length of your link, which can be up to 15:00.")
-  tab.type("Talk for", "138")
-  expect tab.texts(css("#reading")) == ["2 minutes 18 seconds"]
+  tab.type("Talk for", "78")
+  expect tab.texts(css("#reading")) == ["1 minute 18 seconds"]
 }
 
 test "the keyboard alone gets from one problem to the next, which starts blank" {
