@@ -48,3 +48,17 @@ pub fn overrunning_guest(overruns: Int) -> Round {
   twice = Problem { ..once, before: once.before + [again], gap: 105 }
   Round(plan, replans: [once, twice][..overruns], notice: 20)
 }
+
+// A guest runs from 52:00 to 54:00, and 3:05 + 0:10 has to start at 56:45, which leaves 2:45. An
+// overrun of 0:33 leaves 2:12, and nine seconds later one of 0:50 leaves 1:22.
+pub fn breakfast_guest() -> Round {
+  heard = [
+    Item { kind: :guest, title: "Mina Holt", length: 120 },
+    Item { kind: :overrun, title: "Overrun", length: 33 },
+    Item { kind: :overrun, title: "One more thing", length: 50 },
+  ]
+  plan = Problem { question: :talk, before: heard[..1], gap: 165, after: [song("Low Tide", 185), ident(10)] }
+  once = Problem { ..plan, before: heard[..2], gap: 132 }
+  twice = Problem { ..plan, before: heard[..3], gap: 82 }
+  Round(plan, replans: [once, twice], notice: 14)
+}
