@@ -1,5 +1,6 @@
 import ./samples { overrunning_guest, when_to_start }
 import ./diagnosis
+import ./problem { Answer }
 
 fn Drill.solve(edit self) {
   @make(:answer(@round.problem.solution()))
@@ -132,5 +133,43 @@ test "a drill can be saved and loaded at any second of a live round" (rung: Rung
   while drill.round.is_clock_running() {
     drill.make(:tick(drill.round.clock() + 1))
     expect json.try_decode<Drill>(json.encode(drill)) == drill
+  }
+}
+
+fn mark_for(take round: Round, answer: Answer) -> Mark? { round.make(:answer(answer)) }
+
+// Tries every answer, at each second until she has had time to take in the overrun that just came.
+fn check_blame_after_overrun(take round: Round, old_plan: Problem) {
+  answers: List<Answer> = if old_plan.question == :pick {
+    List.filled_by(old_plan.crate.size, position => Answer.song(position))
+  } else {
+    List.filled_by(old_plan.gap + 130, length => Answer.time(length))
+  }
+
+  for delay in 0..=3 {
+    for answer in answers {
+      before = mark_for(Round(old_plan), answer) else panic("it can be played")
+      after = mark_for(Round(round.problem), answer) else panic("it can be played")
+      if delay == 3 or after.fits() {
+        expect mark_for(round, answer) == after
+      } else if before.fits() {
+        expect mark_for(round, answer) is none
+      } else {
+        expect mark_for(round, answer) == Mark { ..after, slips: before.slips }
+      }
+    }
+
+    _ = round.make(:tick(round.clock() + 1))
+  }
+}
+
+test "for three seconds, an overrun changes how a miss is marked, but not what it's blamed on" {
+  set_time_limit(120s)
+  level = each(Level.afternoons, Level.drivetime, Level.breakfast)
+  var round = deal_round(Order { level, question: each(Question.talk, Question.pick) }, each(0..4))
+  while not round.replans.is_empty() {
+    old_plan = copy round.problem
+    _ = round.make(if round.is_on_standby() { :go_live } else { :tick(round.clock() + 9) })
+    check_blame_after_overrun(round, old_plan)
   }
 }

@@ -155,6 +155,22 @@ pub fn Round.make(edit self, move: Move) -> Mark? {
     }
   }
 
+  // Nobody replans in three seconds. Until those have passed on a running clock, a miss is blamed on
+  // just the slips that it would have been without the overrun. A fit is never blamed on any.
+  claim if move is :answer(_) and result is some(mark) and @filler is some(played) {
+    plan = if old @is_clock_running() and old @on_air is some(air) and air.clock - air.replanned_at < 3 {
+      air.old_plan
+    } else {
+      old @problem
+    }
+
+    if mark.fits() {
+      mark.slips.is_empty()
+    } else {
+      mark.slips == (diagnosis.diagnose(plan, plan.lateness(played))?.slips else [])
+    }
+  }
+
   // The mark that's returned is the one that the page shows, and no round ends without it.
   claim if old @filler is none { result == @mark() }
 
