@@ -19,7 +19,8 @@ The brief leaves these open, and this is how the page settles them.
 - **Levels.** There are five, each with three rungs. An unaided fit climbs a rung. A miss costs one, but never a level. After a hint, the answer counts neither way.
 - **Slips.** It knows seven: a 100-second minute, an uncarried minute, a forgotten ident or trail, a crossfade that's added or ignored, and an overrun that isn't counted. It also finds two made together, and one that's made on only some lines, or at only one of two crossfades or overruns. Each comes back until you've solved two like it unaided. It only sees your answer, so it can be wrong about the cause. Where two slips give the same answer, it prefers one that's made in a usual way: on one line or all, at every crossfade, or missing the latest overrun. Then it names the earlier in that list.
 - **Crossfades** last 3 to 6 seconds. Where a problem has two, the one between songs lasts 9 to 12, and they're paired so that adding either or both is never taken for ignoring either or both, even if you leave two seconds spare. A problem that was saved with other lengths keeps them, so there the two slips can still be confused.
-- **Guests** overrun from level three. Plan on standby for as long as you like, then go live, and you have 75 seconds, or 45 at level four. At level five, a second overrun follows after nine seconds. For three seconds after any overrun, an answer that would have fitted before it isn't marked. Any other is marked against the new plan. If time runs out, the gap becomes dead air. A hint stops the clock, and closing the page pauses it.
+- **Guests** overrun from level three. Plan on standby for as long as you like, then go live, and you have 75 seconds, or 45 at level four. At level five, a second overrun follows after nine seconds. If time runs out, the gap becomes dead air. A hint stops the clock, and closing the page pauses it.
+- **For three seconds after any overrun,** with the clock running, an answer that would have fitted before it isn't marked. Any other is charted and marked against the new plan. If it fits neither, it's a miss, but its slip is looked for only in the plan before that overrun. That's the slip that's explained, practiced and counted, and if there's none, none is named. The page says that the plan changed, and by how much.
 - **A verdict** that appears by itself can't be dismissed for three quarters of a second, so that a late press doesn't skip its lesson.
 - **A shift** is ten problems, or fewer if you end it. It closes with a graphic of how your shows ended, and of your habits over that shift and the twenty problems before it.
 
@@ -43,7 +44,7 @@ A proof covers every call that returns. No proof says what a view draws, or whic
 **The chart and the marking agree to the second.** The bars are laid out forward and the marking counts backward.
 
 - *Proved:* what's charted and marked is the answer that you gave. An open problem marks every answer, fit or miss, unless it was overtaken or can't be played, such as a start that has gone or a link of over 15 minutes. Those change nothing.
-- *Proved:* each bar has its item's length and overlap, the last one ends on the second that was marked, and the annotation's span runs from there to the hour.
+- *Proved:* each bar has its item's length and overlap, the last one ends on the second that was marked, and the annotation's span runs from there to the hour. The mark is against the current plan, whichever plan explains the slip.
 - *Only tested:* turning those seconds into pixels and words, by measuring the drawn chart against its axis, and that the chart doesn't give the answer away beforehand.
 
 **Problems solved after a hint never raise your level.**
@@ -63,9 +64,10 @@ A proof covers every call that returns. No proof says what a view draws, or whic
 
 - *Proved:* no slip is found in a fit. If one slip's working gives a miss, and yours is that or up to two seconds short of it, then that slip is named, or a preferred one whose working is also within two seconds. A miss that two slips would give exactly never goes unexplained. Whatever is blamed comes within two seconds of your answer.
 - *Proved:* made alone, a forgotten ident, trail or overrun costs just its airtime, an ignored crossfade its length, and an added one twice that. A line with a 100-second minute gives what a calculator would, and one with an uncarried minute has the right seconds and carries nothing.
-- *Proved:* on any problem that's dealt, if your only slip is to add one crossfade or both, or to ignore one or both, then that slip alone is found, even if you leave two seconds spare.
+- *Proved:* on any problem that's dealt, if your only slip is to add one crossfade or both, or to ignore one or both, then that slip alone is found in the plan that you worked from, even if you leave two seconds spare.
+- *Proved:* for three seconds of running clock after an overrun, a miss is blamed on just what's found in the plan before it. At any other time, it's blamed on what's found in the current plan.
 - *Proved:* each slip that's named gets two cases, which only unaided fits work off, even from one shift to the next, and the next problem counts as the first case in line. Every mark stays in its shift until that's over.
-- *Only tested:* how a slip runs on through the later lines, how two combine, which ways count as usual, and that the dealt problems keep the usual ways of making the other slips apart. Those tests take their wrong answers from a presenter who shares no code with the working. That such a problem sets that slip's trap, the words of each lesson, and the closing graphic are only tested too.
+- *Only tested:* how a slip runs on through the later lines, how two combine, which ways count as usual, and that the dealt problems keep the usual ways of making the other slips apart. Those tests take their wrong answers from a presenter who shares no code with the working. That such a problem sets that slip's trap, the words of each lesson, the note that the plan changed, and the closing graphic are only tested too.
 
 **The running clock is fair.**
 

@@ -21,3 +21,32 @@ test "a saved problem with two equal crossfades still opens, and is marked as it
   expect miss.texts(css(".annotation strong, .lesson h3"))
     == ["0:08 of dead air", "The ignored crossfade"]
 }
+
+const guest_and_overrun =
+  `{"kind":"guest","title":"Mina Holt","credit":"","length":120,"crossfade":0},`
+    + `{"kind":"overrun","title":"Overrun","credit":"","length":33,"crossfade":0}`
+
+const song_and_ident = `{"kind":"song","title":"Low Tide","credit":"","length":185,"crossfade":0},`
+  + `{"kind":"ident","title":"Station ident","credit":"","length":10,"crossfade":0}`
+
+const miss_just_after_overrun = `{"round":{"problem":{"question":"talk","before":[`
+  + guest_and_overrun
+  + `,{"kind":"overrun","title":"One more thing","credit":"","length":50,"crossfade":0}],`
+  + `"gap":82,"after":[`
+  + song_and_ident
+  + `],"crate":[]},"is_hinted":false,`
+  + `"filler":{"kind":"talk","title":"You, on the mic","credit":"","length":142,"crossfade":0},`
+  + `"replans":[],"notice":14,"on_air":{"clock":3269,"replanned_at":3268,`
+  + `"old_plan":{"question":"talk","before":[`
+  + guest_and_overrun
+  + `],"gap":132,"after":[`
+  + song_and_ident
+  + `],"crate":[]}}},"rung":12,"practice":["carry","carry"],`
+  + `"shift":[{"lateness":60,"is_hinted":false,"is_timed_out":false,"slips":["carry"],`
+  + `"traps":["hundred","carry","ident","overrun"]}],"earlier":[],"is_shift_over":false}`
+
+test "a saved verdict keeps the lesson that her practice was set for" {
+  expect open_saved(miss_just_after_overrun)
+      .texts(css(".annotation strong, .lesson h3, .practice li"))
+    == ["1:00 chopped", "The uncarried minute", "The uncarried minute 2 to solve"]
+}

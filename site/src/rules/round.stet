@@ -4,7 +4,7 @@
 import json { Json }
 import ./diagnosis
 import ./problem { Answer, Item, Length, Problem, judge }
-import ./working { Slip }
+import ./working { Slip, Theory }
 
 // A further overrun is announced when the guest has this many seconds left.
 const warning = 5
@@ -26,6 +26,8 @@ pub type Round {
   // How many seconds the guest has left when she hears of the first overrun.
   pub readonly notice: Length = 0,
   pub readonly on_air: Live? = none,
+  // The plan before the latest overrun, if she missed too soon after it to have replanned.
+  pub readonly overtaken_plan: Problem? = none,
 }
   // A round always leaves her time to answer. A saved one is checked for this as it's loaded.
   claim if @on_air is some(now) {
@@ -112,6 +114,16 @@ pub fn Round.seconds_left(self) -> Int? { @problem.slot_starts_at() - (try @on_a
 
 pub fn Round.is_timed_out(self) -> Bool { @seconds_left() == 0 }
 
+// The plan before the latest overrun, until she has had time to take that in.
+fn Round.plan_just_replaced(self) -> Problem? {
+  now = try @on_air
+  if @is_clock_running() and now.clock < now.replanned_at + reaction_time {
+    now.old_plan
+  } else {
+    none
+  }
+}
+
 // Whether the plan changed just as she gave an answer that would have fitted. It goes unmarked.
 pub fn Round.is_overtaken(self, answer: Answer) -> Bool {
   spec was_just_right =
@@ -121,11 +133,7 @@ pub fn Round.is_overtaken(self, answer: Answer) -> Bool {
   claim if result { was_just_right }
   claim if was_just_right and @is_clock_running() { result or @problem.accepts(answer) }
 
-  now = @on_air else return false
-  @is_clock_running()
-    and now.clock < now.replanned_at + reaction_time
-    and now.old_plan.accepts(answer)
-    and not @problem.accepts(answer)
+  @plan_just_replaced() is some(plan) and plan.accepts(answer) and not @problem.accepts(answer)
 }
 
 // Returns the mark if this is the move that ends the round.
@@ -149,25 +157,30 @@ pub fn Round.make(edit self, move: Move) -> Mark? {
   claim if move is :answer(given) {
     played = (old @problem).fill(given)
     if old @is_open() and played is not none and not (old self).is_overtaken(given) {
-      result is not none and identical(self, Round { ..old self, filler: played })
+      result is not none
+        and identical(self, Round { ..old self, filler: played, overtaken_plan: @overtaken_plan })
     } else {
       result is none and identical(self, old self)
     }
   }
 
-  // Nobody replans in three seconds. Until those have passed on a running clock, a miss is blamed on
-  // just the slips that it would have been without the overrun. A fit is never blamed on any.
+  // Nobody replans in three seconds. Until those have passed on a running clock, a miss is blamed
+  // on just the slips that it would have been without the overrun. A fit is never blamed on any.
   claim if move is :answer(_) and result is some(mark) and @filler is some(played) {
-    plan = if old @is_clock_running() and old @on_air is some(air) and air.clock - air.replanned_at < 3 {
-      air.old_plan
+    replaced = if old @is_clock_running()
+        and old @on_air is some(air)
+        and air.clock - air.replanned_at < 3 {
+      some(air.old_plan)
     } else {
-      old @problem
+      none
     }
 
     if mark.fits() {
-      mark.slips.is_empty()
+      @overtaken_plan is none and mark.slips.is_empty()
     } else {
-      mark.slips == (diagnosis.diagnose(plan, plan.lateness(played))?.slips else [])
+      plan = replaced else old @problem
+      @overtaken_plan == replaced
+        and mark.slips == (diagnosis.diagnose(plan, plan.lateness(played))?.slips else [])
     }
   }
 
@@ -228,13 +241,21 @@ pub fn Round.make(edit self, move: Move) -> Mark? {
   if @filler is not none { return none }
   match move {
     :ask_for_hint if @is_open() => @is_hinted = true
-    :answer(answer) if @is_open() and not @is_overtaken(answer) => @filler = @problem.fill(answer)
+    :answer(answer) if @is_open() and not @is_overtaken(answer) => @play(answer)
     :go_live if @is_on_standby() => @replan(@replans[0].slot_starts_at() - @notice)
     :tick(clock) if @is_clock_running() => @run_clock_to(clock)
     else => {}
   }
 
   @mark()
+}
+
+fn Round.play(edit self, answer: Answer) {
+  proved require @is_open()
+
+  filler = @problem.fill(answer) else return
+  @overtaken_plan = if @problem.accepts(answer) { none } else { @plan_just_replaced() }
+  @filler = filler
 }
 
 fn Round.replan(edit self, clock: Int) {
@@ -257,14 +278,30 @@ fn Round.run_clock_to(edit self, clock: Int) {
   if clock >= guest_ends_at { @filler = @problem.fill(:silence) }
 }
 
+// The plan in which her slip is looked for. The chart and the marking always use `problem`.
+pub fn Round.plan_she_used(self) -> Problem { @overtaken_plan else @problem }
+
+// How she probably came to miss.
+pub fn Round.theory(self) -> Theory? {
+  // The working that she's shown comes to her answer, or to a breath more.
+  claim if result is some(theory) {
+    plan = @plan_she_used()
+    @filler is some(played) and 0 <= working.lateness(plan, theory) - plan.lateness(played) <= 2
+  }
+
+  if @is_timed_out() { return none }
+
+  plan = @plan_she_used()
+  diagnosis.diagnose(plan, plan.lateness(try @filler))
+}
+
 pub fn Round.mark(self) -> Mark? {
   claim (result is none) == (@filler is none)
 
   // The slips that she'll practice are the ones that are explained to her, and she gets no credit
   // for avoiding one that the problem gave no chance to make.
   claim if result is some(mark) and not mark.is_timed_out {
-    mark.slips == (diagnosis.diagnose(@problem, mark.lateness)?.slips else [])
-      and mark.traps == diagnosis.traps(@problem)
+    mark.slips == (@theory()?.slips else []) and mark.traps == diagnosis.traps(@problem)
   }
 
   lateness = @problem.lateness(try @filler)
@@ -272,6 +309,6 @@ pub fn Round.mark(self) -> Mark? {
     return Mark { lateness, is_hinted: @is_hinted, is_timed_out: true }
   }
 
-  slips = diagnosis.diagnose(@problem, lateness)?.slips else []
+  slips = @theory()?.slips else []
   Mark { lateness, is_hinted: @is_hinted, slips, traps: diagnosis.traps(@problem) }
 }

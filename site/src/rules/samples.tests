@@ -57,7 +57,13 @@ pub fn breakfast_guest() -> Round {
     Item { kind: :overrun, title: "Overrun", length: 33 },
     Item { kind: :overrun, title: "One more thing", length: 50 },
   ]
-  plan = Problem { question: :talk, before: heard[..1], gap: 165, after: [song("Low Tide", 185), ident(10)] }
+  plan = Problem {
+    question: :talk,
+    before: heard[..1],
+    gap: 165,
+    after: [song("Low Tide", 185), ident(10)],
+  }
+
   once = Problem { ..plan, before: heard[..2], gap: 132 }
   twice = Problem { ..plan, before: heard[..3], gap: 82 }
   Round(plan, replans: [once, twice], notice: 14)

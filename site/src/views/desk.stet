@@ -123,5 +123,5 @@ view Marked(round: Round, mark: Mark) {
     <button on.click={studio.replay()}>"Replay"</button>
     <small>{progress.consequence(studio.now, mark)}</small>
   </p>
-  <Review problem={round.problem} mark={mark}/>
+  <Review round={round} mark={mark}/>
 }

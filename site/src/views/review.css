@@ -1,4 +1,5 @@
 .review { display: flex; flex-wrap: wrap; gap: 1rem 2.5rem; margin-top: 1.25rem }
+.late-change { flex: 1 1 100%; padding-left: 0.75rem; border-left: 2px solid var(--red); font: 1.05rem / 1.4 var(--font-heading) }
 .lesson { flex: 1 1 18rem }
 .lesson .kicker { color: var(--red) }
 .lesson h3 { font: 700 1.4rem / 1.3 var(--font-heading) }

@@ -1,9 +1,9 @@
 // The sums: set up as a hint before she answers, and worked through afterward.
-import ../rules/diagnosis
 import ../rules/problem { Problem }
-import ../rules/round { Mark }
+import ../rules/round { Mark, Round }
 import ../rules/working { Theory, work }
 import ../words/lesson
+import ../words/outcome
 
 pub view Hint(problem: Problem) {
   <section class="hint" aria-label="Hint">
@@ -12,10 +12,13 @@ pub view Hint(problem: Problem) {
   </section>
 }
 
-pub view Review(problem: Problem, mark: Mark) {
-  live theory = if mark.is_timed_out { none } else { diagnosis.diagnose(problem, mark.lateness) }
+pub view Review(round: Round, mark: Mark) {
+  live theory = round.theory()
 
   <section class="review" aria-label="The working">
+    if round.overtaken_plan is some(plan) and round.filler is some(filler) {
+      <p class="late-change">{outcome.late_change(plan, round.problem, filler)}</p>
+    }
     if @theory is some(theory) {
       <div class="lesson">
         <p class="kicker">
@@ -44,10 +47,20 @@ pub view Review(problem: Problem, mark: Mark) {
     <div class="workings">
       if @theory is some(theory) {
         <div class="mistaken">
-          <h3 class="kicker">"How it goes wrong"</h3><Sums problem={problem} theory={theory}/>
+          <h3 class="kicker">
+            "How it goes wrong"
+            if round.overtaken_plan is not none { ", on the old plan" }
+          </h3>
+          <Sums problem={round.plan_she_used()} theory={theory}/>
         </div>
       }
-      <div class="correct"><h3 class="kicker">"How it works out"</h3><Sums problem={problem}/></div>
+      <div class="correct">
+        <h3 class="kicker">
+          "How it works out"
+          if round.overtaken_plan is not none { ", on the new plan" }
+        </h3>
+        <Sums problem={round.problem}/>
+      </div>
     </div>
   </section>
 }

@@ -1,6 +1,6 @@
 // The words that report how a show ended.
 import ../rules/playout { Bar }
-import ../rules/problem { Item, Problem, Verdict }
+import ../rules/problem { Item, Problem, Verdict, judge }
 import ../rules/timing { hour, spoken, written }
 
 pub fn headline(verdict: Verdict) -> Text {
@@ -67,4 +67,11 @@ fn what_fits(problem: Problem) -> Text {
 
   (first, last) = problem.fitting_times()
   "Anything from {written(first)} to {written(last)} fits."
+}
+
+// Why the lesson is about a different miss from the one on the chart.
+pub fn late_change(old_plan: Problem, new_plan: Problem, filler: Item) -> Text {
+  taken = written(old_plan.gap - new_plan.gap)
+  miss = annotation(judge(old_plan.lateness(filler)))
+  "The plan changed as you answered: your guest took another {taken}, and the chart counts it. Nobody replans that fast, so your answer was checked for slips on the old plan, where you'd have had {miss}."
 }
