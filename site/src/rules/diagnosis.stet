@@ -205,6 +205,7 @@ pub proof fn names_a_slip_at_a_crossfade(problem: Problem, made: Theory, latenes
   prove reached == 0 or -38 < reached < -2
   if diagnose(problem, lateness) is some(found) and found.slips is [slip] {
     if slip is :hundred | :carry {
+      // These are preferred to a slip at a crossfade, but they cost too much to give her answer.
       working.column_slips_are_large(problem, found)
     } else {
       working.misreading_costs_what_it_says(problem, found, slip)

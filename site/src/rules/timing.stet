@@ -83,6 +83,5 @@ pub proof fn reads_bare_digits(number: Int) {
   claim read_clock(number.zero_pad(4)) == number / 100 * 60 + number % 100
   claim if number < 100 { read_length("{number}") == number }
 
-  number_reads_back(number, 0)
   number_reads_back(number, 4)
 }
