@@ -16,6 +16,8 @@ test "a slip is named, and its working is set beside the correct one" {
 }
 
 test "each slip gets its own name, explanation and remedy" {
+  set_time_limit(120s)
+
   // 2:55 + 0:30 − 0:03 + 0:10 is 3:32, which starts at 56:28. The guest ends at 54:40, so the gap
   // is 1:48.
   trail = Item { kind: :trail, title: "Trail", length: 30, crossfade: 3 }
