@@ -1,6 +1,6 @@
 # Finish on the Hour
 
-A back-timing drill for volunteer radio presenters. It shows the last minutes of an invented show, and asks when the final track must start, how long you can talk, or which song fits the gap. Your answer plays out on a chart. If it leaves dead air or runs into the news, the page looks for the slip that would give that answer, shows you the sums, and deals more cases like it.
+A back-timing drill for volunteer radio presenters. It shows the last minutes of an invented show, and asks when the final track must start, how long you can talk, which song fits the gap, or how to rescue a show that no longer fits. Your answer plays out on a chart. If it leaves dead air or runs into the news, the page looks for the slip that would give that answer, shows you the sums, and deals more cases like it.
 
     stet run        # serves it at http://127.0.0.1:8080
     stet test       # runs the tests, some of them in Chromium
@@ -17,12 +17,25 @@ The brief leaves these open, and this is how the page settles them.
 
 - **A fit** ends on the hour, or up to two seconds before it. One second over is a chop.
 - **Levels.** There are five, each with three rungs. An unaided fit climbs a rung. A miss costs one, but never a level. After a hint, the answer counts neither way.
-- **Slips.** It knows seven: a 100-second minute, an uncarried minute, a forgotten ident or trail, a crossfade that's added or ignored, and an overrun that isn't counted. It also finds two made together, and one that's made on only some lines, or at only one of two crossfades or overruns. Each comes back until you've solved two like it unaided. It only sees your answer, so it can be wrong about the cause. Where two slips give the same answer, it prefers one that's made in a usual way: on one line or all, at every crossfade, or missing the latest overrun. Then it names the earlier in that list.
+- **Slips.** It knows eight: a 100-second minute, an uncarried minute, a forgotten ident or trail, a crossfade that's added or ignored, an overrun that isn't counted, and a gap that's subtracted backward. It also finds two made together, and one that's made on only some lines, or at only one of two crossfades or overruns. Each comes back until you've solved two like it unaided. It only sees your answer, so it can be wrong about the cause. Where two slips give the same answer, it prefers one that's made in a usual way: on one line or all, at every crossfade, or missing the latest overrun. Then it names the earlier in that list.
 - **Crossfades** last 3 to 6 seconds. Where a problem has two, the one between songs lasts 9 to 12, and they're paired so that adding either or both is never taken for ignoring either or both, even if you leave two seconds spare. A problem that was saved with other lengths keeps them, so there the two slips can still be confused.
-- **Guests** overrun from level three. Plan on standby for as long as you like, then go live, and you have 75 seconds, or 45 at level four. At level five, a second overrun follows after nine seconds. If time runs out, the gap becomes dead air. A hint stops the clock, and closing the page pauses it.
+- **Guests** overrun from level three. Plan on standby for as long as you like, then go live, and you have 75 seconds, or 45 at level four. At level five, a second overrun follows after nine seconds. If time runs out, the gap becomes dead air, or a rescue is chopped. A hint stops the clock, and closing the page pauses it.
 - **For three seconds after any overrun,** with the clock running, an answer that would have fitted before it isn't marked. Any other is charted and marked against the new plan. If it fits neither, it's a miss, but its slip is looked for only in the plan before that overrun. That's the slip that's explained, practiced and counted, and if there's none, none is named. The page says that the plan changed, and by how much.
 - **A verdict** that appears by itself can't be dismissed for three quarters of a second, so that a late press doesn't skip its lesson.
-- **A shift** is ten problems, or fewer if you end it. It closes with a graphic of how your shows ended, and of your habits over that shift and the twenty problems before it.
+- **A shift** is ten problems, or fewer if you end it. It closes with a graphic of how your shows ended, and of your habits over that shift and the twenty problems before it. It leaves out a total of 0:00.
+
+### The rescue
+
+"How will you get out on time?" comes once you've solved a talk question that had a guest, and before the song question. None is dealt below level three.
+
+- **The problem** has a guest, your link, one song (two from level four), a trail, the ident and three spare songs. As planned, your link is at least 0:10. An overrun lasts up to 2:00, and after the last one the order is too long even with no link. Swapping alone, one spare leaves a link of at least 0:10, and another is still too long. Dropping the trail alone is sometimes enough.
+- **Your answer** may drop the trail, swap the last song for a spare, do both or do neither, and has a link, which may be 0:00. The ident always plays. A dropped trail takes its crossfade with it, and a spare keeps the crossfade of the song that it replaces.
+- **Your changes** show in the running order as you make them, with no sum done, and you can try them on standby. They and your typing survive an overrun, a hint and an answer that's handed back, but not a reload. From the link's field, Shift+Tab reaches them.
+- **The verdict** charts, marks and diagnoses the order that you chose, and no rescue is better than another. It says what you changed and which links fit. If none does, it says how much too long the order was, and gives a rescue that works. The three-second rule takes your changes and your link together.
+- **The hint** names changes that work, whatever you've selected, and gives their sums but for the last. You may still answer another way.
+- **If time runs out,** the unchanged order plays with no link. That's a chop, and no slip is named.
+- **The backward gap** is talking for as long as your chosen order is too long, or up to two seconds less. A link of 0:00 is never this slip. Like the others, it can be one of two slips, and the excess is then the one that your sums gave. On the unchanged order, it and the stale plan are always named rightly. Its practice cases are rescues, even out of turn. The closing graphic counts it as avoided when you rescue, unaided, an order that was too long.
+- **Dropping the trail is no practice at remembering it.** If the order that you played has no trail, or no crossfade, a fit works off no case of a slip that needs one, and the closing graphic doesn't count that slip as avoided.
 
 ## The rules that it keeps
 
