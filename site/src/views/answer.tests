@@ -9,6 +9,8 @@ test "the headline gives the verdict to the second" {
     ("56:14", "Station falls silent for 3 seconds"),
     ("56:15", "Show finishes with 2 seconds to spare"),
     ("5617", "Show finishes dead on the hour"),
+    ("56:18", "News cuts off the last second"),
+    ("57:17", "News cuts off the last minute"),
     ("57:22", "News cuts off the last 1 minute 5 seconds"),
   ]
   for (typed, expected) in cases {

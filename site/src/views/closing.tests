@@ -53,6 +53,15 @@ test "the closing graphic adds up the shift" {
   expect (tab.count(css(".habit .slipped")), tab.count(css(".habit .cleared"))) == (5, 6)
 }
 
+test "a total of 0:00 is left out" {
+  (typed, cost) =
+    each(("56:25", "lost 0:08 to the news"), ("56:09", "sat through 0:08 of dead air"))
+  tab = open_problem(when_to_start())
+  answer(tab, typed)
+  tab.click("End the shift")
+  expect tab.texts(css(".prose")) == ["You fitted 0 of 1 show. Listeners {cost}."]
+}
+
 test "each miss is drawn to scale, on its own side of the hour" {
   tab = after_a_mixed_shift()
   expect tab.texts(css(".miss b")) == ["0:40", "1:20", "0:32", "0:20", "1:00", "0:08"]

@@ -8,6 +8,8 @@ pub fn headline(verdict: Verdict) -> Text {
     :fits(0) => "Show finishes dead on the hour"
     :fits(spare) => "Show finishes with {spoken(spare)} to spare"
     :dead_air(seconds) => "Station falls silent for {spoken(seconds)}"
+    :chopped(1) => "News cuts off the last second"
+    :chopped(60) => "News cuts off the last minute"
     :chopped(seconds) => "News cuts off the last {spoken(seconds)}"
   }
 }

@@ -23,7 +23,10 @@ pub fn totals(shift: [Mark]) -> Text {
   misses = shift.filter(mark => not mark.fits())
   chopped = misses.sum(mark => max(mark.lateness, 0))
   silence = misses.sum(mark => max(-mark.lateness, 0))
-  "{score} Listeners lost {written(chopped)} to the news, and sat through {written(silence)} of dead air."
+  var costs = List<Text>()
+  if chopped > 0 { costs.push("lost {written(chopped)} to the news") }
+  if silence > 0 { costs.push("sat through {written(silence)} of dead air") }
+  "{score} Listeners {costs.join(", and ")}."
 }
 
 pub fn cause(mark: Mark) -> Text {
