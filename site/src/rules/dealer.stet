@@ -6,12 +6,16 @@ import ./crate
 import ./diagnosis { has_telling_crossfades }
 import ./level { Level }
 import ./problem { Item, Length, Problem, Question, airtime }
+import ./rescue
 import ./round { are_spaced }
 import ./station { guests, song, tracks }
 import ./working { Slip }
 
 // Neither one of these nor the sum of two is within a breath of what another slip costs.
 const overrun_lengths: List<Length> = [33, 34, 36, 50, 52, 55, 57]
+
+// A rescue may have one of these instead.
+const long_overrun_lengths: List<Length> = [65, 70, 75, 85, 90, 95, 105, 110, 115]
 
 // A crossfade into a song, and one into the trail or the ident. Within their limits of 12 and 6
 // seconds, these are all the pairs that tell adding a crossfade from ignoring one.
@@ -30,7 +34,7 @@ pub data Order { level: Level, question: Question, focus: Slip? = none }
 fn Order.overruns(self) -> Int {
   if @question == :start { return 0 }
   if @level == :breakfast { return 2 }
-  if @level.reaches(:afternoons) or @focus == :overrun { 1 } else { 0 }
+  if @level.reaches(:afternoons) or @focus == :overrun or @question == :rescue { 1 } else { 0 }
 }
 
 fn Order.has_extra_song(self) -> Bool { @level.reaches(:drivetime) }
@@ -43,18 +47,29 @@ pub fn deal(order: Order, seed: Int) -> List<Problem> {
   claim if result.size > 1 { airtime(result[1].before) >= shortest_interview }
 
   var rng = random.new(seed)
-  var problem = draft(edit rng, order)
+  var problem = tightest_plan(edit rng, order)
 
   // Nearly every sum has a minute to borrow, so practice at that takes the draft that has the most.
   if order.focus is some(:hundred | :carry) {
     for _ in 1..drafts_for_columns {
-      other = draft(edit rng, order)
+      other = tightest_plan(edit rng, order)
       if minutes_crossed(other) > minutes_crossed(problem) { problem = other }
     }
   }
 
   plans = plans_leading_to(problem, order.overruns())
   if order.question == :pick { crate.stock(edit rng, plans, order.focus) } else { plans }
+}
+
+// A rescue's figures range too widely to keep the slips apart, so it's drafted until they do.
+fn tightest_plan(edit rng: Rng, order: Order) -> Problem {
+  if order.question != :rescue { return draft(edit rng, order) }
+
+  loop {
+    drafted = draft(edit rng, order)
+    problem = rescue.overfill(edit rng, drafted)
+    if rescue.is_telling(problem) { return problem }
+  }
 }
 
 // The tightest problem is drafted first. Taking an overrun away only widens its gap, so the earlier
@@ -91,38 +106,44 @@ fn minutes_crossed(problem: Problem) -> Int {
   diagnosis.usual_theories(:carry).count(theory => working.lateness(problem, theory) != 0)
 }
 
-// A question about songs is drafted as one about talk, and gets its crate afterward.
+// A rescue or a question about songs is drafted as one about talk, and gets its crate afterward.
 fn draft(edit rng: Rng, order: Order) -> Problem {
   claim never panics
   claim order.overruns() == 0 or is_interview(result.before, order.overruns())
-  claim order.question == :pick or result.question == order.question
+  claim order.question is :pick | :rescue or result.question == order.question
   claim has_telling_crossfades(result)
 
   var names = Names { next: rng.below(tracks.size) }
   var before = List<Item>(), after = List<Item>()
   if order.overruns() > 0 {
-    before = interview(edit rng, order.overruns())
+    before = interview(edit rng, order)
   } else if order.question != :start and order.level.reaches(:weekends) and rng.chance(0.5) {
     before.push(names.song(rng.between(140, 230)))
   }
 
-  if order.question != :pick { after.push(names.song(rng.between(140, 260))) }
+  // A rescue's songs are long enough for a much shorter spare to be a song too.
+  is_rescue = order.question == :rescue
+  if order.question != :pick {
+    after.push(names.song(rng.between(if is_rescue { 200 } else { 140 }, 260)))
+  }
+
   (song_fade, station_fade) = crossfades(edit rng, order)
   if order.has_extra_song() {
-    after.push(Item { ..names.song(rng.between(125, 200)), crossfade: song_fade })
+    length = if is_rescue { rng.between(200, 240) } else { rng.between(125, 200) }
+    after.push(Item { ..names.song(length), crossfade: song_fade })
   }
 
   after.append(station_items(edit rng, order, station_fade))
   match order.question {
     // allow(slow-guard): only a crate makes the check loop, and this has none.
     :start => Problem { question: :start, gap: rng.between(70, 130), after }
-    :talk => Problem { question: :talk, before, gap: rng.between(45, 150), after }
+    :talk | :rescue => Problem { question: :talk, before, gap: rng.between(45, 150), after }
     :pick => Problem { question: :talk, before, gap: rng.between(160, 230), after }
   }
 }
 
-fn interview(edit rng: Rng, overruns: Int) -> List<Item> {
-  claim if overruns >= 0 { is_interview(result, overruns) }
+fn interview(edit rng: Rng, order: Order) -> List<Item> {
+  claim is_interview(result, order.overruns())
 
   (name, fame) = guests[rng.below(guests.size)]
   var items: List<Item> = [
@@ -133,13 +154,15 @@ fn interview(edit rng: Rng, overruns: Int) -> List<Item> {
       length: shortest_interview + 5 * rng.between(0, 16),
     },
   ]
-  for count in 0..overruns {
+  lengths = if order.question == :rescue {
+    overrun_lengths + long_overrun_lengths
+  } else {
+    overrun_lengths
+  }
+
+  for count in 0..order.overruns() {
     title = if count == 0 { "Overrun" } else { "“Just one more thing”" }
-    items.push(Item {
-      kind: :overrun,
-      title,
-      length: overrun_lengths[rng.below(overrun_lengths.size)],
-    })
+    items.push(Item { kind: :overrun, title, length: lengths[rng.below(lengths.size)] })
   }
 
   items
@@ -147,8 +170,10 @@ fn interview(edit rng: Rng, overruns: Int) -> List<Item> {
 
 // The trail and the ident that follow the music. The first of them may fade in over it.
 fn station_items(edit rng: Rng, order: Order, fade: Length) -> List<Item> {
-  has_trail = order.focus == :trail or (order.level.reaches(:weekends) and rng.chance(0.3))
-  needs_ident = order.focus == :ident or order.question == :pick or fade > 0
+  has_trail = order.focus == :trail
+    or order.question == :rescue
+    or (order.level.reaches(:weekends) and rng.chance(0.3))
+  needs_ident = order.focus == :ident or order.question is :pick | :rescue or fade > 0
 
   var items = List<Item>()
   if has_trail {

@@ -190,3 +190,23 @@ test "a slip at either of two crossfades, or both, is named, even if she leaves 
   expect Set.of(dealt.map(pair => pair.0)).size >= 3 and Set.of(dealt.map(pair => pair.1)).size >= 3
   expect dealt.all(pair => pair.0 <= 12 and pair.1 <= 6)
 }
+
+test "a rescue fits as planned, and then needs something to go" {
+  (level, songs) = each((Level.afternoons, 1), (Level.drivetime, 2), (Level.breakfast, 2))
+  var saved_by_trail = 0
+  for seed in 0..300 {
+    plans = deal(Order { level, question: :rescue }, seed)
+    final = plans[plans.size - 1]
+    expect final.after.map(item => item.kind.name).join(" ")
+      == "song ".repeat(songs) + "trail ident"
+    expect plans[0].gap >= 10 and final.gap < 0
+    expect final.before[1..].all(overrun => overrun.length <= 120)
+    expect plans.all(plan => plan.crate == final.crate and plan.opens_at() == final.opens_at())
+
+    links = final.crate.map(spare => final.gap + final.after[songs - 1].length - spare.length)
+    expect Set.of(links).size == 3 and links.any(link => link >= 10) and links.any(link => link < 0)
+    if final.gap + airtime([final.after[songs]]) >= 0 { saved_by_trail += 1 }
+  }
+
+  expect 75 < saved_by_trail < 225
+}

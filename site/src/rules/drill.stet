@@ -227,7 +227,8 @@ pub fn Drill.deal_next(edit self, seed: Int) {
 }
 
 table question_after(question: Question) -> Question {
-  :start => :talk
-  :talk  => :pick
-  :pick  => :start
+  :start  => :talk
+  :talk   => :pick
+  :rescue => :pick
+  :pick   => :start
 }

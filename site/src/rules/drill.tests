@@ -16,7 +16,7 @@ fn after_forgetting_the_ident(rung: Rung = 0) -> Drill {
 
 test "three unaided fits raise her a level, and ask each kind of question" {
   var drill = opening(5)
-  for question in Question.all {
+  for question in [Question.start, :talk, :pick] {
     expect drill.level() == :overnights and drill.round.problem.question == question
     drill.solve()
   }

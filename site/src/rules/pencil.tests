@@ -78,7 +78,11 @@ fn Pencil.add(self, line: Int, figures: [Int]) -> Int {
   right = in_digits(figures.sum(in_seconds))
   if not @lines.has(line) { return right }
   if @slips.has(:hundred) { return figures.sum() }
-  if @slips.has(:carry) { figures.sum(figure => figure / 100) * 100 + right % 100 } else { right }
+  if @slips.has(:carry) {
+    figures.sum(figure => figure / 100) * 100 + in_seconds(right).floor_mod(60)
+  } else {
+    right
+  }
 }
 
 fn in_digits(seconds: Int) -> Int { seconds / 60 * 100 + seconds % 60 }

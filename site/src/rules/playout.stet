@@ -61,17 +61,19 @@ pub proof fn chart_agrees_with_marking(problem: Problem, filler: Item) {
 }
 
 // The chart shows the very answer that she gave: the track starts when she said, her link is as
-// long as she said, or the song that she chose plays in full.
+// long as she said, or the song that she chose plays in full. After it comes the order that she
+// chose.
 pub proof fn chart_shows_her_answer(problem: Problem, answer: Answer, filler: Item) {
   require problem.fill(answer) == filler
 
-  spec bars = play(problem, filler)
+  spec bars = play(problem.changed(answer.changes()), filler)
   spec slot = bars[problem.before.size]
 
   claim slot.from == problem.slot_starts_at()
+  claim problem.accepts(answer) == (3598 <= bars[bars.size - 1].to <= 3600)
   claim match answer {
     :time(at) if problem.question == :start => bars[problem.before.size + 1].from == at
-    :time(length) => slot.to - slot.from == length
+    :time(length) | :rescue(_, length) => slot.to - slot.from == length
     :song(position) => problem.crate.get(position) is some(song)
       and slot.item.title == song.title
       and slot.to - slot.from == song.length

@@ -1,5 +1,5 @@
 // A problem is the end of a running order with one slot left open. Whatever the question, an
-// answer comes down to an item that fills that slot.
+// answer comes down to an item that fills that slot. In a rescue, she may change what follows too.
 import json { Json }
 import ./timing { hour }
 
@@ -9,6 +9,10 @@ pub const breath = 2
 pub const longest_item = 900
 
 pub type Length = Int where 0 <= it <= longest_item
+
+// A gap is below zero if the running order is too long even with nothing in the slot.
+pub type Gap = Int where -hour <= it <= longest_item
+
 pub type Kind = song | talk | ident | trail | guest | overrun
 pub Kind is Json
 
@@ -21,12 +25,20 @@ pub Item is Json
 // How much later the show ends for having these items in it.
 pub fn airtime(items: [Item]) -> Int { items.sum(item => item.length - item.crossfade) }
 
-pub type Question = start | talk | pick
+pub type Question = start | talk | pick | rescue
 pub Question is Json
+
+// What she does to a rescue's running order. `spare` is the position in the crate of the song that
+// takes the last one's place.
+pub data Changes { drops_trail: Bool = false, spare: Int? = none }
 
 // A time is on the clock if the question is when to start, and is otherwise a length. A song is
 // given by its position in the crate. Silence is what she answers by running out of time.
-pub type Answer = time(Int) | song(Int) | silence
+pub type Answer = time(Int) | song(Int) | rescue(changes: Changes, link: Int) | silence
+
+pub fn Answer.changes(self) -> Changes {
+  if self is :rescue(changes, _) { changes } else { Changes {} }
+}
 
 pub type Verdict = fits(spare: Int) | dead_air(seconds: Int) | chopped(seconds: Int)
 
@@ -39,25 +51,70 @@ pub fn judge(lateness: Int) -> Verdict {
 }
 
 // `gap` is the length of the open slot, which lies between `before` and `after`. The times on the
-// clock are counted back from it, so they can't contradict it.
+// clock are counted back from it, so they can't contradict it. A rescue's crate has its spares.
 pub data Problem {
   question: Question,
   before: List<Item> = [],
-  gap: Length,
+  gap: Gap,
   after: List<Item>,
   crate: List<Item> = [],
-} where gap > breath and can_be_asked(question, gap, after, crate)
+} where can_be_asked(question, gap, after, crate)
 
 pub Problem is Json
 
 // The track that she starts has no crossfade, so that it starts at just the time that she gives,
 // and a crate has a song that fits.
-fn can_be_asked(question: Question, gap: Length, after: [Item], crate: [Item]) -> Bool {
+fn can_be_asked(question: Question, gap: Gap, after: [Item], crate: [Item]) -> Bool {
   match question {
-    :start => after.size > 0 and after[0].crossfade == 0
-    :talk => true
-    :pick => crate.any(song => gap - breath <= song.length <= gap)
+    :start => gap > breath and after.size > 0 and after[0].crossfade == 0
+    :talk => gap > breath
+    :pick => gap > breath and crate.any(song => gap - breath <= song.length <= gap)
+    :rescue => can_be_rescued(gap, after, crate)
   }
+}
+
+// No link that would fit is too long to play, any spare can take the last song's place, and one of
+// them is enough by itself.
+fn can_be_rescued(gap: Gap, after: [Item], spares: [Item]) -> Bool {
+  last = after[find_last_song(after) else return false]
+  0 <= gap + airtime(after) <= longest_item
+    and spares.all(spare => spare.kind == :song and spare.length >= last.crossfade)
+    and spares.any(spare => spare.length <= gap + last.length)
+}
+
+// It's none unless these are one or two songs, perhaps a trail, and the ident.
+fn find_last_song(items: [Item]) -> Int? {
+  match items.map(item => item.kind) {
+    [:song, :ident] | [:song, :trail, :ident] => 0
+    [:song, :song, :ident] | [:song, :song, :trail, :ident] => 1
+    else => none
+  }
+}
+
+fn Problem.last_song_position(self) -> Int {
+  find_last_song(@after) else panic("only a rescue's running order is asked for its last song")
+}
+
+pub fn Problem.last_song(self) -> Item { @after[@last_song_position()] }
+
+pub fn Problem.spare(self, changes: Changes) -> Item? { @crate.get(try changes.spare) }
+
+// The running order that she chose. Whatever her changes save goes to the gap.
+pub fn Problem.changed(self, changes: Changes) -> Problem {
+  claim never panics
+  claim result.question == @question and result.before == @before
+  claim result.slot_starts_at() == @slot_starts_at()
+  claim if @question != :rescue or changes == Changes {} { result == self }
+
+  if @question != :rescue { return self }
+
+  var after = copy @after
+  if @spare(changes) is some(spare) {
+    after[@last_song_position()] = Item { ..spare, crossfade: @last_song().crossfade }
+  }
+
+  if changes.drops_trail { after.retain(item => item.kind != :trail) }
+  Problem { ..self, gap: @gap + airtime(@after) - airtime(after), after }
 }
 
 pub fn Problem.slot_starts_at(self) -> Int { hour - airtime(@after) - @gap }
@@ -70,7 +127,9 @@ pub fn Problem.fill(self, answer: Answer) -> Item? {
   match (@question, answer) {
     (_, :silence) => Item { kind: :talk, title: "Nothing cued", length: 0 }
     (:start, :time(at)) => link(try Length.of(try at.checked_sub(@slot_starts_at())))
-    (:talk, :time(length)) => link(try Length.of(length))
+    (:talk | :rescue, :time(length)) => link(try Length.of(length))
+    (:rescue, :rescue(changes, length)) if changes.spare is none or @spare(changes) is not none =>
+      link(try Length.of(length))
     (:pick, :song(position)) => Item { ..try @crate.get(position), crossfade: 0 }
     else => none
   }
@@ -83,7 +142,19 @@ pub fn Problem.lateness(self, filler: Item) -> Int { filler.length - filler.cros
 
 pub fn Problem.accepts(self, answer: Answer) -> Bool {
   filler = @fill(answer) else return false
-  judge(@lateness(filler)) is :fits(_)
+  judge(@changed(answer.changes()).lateness(filler)) is :fits(_)
+}
+
+// Changes that work, and the longest link that they leave room for.
+pub fn Problem.suggested_rescue(self) -> (Changes, Int) {
+  require @question == :rescue
+  claim @accepts(:rescue(result.0, result.1))
+
+  if @gap >= 0 { return (Changes {}, @gap) }
+
+  shortest = @crate.map(spare => spare.length).min()
+  changes = Changes { spare: @crate.find_where(spare => spare.length == shortest) }
+  (changes, @changed(changes).gap)
 }
 
 // Every problem has a workable answer, and this is one.
@@ -98,16 +169,21 @@ pub fn Problem.solution(self) -> Answer {
       position = @crate.find_where(song => @gap - breath <= song.length <= @gap)
       :song(position else panic("a crate always holds a song that fits"))
     }
+    :rescue => {
+      (changes, length) = @suggested_rescue()
+      :rescue(changes, length)
+    }
   }
 }
 
-// The earliest and the latest start, or the shortest and the longest link.
+// The earliest and the latest start, or the shortest and the longest link, with the running order
+// as it stands.
 pub fn Problem.fitting_times(self) -> (Int, Int) {
   require @question != :pick
   claim every time: Int { @accepts(:time(time)) == (result.0 <= time <= result.1) }
 
   exact = if @question == :start { @slot_starts_at() + @gap } else { @gap }
-  (exact - breath, exact)
+  (if @question == :rescue { max(exact - breath, 0) } else { exact - breath }, exact)
 }
 
 pub fn Problem.fitting_songs(self) -> List<Item> {
@@ -136,16 +212,58 @@ pub proof fn accepts_just_what_fits(problem: Problem, time: Int, position: Int) 
   }
 }
 
+// This says what a rescue plays item by item, so that it doesn't lean on `changed`. Nothing that
+// she dropped or swapped out takes any time, and any changes and link that end on time are
+// accepted.
+pub proof fn counts_just_what_she_chose(problem: Problem, changes: Changes, length: Int) {
+  require problem.question == :rescue and length >= 0
+  require if changes.spare is some(position) { 0 <= position < problem.crate.size }
+  require problem.after[problem.after.size - 2].kind == :trail
+
+  spec songs = problem.after.size - 2
+  spec song = problem.after[songs - 1]
+  spec trail = problem.after[songs]
+  spec ident = problem.after[songs + 1]
+  spec last = if changes.spare is some(position) { problem.crate[position] } else { song }
+  spec ends_at = problem.slot_starts_at()
+    + length
+    + airtime(problem.after[..songs - 1])
+    + (last.length - song.crossfade)
+    + (if changes.drops_trail { 0 } else { trail.length - trail.crossfade })
+    + (ident.length - ident.crossfade)
+  spec chosen = problem.changed(changes)
+
+  claim chosen.after[..songs]
+    == problem.after[..songs - 1] + [Item { ..last, crossfade: song.crossfade }]
+  claim if changes.drops_trail {
+    chosen.after[songs..] == [ident]
+  } else {
+    chosen.after[songs..] == [trail, ident]
+  }
+
+  claim length - chosen.gap == ends_at - 3600
+  claim problem.accepts(:rescue(changes, length)) == (3598 <= ends_at <= 3600)
+}
+
+pub proof fn ident_is_never_lost(problem: Problem, changes: Changes) {
+  claim problem.changed(changes).after.last() == problem.after.last()
+  claim if problem.question == :rescue { problem.after.last()?.kind == :ident }
+}
+
 // A miss is played too. All that's refused is a time that has gone, a link of over fifteen minutes,
 // a song that isn't in the crate, and an answer to another kind of question.
 pub proof fn plays_whatever_can_be_played(problem: Problem, answer: Answer) {
   claim (problem.fill(answer) is not none) == match (problem.question, answer) {
     (:start, :time(at)) => 0 <= at - problem.slot_starts_at() <= 15 * 60
-    (:talk, :time(length)) => 0 <= length <= 15 * 60
+    (:talk | :rescue, :time(length)) => 0 <= length <= 15 * 60
+    (:rescue, :rescue(changes, length)) => 0 <= length <= 15 * 60
+      and (if changes.spare is some(position) { 0 <= position < problem.crate.size })
     (:pick, :song(position)) => 0 <= position < problem.crate.size
     else => answer is :silence
   }
 }
 
-// Nobody gets a problem right by letting the clock run out.
-pub proof fn silence_never_fits(problem: Problem) { claim not problem.accepts(:silence) }
+// Nobody gets a problem right by letting the clock run out. By then, a rescue is too long.
+pub proof fn silence_never_fits(problem: Problem) {
+  claim if problem.question != :rescue or problem.gap < 0 { not problem.accepts(:silence) }
+}

@@ -1,4 +1,4 @@
-import ./samples { how_long_to_talk, song, when_to_start, which_song }
+import ./samples { how_long_to_talk, song, too_long, when_to_start, which_song }
 import ./timing { written }
 
 fn accepted_times(problem: Problem) -> List<Text> {
@@ -32,6 +32,26 @@ test "an answer that can't be played fills nothing" {
   expect when_to_start().fill(:song(0)) is none
   expect how_long_to_talk().fill(:time(each(-1, 901))) is none
   expect which_song().fill(:song(each(-1, 4))) is none
+}
+
+test "a rescue is accepted with just the links that fit the order that she chose" {
+  cases: List<(Changes, List<Int>)> = [
+    (Changes {}, []),
+    (Changes { drops_trail: true }, [7, 8, 9]),
+    (Changes { spare: 0 }, [45, 46, 47]),
+    (Changes { spare: 1 }, [0, 1]),
+    (Changes { spare: 2 }, []),
+    (Changes { drops_trail: true, spare: 0 }, [71, 72, 73]),
+  ]
+  links = List.filled_by(1000, i => i - 50)
+  for (changes, fitting) in cases {
+    expect links.filter(length => too_long().accepts(:rescue(changes, length))) == fitting
+  }
+}
+
+test "only a rescue can be changed, and only for a spare that it has" {
+  expect how_long_to_talk().fill(:rescue(Changes {}, 138)) is none
+  expect too_long().fill(:rescue(Changes { spare: each(-1, 3) }, 0)) is none
 }
 
 expect judge(1) == :chopped(1)

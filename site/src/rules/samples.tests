@@ -68,3 +68,22 @@ pub fn breakfast_guest() -> Round {
   twice = Problem { ..plan, before: heard[..3], gap: 82 }
   Round(plan, replans: [once, twice], notice: 14)
 }
+
+pub fn trail(length: Length, crossfade: Length = 0) -> Item {
+  Item { kind: :trail, title: "Trail for the next show", length, crossfade }
+}
+
+// A guest runs from 53:00 to 55:00, and 3:44 + 0:30 − 0:04 + 0:12 has to start at 55:38, which
+// leaves 0:38. After an overrun of 0:55, the order is 0:17 too long.
+pub fn too_long() -> Problem {
+  Problem {
+    question: :rescue,
+    before: [
+      Item { kind: :guest, title: "Mina Holt", length: 120 },
+      Item { kind: :overrun, title: "Overrun", length: 55 },
+    ],
+    gap: -17,
+    after: [song("Low Tide", 224), trail(30, crossfade: 4), ident(12)],
+    crate: [song("Short", 160), song("Snug", 206), song("Long", 216)],
+  }
+}

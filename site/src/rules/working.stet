@@ -75,14 +75,18 @@ pub data Theory {
   overruns: Overruns = :latest,
 }
 
-// What's written in the two columns. After a slip there may be up to 99 seconds.
+// What's written in the two columns. After a slip there may be up to 99 seconds. A figure that's
+// below zero has its minus sign in both.
 pub data Figure { minutes: Int, seconds: Int }
 
 fn figure(seconds: Int) -> Figure { Figure { minutes: seconds / 60, seconds: seconds % 60 } }
 
 pub fn Figure.in_seconds(self) -> Int { @minutes * 60 + @seconds }
 
-pub fn Figure.written(self) -> Text { "{@minutes}:{@seconds.zero_pad(2)}" }
+pub fn Figure.written(self) -> Text {
+  if @in_seconds() < 0 { return "−{@minutes.abs()}:{@seconds.abs().zero_pad(2)}" }
+  "{@minutes}:{@seconds.zero_pad(2)}"
+}
 
 pub data Term { figure: Figure, is_subtracted: Bool }
 
@@ -114,6 +118,12 @@ spec fn exact(figure: Figure) -> Int { figure.minutes * 60 + figure.seconds }
 
 spec fn digits(figure: Figure) -> Int { figure.minutes * 100 + figure.seconds }
 
+// The seconds come to less than a minute, and have the same sign as the minutes.
+spec fn is_tidy(figure: Figure, minute: Int) -> Bool {
+  (figure.minutes >= 0 and 0 <= figure.seconds < minute)
+    or (figure.minutes <= 0 and -minute < figure.seconds <= 0)
+}
+
 spec fn total(terms: [Term]) -> Int {
   terms.sum(term => if term.is_subtracted { -exact(term.figure) } else { exact(term.figure) })
 }
@@ -138,7 +148,7 @@ pub fn work(problem: Problem, theory: Theory) -> List<Sum> {
   // With no slip, every line adds up, and gives the figure that its label names.
   claim if theory.slips.is_empty() {
     every sum in result {
-      0 <= sum.result.seconds < 60
+      is_tidy(sum.result, 60)
         and exact(sum.result) == total(sum.terms)
         and exact(sum.result) == true_result(problem, sum.step)
     }
@@ -165,6 +175,7 @@ pub fn work(problem: Problem, theory: Theory) -> List<Sum> {
 
 // "How it works out" ends with a sum and its result, and the hint ends with that sum for her to do.
 // Either leads her to an answer that's accepted, even if she types the result as it's written.
+// If the order is too long for any link, the result is below zero by just that much.
 pub proof fn correct_working_is_accepted(problem: Problem) {
   spec sums = work(problem, Theory {})
   spec last = sums[sums.size - 1]
@@ -176,6 +187,8 @@ pub proof fn correct_working_is_accepted(problem: Problem) {
     every position, song in problem.crate {
       problem.accepts(:song(position)) == (reached - 2 <= song.length <= reached)
     }
+  } else if problem.gap < 0 {
+    reached == problem.gap
   } else {
     problem.accepts(:time(reached))
   }
@@ -295,7 +308,7 @@ fn add_up(step: Step, take terms: List<Term>, theory: Theory) -> Sum {
     (false, false) => exact(written) == total(result.terms)
 
     // A 100-second minute gives what a calculator would, with 3:35 keyed in as 335.
-    (true, false) => 0 <= written.seconds < 100
+    (true, false) => is_tidy(written, 100)
       and digits(written) == result.terms.sum(term => if term.is_subtracted {
         -digits(term.figure)
       } else {
@@ -320,10 +333,10 @@ fn add_up(step: Step, take terms: List<Term>, theory: Theory) -> Sum {
   minutes = terms.sum(term => term.sign() * term.figure.minutes)
   seconds = terms.sum(term => term.sign() * term.figure.seconds)
   prove total(terms) == minutes * 60 + seconds
-  carried = if slips_here and theory.slips.has(:carry) { 0 } else { seconds.floor_div(minute) }
-  Sum {
-    step,
-    terms,
-    result: Figure { minutes: minutes + carried, seconds: seconds.floor_mod(minute) },
+  if slips_here and theory.slips.has(:carry) {
+    return Sum { step, terms, result: Figure { minutes, seconds: seconds.floor_mod(minute) } }
   }
+
+  whole = minutes * minute + seconds
+  Sum { step, terms, result: Figure { minutes: whole / minute, seconds: whole % minute } }
 }

@@ -1,4 +1,4 @@
-import ./samples { how_long_to_talk, when_to_start }
+import ./samples { how_long_to_talk, too_long, when_to_start }
 
 fn lines(problem: Problem, slips: List<Slip>, only_in: Lines = :every_line) -> List<Text> {
   work(problem, Theory { slips, lines: only_in })
@@ -34,4 +34,10 @@ test "a minute can go uncarried in one step, or in all of them" {
   expect lines(problem, [:carry], only_in: :first)[0] == "2:55 + 0:10 − 0:03 = 2:02"
   expect lateness(problem, Theory { slips: [:carry], lines: :first }) == 60
   expect lateness(problem, Theory { slips: [:carry] }) == 120
+}
+
+test "an order that's too long has a gap below zero, even on a calculator" {
+  expect lines(too_long(), [])[3] == "55:38 − 55:55 = −0:17"
+  expect lines(Problem { ..too_long(), gap: -62 }, [])[3] == "55:38 − 56:40 = −1:02"
+  expect lateness(too_long(), Theory { slips: [:hundred], lines: :fourth }) == 0
 }

@@ -46,7 +46,7 @@ pub fn summary(problem: Problem, filler: Item, is_timed_out: Bool) -> Text {
   given = match problem.question {
     _ if is_timed_out => "Your guest finished before you answered."
     :start => "You started at {written(problem.slot_starts_at() + filler.length)}."
-    :talk => "You talked for {written(filler.length)}."
+    :talk | :rescue => "You talked for {written(filler.length)}."
     :pick => "Your song ran {written(filler.length)}."
   }
 

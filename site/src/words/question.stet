@@ -9,6 +9,7 @@ pub fn headline(problem: Problem) -> Str {
     :start => "When must the final track start?"
     :talk => "How long can you talk?"
     :pick => "Which song fits the gap?"
+    :rescue => "How will you get out on time?"
   }
 }
 
@@ -18,6 +19,7 @@ pub fn briefing(problem: Problem) -> Text {
       "Count back from the news at 60:00 to find when “{problem.after[0].title}” has to start."
     :talk => "Your link has to end in time for the rest to finish by the news at 60:00."
     :pick => "Choose a song that lets the rest finish by the news at 60:00."
+    :rescue => "To finish by the news at 60:00, you may drop the trail, swap the last song, or both. Your link can be 0:00."
   }
 
   "{scene(problem)} {request}"
