@@ -31,7 +31,7 @@ pub type Drill {
     if @rung > old @rung {
       @rung == old @rung + 1
         and @round.filler is some(filler)
-        and -2 <= (old @round.problem).lateness(filler) <= 0
+        and -2 <= (old @round.problem).changed(@round.changes).lateness(filler) <= 0
     } else {
       level_at(@rung) == level_at(old @rung)
     }
@@ -62,7 +62,7 @@ pub type Drill {
     }
   }
   // Each slip that's named has two cases to solve, and one of them is next. Any other slip keeps
-  // its cases, until she solves one that was dealt for it, unaided.
+  // its cases, until she solves one that was dealt for it, unaided, with its trap left in.
   claim every method {
     if old @round.filler is none and @round.mark() is some(shown) {
       (shown.slips.is_empty() or @practice.first() == shown.slips.first()) and every slip: Slip {
@@ -70,6 +70,7 @@ pub type Drill {
           and not shown.is_hinted
           and old @round.focus == slip
           and old @practice.first() == slip
+          and gives_practice(@round.order_played(), slip)
         if shown.slips.has(slip) {
           @practice.count_of(slip) == 2
         } else {
@@ -147,7 +148,9 @@ pub fn Drill.make(edit self, move: Move) {
   claim if (old @round).is_open()
       and move is :answer(given)
       and not (old @round).is_overtaken(given) {
-    @round.problem == old @round.problem and @round.filler == @round.problem.fill(given)
+    @round.problem == old @round.problem
+      and @round.filler == @round.problem.fill(given)
+      and (@round.filler is none or @round.changes == given.changes())
   }
 
   // The closing graphic gets each problem's mark, just once.
@@ -159,8 +162,18 @@ pub fn Drill.make(edit self, move: Move) {
 
   mark = @round.make(move) else return
   @rung = climb(@rung, mark.fits(), mark.is_hinted)
-  @practice = practice_after(@practice, @round.focus, mark)
+  is_practice = @round.focus is some(slip) and gives_practice(@round.order_played(), slip)
+  @practice = practice_after(@practice, if is_practice { @round.focus } else { none }, mark)
   @shift.push(mark)
+}
+
+// Dropping the trail is no practice at remembering it, or at the crossfade that went with it.
+fn gives_practice(played: Problem, slip: Slip) -> Bool {
+  match slip {
+    :trail => played.after.any(item => item.kind == :trail)
+    :fade_added | :fade_ignored => played.after.any(item => item.crossfade > 0)
+    else => true
+  }
 }
 
 // A slip earns two more cases like it, ahead of any others. Only an unaided fit works one off.

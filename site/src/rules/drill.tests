@@ -1,6 +1,6 @@
-import ./samples { overrunning_guest, when_to_start }
+import ./samples { afternoon_rescue, breakfast_rescue, overrunning_guest, when_to_start }
 import ./diagnosis
-import ./problem { Answer }
+import ./problem { Answer, Changes }
 
 fn Drill.solve(edit self) {
   @make(:answer(@round.problem.solution()))
@@ -172,4 +172,34 @@ test "for three seconds, an overrun changes how a miss is marked, but not what i
     _ = round.make(if round.is_on_standby() { :go_live } else { :tick(round.clock() + 9) })
     check_blame_after_overrun(round, old_plan)
   }
+}
+
+fn Drill.hear_the_guest_out(edit self) {
+  @make(:go_live)
+  for _ in 0..2 { @make(:tick(@round.clock() + 9)) }
+}
+
+// A rescue that's the first of two practice cases, once she has fitted it in this way.
+fn practiced(round: Round, changes: Changes, link: Int) -> Drill {
+  slip = round.focus else panic("it's a practice case")
+  var drill = Drill { round, rung: 7, practice: [slip, slip] }
+  drill.hear_the_guest_out()
+  drill.make(:answer(:rescue(changes, link)))
+  expect drill.rung == 8
+  drill
+}
+
+test "dropping the trail is no practice at remembering it, or its crossfade" {
+  slip = each(Slip.trail, Slip.fade_added, Slip.fade_ignored)
+  dropped = practiced(afternoon_rescue(slip), Changes { drops_trail: true }, 9)
+  expect dropped.practice == [slip, slip] and not dropped.shift[0].traps.has(slip)
+  swapped = practiced(afternoon_rescue(slip), Changes { spare: 0 }, 47)
+  expect swapped.practice == [slip] and swapped.shift[0].traps.has(slip)
+}
+
+test "dropping the trail is still practice at whatever is left" {
+  slip =
+    each(Slip.hundred, Slip.carry, Slip.ident, Slip.fade_added, Slip.fade_ignored, Slip.overrun)
+  drill = practiced(breakfast_rescue(slip), Changes { drops_trail: true, spare: 0 }, 40)
+  expect drill.practice == [slip] and drill.shift[0].traps.has(slip)
 }

@@ -32,6 +32,8 @@ pub Question is Json
 // takes the last one's place.
 pub data Changes { drops_trail: Bool = false, spare: Int? = none }
 
+pub Changes is Json
+
 // A time is on the clock if the question is when to start, and is otherwise a length. A song is
 // given by its position in the crate. Silence is what she answers by running out of time.
 pub type Answer = time(Int) | song(Int) | rescue(changes: Changes, link: Int) | silence

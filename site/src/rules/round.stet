@@ -3,7 +3,7 @@
 // problem with a tighter one.
 import json { Json }
 import ./diagnosis
-import ./problem { Answer, Item, Length, Problem, judge }
+import ./problem { Answer, Changes, Item, Length, Problem, judge }
 import ./working { Slip, Theory }
 
 // A further overrun is announced when the guest has this many seconds left.
@@ -21,6 +21,8 @@ pub type Round {
   pub readonly is_hinted: Bool = false,
   // What her answer put in the slot, once she has given it.
   pub readonly filler: Item? = none,
+  // The changes that she answered a rescue with. What she has only selected isn't here.
+  pub readonly changes: Changes = Changes {},
   // The problem as it will be after each overrun that's still to come.
   pub readonly replans: List<Problem> = [],
   // How many seconds the guest has left when she hears of the first overrun.
@@ -35,6 +37,7 @@ pub type Round {
   } else {
     can_go_live(@problem, @replans, @notice)
   }
+  claim if @filler is none { @changes == Changes {} }
 
 // Each overrun keeps the guest on for at least another half a minute.
 pub spec fn are_spaced(plans: [Problem]) -> Bool {
@@ -43,11 +46,17 @@ pub spec fn are_spaced(plans: [Problem]) -> Bool {
   }
 }
 
+// After its last overrun, a rescue is too long to be left as it is.
+pub spec fn needs_an_answer(last_plan: Problem) -> Bool {
+  last_plan.question != :rescue or last_plan.gap < 0
+}
+
 // The clock starts after the guest does, and early enough for her to take in the first overrun
 // before she hears of a second.
 pub spec fn can_go_live(problem: Problem, replans: [Problem], notice: Int) -> Bool {
   replans.is_empty()
     or (are_spaced(replans)
+      and needs_an_answer(replans[replans.size - 1])
       and warning + reaction_time < notice <= replans[0].slot_starts_at() - problem.opens_at())
 }
 
@@ -55,11 +64,12 @@ pub spec fn can_go_live(problem: Problem, replans: [Problem], notice: Int) -> Bo
 spec fn is_on_schedule(problem: Problem, replans: [Problem], clock: Int, filler: Item?) -> Bool {
   ends_at = problem.slot_starts_at()
   if replans.is_empty() {
-    clock < ends_at or (clock == ends_at and filler?.length == 0)
+    needs_an_answer(problem) and (clock < ends_at or (clock == ends_at and filler?.length == 0))
   } else {
     clock < ends_at - warning
       and replans[0].slot_starts_at() >= ends_at + 30
       and are_spaced(replans)
+      and needs_an_answer(replans[replans.size - 1])
   }
 }
 
@@ -144,7 +154,7 @@ pub fn Round.make(edit self, move: Move) -> Mark? {
   claim if result is some(mark) {
     mark.is_hinted == old @is_hinted
       and @filler is some(filler)
-      and mark.lateness == @problem.lateness(filler)
+      and mark.lateness == @order_played().lateness(filler)
   }
 
   // Any answer that fits the problem in front of her is accepted.
@@ -157,8 +167,12 @@ pub fn Round.make(edit self, move: Move) -> Mark? {
   claim if move is :answer(given) {
     played = (old @problem).fill(given)
     if old @is_open() and played is not none and not (old self).is_overtaken(given) {
-      result is not none
-        and identical(self, Round { ..old self, filler: played, overtaken_plan: @overtaken_plan })
+      result is not none and identical(self, Round {
+        ..old self,
+        filler: played,
+        changes: given.changes(),
+        overtaken_plan: @overtaken_plan,
+      })
     } else {
       result is none and identical(self, old self)
     }
@@ -166,7 +180,7 @@ pub fn Round.make(edit self, move: Move) -> Mark? {
 
   // Nobody replans in three seconds. Until those have passed on a running clock, a miss is blamed
   // on just the slips that it would have been without the overrun. A fit is never blamed on any.
-  claim if move is :answer(_) and result is some(mark) and @filler is some(played) {
+  claim if move is :answer(given) and result is some(mark) and @filler is some(played) {
     replaced = if old @is_clock_running()
         and old @on_air is some(air)
         and air.clock - air.replanned_at < 3 {
@@ -178,7 +192,7 @@ pub fn Round.make(edit self, move: Move) -> Mark? {
     if mark.fits() {
       @overtaken_plan is none and mark.slips.is_empty()
     } else {
-      plan = replaced else old @problem
+      plan = (replaced else old @problem).changed(given.changes())
       @overtaken_plan == replaced
         and mark.slips == (diagnosis.diagnose(plan, plan.lateness(played))?.slips else [])
     }
@@ -200,7 +214,8 @@ pub fn Round.make(edit self, move: Move) -> Mark? {
   }
 
   // Time runs out just when the guest has finished, with no overrun still to come. Then the whole
-  // gap is dead air, and no slip is blamed. Nothing else but her answer ends a round.
+  // gap is dead air, or a rescue is chopped as it stood, and no slip is blamed. Nothing else but
+  // her answer ends a round.
   spec runs_out = old @is_clock_running()
     and not old @has_more_to_come()
     and move is :tick(time)
@@ -209,6 +224,8 @@ pub fn Round.make(edit self, move: Move) -> Mark? {
     result is some(mark)
       and mark.is_timed_out
       and mark.lateness == -old @problem.gap
+      and @order_played() == old @problem
+      and (if @problem.question == :rescue { mark.lateness > 0 } else { mark.lateness < -2 })
       and mark.slips.is_empty()
   } else if result is some(mark) {
     move is :answer(_) and not mark.is_timed_out
@@ -256,6 +273,7 @@ fn Round.play(edit self, answer: Answer) {
   filler = @problem.fill(answer) else return
   @overtaken_plan = if @problem.accepts(answer) { none } else { @plan_just_replaced() }
   @filler = filler
+  @changes = answer.changes()
 }
 
 fn Round.replan(edit self, clock: Int) {
@@ -278,8 +296,11 @@ fn Round.run_clock_to(edit self, clock: Int) {
   if clock >= guest_ends_at { @filler = @problem.fill(:silence) }
 }
 
-// The plan in which her slip is looked for. The chart and the marking always use `problem`.
-pub fn Round.plan_she_used(self) -> Problem { @overtaken_plan else @problem }
+// What's charted and marked: the current plan, with any changes that she answered with.
+pub fn Round.order_played(self) -> Problem { @problem.changed(@changes) }
+
+// The plan in which her slip is looked for, with those same changes.
+pub fn Round.plan_she_used(self) -> Problem { (@overtaken_plan else @problem).changed(@changes) }
 
 // How she probably came to miss.
 pub fn Round.theory(self) -> Theory? {
@@ -301,14 +322,14 @@ pub fn Round.mark(self) -> Mark? {
   // The slips that she'll practice are the ones that are explained to her, and she gets no credit
   // for avoiding one that the problem gave no chance to make.
   claim if result is some(mark) and not mark.is_timed_out {
-    mark.slips == (@theory()?.slips else []) and mark.traps == diagnosis.traps(@problem)
+    mark.slips == (@theory()?.slips else []) and mark.traps == diagnosis.traps(@order_played())
   }
 
-  lateness = @problem.lateness(try @filler)
+  lateness = @order_played().lateness(try @filler)
   if @is_timed_out() {
     return Mark { lateness, is_hinted: @is_hinted, is_timed_out: true }
   }
 
   slips = @theory()?.slips else []
-  Mark { lateness, is_hinted: @is_hinted, slips, traps: diagnosis.traps(@problem) }
+  Mark { lateness, is_hinted: @is_hinted, slips, traps: diagnosis.traps(@order_played()) }
 }

@@ -1,4 +1,4 @@
-import ./samples { overrunning_guest }
+import ./samples { afternoon_rescue, overrunning_guest }
 
 fn gone_live(overruns: Int) -> Round {
   var round = overrunning_guest(overruns)
@@ -55,4 +55,34 @@ test "a hint stops the clock" {
   var round = gone_live(2)
   _ = round.make(:ask_for_hint)
   expect round.make(at(59, 0)) is none and round.seconds_left() == 20
+}
+
+fn rescue_after(seconds: Int) -> Round {
+  var round = afternoon_rescue()
+  _ = round.make(:go_live)
+  _ = round.make(:tick(round.clock() + seconds))
+  round
+}
+
+test "a rescue is marked and diagnosed on the order that she chose" {
+  var round = rescue_after(5)
+  mark = round.make(:answer(:rescue(Changes { spare: 0 }, 59))) else panic("it's marked")
+  expect mark.lateness == 12 and mark.slips == [:ident]
+}
+
+test "the three-second rule takes her changes and her link together" {
+  var round = rescue_after(1)
+  expect round.make(:answer(:rescue(Changes { spare: 0 }, 102))) is none
+  expect round.make(:answer(:rescue(Changes {}, 38))) is none
+  expect round == rescue_after(1)
+
+  // With the swap, the old plan left 1:42, and the new one leaves 0:47.
+  cases: List<(Int, Int, List<Slip>)> = [(114, 67, [:ident]), (107, 60, []), (47, 0, [])]
+  (link, lateness, slips) = cases[each(0..3)]
+  mark = round.make(:answer(:rescue(Changes { spare: 0 }, link))) else panic("it's marked")
+  expect mark.lateness == lateness and mark.slips == slips
+}
+
+test "when time runs out on a rescue it's chopped, and no slip is blamed" {
+  expect rescue_after(75).mark() == Mark { lateness: 17, is_hinted: false, is_timed_out: true }
 }

@@ -1,6 +1,7 @@
 // Problems that were worked out by hand, for the other tests to share.
 import ./problem { Item, Length, Problem }
 import ./round { Round }
+import ./working { Slip }
 
 pub fn song(title: Str, length: Length) -> Item {
   Item { kind: :song, title, credit: "The Testcards", length }
@@ -86,4 +87,37 @@ pub fn too_long() -> Problem {
     after: [song("Low Tide", 224), trail(30, crossfade: 4), ident(12)],
     crate: [song("Short", 160), song("Snug", 206), song("Long", 216)],
   }
+}
+
+// That problem, from standby.
+pub fn afternoon_rescue(focus: Slip? = none) -> Round {
+  late = too_long()
+  Round(Problem { ..late, before: late.before[..1], gap: 38 }, focus, replans: [late], notice: 75)
+}
+
+// A guest runs from 50:00 to 52:00, and 3:05 + 3:30 − 0:10 + 0:25 − 0:03 + 0:10 has to start at
+// 53:03, which leaves 1:03. An overrun of 0:33 leaves 0:30, and after one of 0:57 it's 0:27 too
+// long.
+pub fn breakfast_rescue(focus: Slip? = none) -> Round {
+  heard = [
+    Item { kind: :guest, title: "Mina Holt", length: 120 },
+    Item { kind: :overrun, title: "Overrun", length: 33 },
+    Item { kind: :overrun, title: "One more thing", length: 57 },
+  ]
+  plan = Problem {
+    question: :rescue,
+    before: heard[..1],
+    gap: 63,
+    after: [
+      song("Low Tide", 185),
+      Item { ..song("Last Bus", 210), crossfade: 10 },
+      trail(25, crossfade: 3),
+      ident(10),
+    ],
+    crate: [song("Short", 165), song("Snug", 192), song("Long", 200)],
+  }
+
+  once = Problem { ..plan, before: heard[..2], gap: 30 }
+  twice = Problem { ..plan, before: heard[..3], gap: -27 }
+  Round(plan, focus, replans: [once, twice], notice: 14)
 }
