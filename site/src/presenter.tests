@@ -30,6 +30,8 @@ pub fn pick(tab: BrowserTab, title: Str) {
   skip_playback(tab)
 }
 
+pub fn swap_to(tab: BrowserTab, title: Str) { tab.click(css(".songs cite", text: title)) }
+
 fn skip_playback(tab: BrowserTab) {
   if tab.is_visible("Skip to the news") { tab.click("Skip to the news") }
 }

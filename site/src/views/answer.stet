@@ -1,12 +1,12 @@
 // The controls with which she answers.
-import ../rules/problem { Answer, Problem, longest_item }
+import ../rules/problem { Answer, Changes, Problem, longest_item }
 import ../rules/timing { hour, is_bare_number, read_clock, read_length, spoken, written }
 
-pub view AnswerControls(problem: Problem, on.answer: Answer) {
+pub view AnswerControls(problem: Problem, changes: Changes, on.answer: Answer) {
   if problem.question == :pick {
     <Crate problem={problem} on.answer={on.answer(value)}/>
   } else {
-    <TimeForm problem={problem} on.answer={on.answer(value)}/>
+    <TimeForm problem={problem} on.time={on.answer(if problem.question == :rescue { :rescue(changes, value) } else { :time(value) })}/>
   }
 }
 
@@ -25,7 +25,7 @@ view Crate(problem: Problem, on.answer: Answer) {
   </ul>
 }
 
-view TimeForm(problem: Problem, on.answer: Answer) {
+view TimeForm(problem: Problem, on.time: Int) {
   var typed = ""
   var is_refused = false
   live is_clock = problem.question == :start
@@ -33,7 +33,7 @@ view TimeForm(problem: Problem, on.answer: Answer) {
 
   fn submit() {
     if @seconds is some(seconds) and problem.fill(:time(seconds)) is not none {
-      on.answer(:time(seconds))
+      on.time(seconds)
     } else {
       @is_refused = true
     }

@@ -35,6 +35,10 @@ figcaption {
 .name small { color: var(--soft-ink); font-size: 0.76rem }
 .length { padding-right: 0.6rem; font-size: 1.1rem; font-weight: 700; text-align: right }
 
+.dropped { color: var(--soft-ink) }
+.dropped .name > * { text-decoration: line-through }
+.dropped .kicker { position: absolute; background: var(--paper) }
+
 .track { position: relative; height: 1.25rem }
 .track > div { position: absolute; top: 0; bottom: 0 }
 
@@ -123,4 +127,7 @@ figcaption {
   .name > *, .length { z-index: 2; background: var(--paper) }
   .length { order: -1; padding: 0; font-size: 1rem; line-height: 1.2; text-align: left }
   .track { grid-column: 1 / -1; align-self: end }
+
+  /* A song takes two lines whatever its title, so that a swap doesn't move the controls. */
+  .rescue .kind-song .name { flex-direction: column }
 }

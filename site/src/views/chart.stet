@@ -1,6 +1,6 @@
 // The running order, with a bar for each item and a note on how the show ended.
 import ../rules/playout { Bar }
-import ../rules/problem { Item, Problem, Verdict, breath, judge }
+import ../rules/problem { Changes, Item, Problem, Verdict, breath, judge }
 import ../rules/timing { hour, spoken, written }
 import ../words/outcome
 import ../words/question
@@ -9,13 +9,19 @@ import ./scale { Scale }
 // Until she answers, the slot has no length and the later items wait beside it. Drawn in their
 // proper places, they'd let her read the answer off the axis. The bars are inked up to `clock`.
 // A spare row keeps the controls below from moving under her finger when an overrun is added.
-pub view Chart(problem: Problem, filler: Item?, clock: Int, has_spare_row: Bool) {
-  live bars = playout.play(problem, filler else open_slot(problem))
+pub view Chart(problem: Problem, changes: Changes, filler: Item?, clock: Int, has_spare_row: Bool) {
+  live chosen = problem.changed(changes)
+  live bars = playout.play(@chosen, filler else open_slot(problem))
+  live dropped = problem.after.first_where(item => changes.drops_trail and item.kind == :trail)
   live ends_at = @bars[@bars.size - 1].to
   live axis = scale.covering(problem.opens_at(), @ends_at)
 
   <figure class="chart">
-    <div class="plot" class.answered={filler is not none}>
+    <div
+      class="plot"
+      class.answered={filler is not none}
+      class.rescue={problem.question == :rescue}
+    >
       <div class="overlay" aria-hidden="true">
         <Rules axis={@axis}/>
         if @ends_at < min(clock, hour - breath) {
@@ -24,6 +30,8 @@ pub view Chart(problem: Problem, filler: Item?, clock: Int, has_spare_row: Bool)
       </div>
       <ol aria-label="Running order">
         for position, bar in @bars key position {
+          // The trail's row was just above the ident's.
+          if bar.item.kind == :ident and @dropped is some(trail) { <DroppedRow item={trail}/> }
           <Row
             bar={bar}
             axis={@axis}
@@ -37,7 +45,7 @@ pub view Chart(problem: Problem, filler: Item?, clock: Int, has_spare_row: Bool)
       if has_spare_row { <div class="item"></div> }
       <div class="overlay">
         if filler is some(item) and clock >= max(@ends_at, hour) {
-          <Annotation verdict={judge(problem.lateness(item))} bars={@bars} axis={@axis}/>
+          <Annotation verdict={judge(@chosen.lateness(item))} bars={@bars} axis={@axis}/>
         } else {
           <Stretch class="playhead" from={clock} to={clock} axis={@axis}/>
         }
@@ -95,6 +103,15 @@ view Row(bar: Bar, axis: Scale, clock: Int, is_slot: Bool, is_answered: Bool, is
         <Stretch class="lost" from={max(bar.from, hour)} to={@played_to} axis={axis}/>
       }
     </div>
+  </li>
+}
+
+// It has no length and no bar, but keeps its row, so that the controls below don't move.
+view DroppedRow(item: Item) {
+  <li class="item dropped">
+    <div class="name"><b>{item.title}</b>" "<small>{question.small_print(item)}</small></div>
+    <div class="length">"–"</div>
+    <div class="track"><span class="kicker">"Dropped"</span></div>
   </li>
 }
 

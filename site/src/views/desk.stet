@@ -1,13 +1,14 @@
 // One problem, from its question to its verdict.
 import ../playback
 import ../rules/drill { shift_size }
-import ../rules/problem { Answer, judge }
+import ../rules/problem { Answer, Changes, judge }
 import ../rules/round { Mark, Round }
 import ../studio
 import ../words/outcome
 import ../words/progress
 import ../words/question
 import ./answer { AnswerControls }
+import ./changes { ChangeControls }
 import ./chart { Chart }
 import ./clock { StudioClock }
 import ./glossary { Glossary }
@@ -34,24 +35,7 @@ pub view Desk() {
     <article>
       <p id="question" class="kicker">"Problem {@number} of {shift_size}"</p>
       <Headline round={@round}/>
-      <Chart
-        problem={@round.problem}
-        filler={@round.filler}
-        clock={studio.clock}
-        has_spare_row={@round.has_more_to_come()}
-      />
-      if playback.clock is not none {
-        <p class="actions">
-          <button autofocus on.click={playback.stop()}>"Skip to the news"</button>
-        </p>
-      } else if @round.mark() is some(mark) {
-        <Marked round={@round} mark={mark}/>
-      } else if @round.is_on_standby() {
-        <Standby on.go_live={studio.make(:go_live)}/>
-      } else {
-        <Asking key={@identity} round={@round}/>
-        if not studio.now.level().reaches(:afternoons) { <Glossary/> }
-      }
+      <Stage key={@identity} round={@round}/>
     </article>
     <aside>
       <StudioClock time={studio.clock}/>
@@ -63,7 +47,7 @@ pub view Desk() {
 view Headline(round: Round) {
   <header aria-live="polite">
     if playback.clock is none and round.filler is some(filler) {
-      <h2 class="headline">{outcome.headline(judge(round.problem.lateness(filler)))}</h2>
+      <h2 class="headline">{outcome.headline(judge(round.order_played().lateness(filler)))}</h2>
       <p class="prose">{outcome.summary(round.problem, filler, round.is_timed_out())}</p>
     } else {
       <h2 class="headline">{question.headline(round.problem)}</h2>
@@ -72,7 +56,35 @@ view Headline(round: Round) {
   </header>
 }
 
-view Asking(round: Round) {
+view Stage(round: Round) {
+  // These count for nothing until she answers with them.
+  var selected = Changes {}
+
+  <Chart
+    problem={round.problem}
+    changes={if round.filler is none { @selected } else { round.changes }}
+    filler={round.filler}
+    clock={studio.clock}
+    has_spare_row={round.has_more_to_come()}
+  />
+  if round.problem.question == :rescue and round.filler is none {
+    <ChangeControls problem={round.problem} changes={edit @selected}/>
+  }
+  if playback.clock is not none {
+    <p class="actions">
+      <button autofocus on.click={playback.stop()}>"Skip to the news"</button>
+    </p>
+  } else if round.mark() is some(mark) {
+    <Marked round={round} mark={mark}/>
+  } else if round.is_on_standby() {
+    <Standby asked={round.problem.question} on.go_live={studio.make(:go_live)}/>
+  } else {
+    <Asking round={round} changes={@selected}/>
+    if not studio.now.level().reaches(:afternoons) { <Glossary/> }
+  }
+}
+
+view Asking(round: Round, changes: Changes) {
   var was_overtaken = false
   var was_hint_refused = false
 
@@ -88,7 +100,7 @@ view Asking(round: Round) {
   }
 
   <Talkback round={round}/>
-  <AnswerControls problem={round.problem} on.answer={give(value)}/>
+  <AnswerControls problem={round.problem} changes={changes} on.answer={give(value)}/>
   if @was_overtaken {
     <p class="actions" role="alert">
       "The plan changed just as you answered, so that wasn't marked."

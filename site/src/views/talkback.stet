@@ -1,12 +1,15 @@
 // The producer's voice in her headphones, while a guest is on the air.
+import ../rules/problem { Question }
 import ../rules/round { Round }
 import ../rules/timing { written }
 import ../words/question
 
-pub view Standby(on.go_live) {
+pub view Standby(asked: Question, on.go_live) {
+  live loss = if asked == :rescue { "all" } else { "some" }
+
   <div class="talkback">
     <span class="lamp kicker">"Standby"</span>
-    <p>"“This one's a talker. Work out your gap as planned, and be ready to lose some of it.”"</p>
+    <p>"“This one's a talker. Work out your gap as planned, and be ready to lose {@loss} of it.”"</p>
   </div>
   <p class="actions">
     <button class="primary" autofocus on.click={on.go_live()}>"Go live"</button>

@@ -1,0 +1,126 @@
+// A rescue at the page, from standby to its verdict.
+import test_tabs { BrowserTab, css, wait }
+import ./presenter { answer, headline, open_drill, swap_to }
+import ./rules/drill { Drill }
+import ./rules/samples { afternoon_rescue, breakfast_rescue }
+
+with test_tabs
+
+// The extra half second puts her between two ticks of the clock.
+fn after_overrun(delay: Duration = 5s) -> BrowserTab {
+  tab = open_drill(Drill(afternoon_rescue(), rung: 7))
+  tab.click("Go live")
+  wait(500ms + delay)
+  tab
+}
+
+// Each of these ends on the hour: a song, whether the trail is dropped, and a link.
+const fits: List<(Text, Bool, Text)> = [
+  ("Low Tide", true, "0:09"), ("Short", false, "0:47"), ("Short", true, "1:13"),
+]
+
+fn rescue(tab: BrowserTab, way: (Text, Bool, Text)) {
+  (title, drops_trail, link) = way
+  swap_to(tab, title)
+  if drops_trail { tab.click("Drop the trail") }
+  answer(tab, link)
+}
+
+fn lengths(tab: BrowserTab) -> Text { tab.texts(css(".length")).join(" ") }
+
+fn rung(tab: BrowserTab) -> Int { tab.count(css(".climbed")) }
+
+test "the spares are listed before she goes live" {
+  tab = open_drill(Drill(afternoon_rescue(), rung: 7))
+  expect headline(tab) == "How will you get out on time?" and tab.is_visible("Go live")
+  expect tab.texts(css(".songs strong")) == ["3:44", "2:40", "3:26", "3:36"]
+}
+
+test "dropping the trail, swapping the song or doing both can climb a rung" {
+  tab = after_overrun()
+  rescue(tab, fits[each(0..3)])
+  expect headline(tab) == "Show finishes dead on the hour" and rung(tab) == 8
+}
+
+test "the chart plays just what she chose, even after a reload" {
+  tab = after_overrun()
+  rescue(tab, fits[2])
+  if each(false, true) { tab.reload() }
+  expect tab.texts(css(".starts")) == ["53:00", "55:00", "55:55", "57:08", "59:48"]
+  expect tab.texts(css(".annotation strong")) == ["Out at 60:00"]
+}
+
+test "the running order follows her changes as she makes and undoes them, and does no sum" {
+  tab = after_overrun()
+  swap_to(tab, "Short")
+  expect lengths(tab) == "2:00 0:55 ? 2:40 0:30 0:12"
+  tab.click("Drop the trail")
+  expect lengths(tab) == "2:00 0:55 ? 2:40 – 0:12" and tab.is_visible("Dropped")
+  expect tab.texts(css(".starts")) == ["53:00"] and not tab.screen().contains("1:13")
+  swap_to(tab, "Low Tide")
+  tab.click("Drop the trail")
+  expect lengths(tab) == "2:00 0:55 ? 3:44 0:30 0:12" and not tab.is_visible("Dropped")
+}
+
+test "an answer that's handed back leaves her swap selected" {
+  tab = after_overrun(1s)
+  swap_to(tab, "Short")
+  answer(tab, "1:42")
+  expect tab.is_visible("The plan changed just as you answered, so that wasn't marked.")
+  expect tab.is_checked("2:40 Spare Short") and tab.value("Talk for") == "1:42"
+  answer(tab, "soon")
+  answer(tab, "0:47")
+  expect headline(tab) == "Show finishes dead on the hour" and rung(tab) == 8
+}
+
+test "her changes and her typing survive each overrun and a hint" {
+  tab = open_drill(Drill(breakfast_rescue(), rung: 13))
+  swap_to(tab, "Snug")
+  tab.click("Go live")
+  tab.click("Drop the trail")
+  tab.type("Talk for", "0:1")
+  wait(10s)
+  tab.click("Show a hint")
+  expect lengths(tab) == "2:00 0:33 0:57 ? 3:05 3:12 – 0:10" and tab.value("Talk for") == "0:1"
+  expect tab.is_checked("3:12 Spare Snug") and tab.is_checked("Drop the trail")
+}
+
+test "the next rescue starts with nothing changed" {
+  tab = after_overrun()
+  rescue(tab, ("Short", true, "0:30"))
+  tab.click("Next problem")
+  expect not tab.is_checked("Drop the trail") and not tab.is_visible("Dropped")
+  expect tab.texts(css(".kind-song .length")) == tab.texts(css(".songs strong"))[..1]
+}
+
+fn after_both_overruns() -> BrowserTab {
+  tab = open_drill(Drill(breakfast_rescue(), rung: 13))
+  tab.click("Go live")
+  wait(14500ms)
+  tab
+}
+
+test "a dropped trail takes its crossfade with it" {
+  tab = after_both_overruns()
+  rescue(tab, ("Last Bus", true, "0:00"))
+  expect tab.texts(css(".annotation strong")) == ["0:05 chopped"]
+}
+
+test "a spare keeps the crossfade of the song that it replaces" {
+  tab = after_both_overruns()
+  rescue(tab, ("Short", false, "0:18"))
+  expect tab.texts(css(".annotation strong")) == ["Out at 60:00"]
+  expect tab.texts(css(".starts"))[5..] == ["56:43", "59:25", "59:50"]
+}
+
+test "the keyboard alone makes a rescue" {
+  tab = open_drill(Drill(afternoon_rescue(), rung: 7))
+  tab.press("enter")
+  expect tab.is_focused("Talk for")
+  for key in ["shift+tab", "space", "shift+tab", "down", "tab", "tab", "7", "3", "enter"] {
+    tab.press(key)
+  }
+
+  wait(5s)
+  expect lengths(tab) == "2:00 0:55 1:13 2:40 – 0:12" and rung(tab) == 8
+}
