@@ -1,8 +1,9 @@
 // A rescue at the page, from standby to its verdict.
 import test_tabs { BrowserTab, css, wait }
-import ./presenter { answer, headline, open_drill, swap_to }
+import ./presenter { answer, headline, open_drill, open_problem, swap_to }
 import ./rules/drill { Drill }
-import ./rules/samples { afternoon_rescue, breakfast_rescue }
+import ./rules/problem { Problem }
+import ./rules/samples { afternoon_rescue, breakfast_rescue, too_long }
 
 with test_tabs
 
@@ -123,4 +124,114 @@ test "the keyboard alone makes a rescue" {
 
   wait(5s)
   expect lengths(tab) == "2:00 0:55 1:13 2:40 – 0:12" and rung(tab) == 8
+}
+
+const way_out =
+  "One rescue that works: keep the trail and swap to “Short” (2:40), then talk for 0:47."
+
+test "the verdict says what she changed, and which links fit or how she could have got out" {
+  cases: List<((Text, Bool, Text), Text, Text)> = [
+    (
+      fits[0],
+      "Show finishes dead on the hour",
+      "You dropped the trail, and talked for 0:09. Anything from 0:07 to 0:09 fits.",
+    ),
+    (
+      fits[2],
+      "Show finishes dead on the hour",
+      "You dropped the trail, swapped to “Short” (2:40), and talked for 1:13. Anything from 1:11 to 1:13 fits.",
+    ),
+    (
+      ("Snug", false, "0:00"),
+      "Show finishes with 1 second to spare",
+      "You swapped to “Snug” (3:26), and talked for 0:00. Anything from 0:00 to 0:01 fits.",
+    ),
+    (
+      ("Snug", false, "0:02"),
+      "News cuts off the last second",
+      "You swapped to “Snug” (3:26), and talked for 0:02. Anything from 0:00 to 0:01 fits.",
+    ),
+    (
+      ("Low Tide", false, "0:17"),
+      "News cuts off the last 34 seconds",
+      "You changed nothing, and talked for 0:17. Even with no link, the order was 0:17 too long. {way_out}",
+    ),
+    (
+      ("Long", false, "0:09"),
+      "News cuts off the last 18 seconds",
+      "You swapped to “Long” (3:36), and talked for 0:09. Even with no link, the order was 0:09 too long. {way_out}",
+    ),
+  ]
+  (way, verdict, summary) = cases[each(0..6)]
+  tab = after_overrun()
+  rescue(tab, way)
+  expect tab.texts(css(".headline, .prose")) == [verdict, summary]
+}
+
+test "an order that ends on the hour by itself fits with just one link" {
+  tab = open_problem(Problem { ..too_long(), gap: -18 })
+  rescue(tab, ("Snug", false, "0"))
+  expect tab.is_visible("You swapped to “Snug” (3:26), and talked for 0:00. Only 0:00 fits.")
+}
+
+test "the working counts just what she chose" {
+  tab = after_overrun()
+  rescue(tab, ("Short", true, "1:25"))
+  expect tab.texts(css(".mistaken .sum"))[0] == "2:40 = 2:40"
+  expect tab.texts(css(".correct .sum")) == [
+    "2:40 + 0:12 = 2:52",
+    "60:00 − 2:52 = 57:08",
+    "53:00 + 2:00 + 0:55 = 55:55",
+    "57:08 − 55:55 = 1:13",
+  ]
+}
+
+test "a miss just after the overrun is explained on the old plan, with her changes" {
+  tab = after_overrun(1s)
+  rescue(tab, ("Short", false, "1:54"))
+  expect tab.texts(css(".annotation strong, .lesson h3")) == ["1:07 chopped", "The forgotten ident"]
+  expect tab.has_text(css(".late-change"), "your guest took another 0:55")
+  expect tab.has_text(css(".late-change"), "you'd have had 0:12 chopped")
+}
+
+test "the hint names changes that work, and no rescue after it moves her rung" {
+  tab = after_overrun(1s)
+  swap_to(tab, "Long")
+  tab.click("Show a hint")
+  expect tab.has_text(css(".hint p"), "keep the trail and swap to “Short” (2:40).")
+  expect tab.texts(css(".hint .sum")) == [
+    "2:40 + 0:30 − 0:04 + 0:12 = 3:18",
+    "60:00 − 3:18 = 56:42",
+    "53:00 + 2:00 + 0:55 = 55:55",
+    "56:42 − 55:55 = ?",
+  ]
+  expect not tab.screen().contains("0:47")
+  rescue(tab, fits[each(0..3)])
+  expect headline(tab) == "Show finishes dead on the hour" and rung(tab) == 7
+}
+
+test "a hint before the last overrun changes nothing, if the order still fits" {
+  tab = open_drill(Drill(breakfast_rescue(), rung: 13))
+  tab.click("Go live")
+  tab.click("Show a hint")
+  expect tab.has_text(css(".hint p"), "keep the trail and play the last song as planned.")
+  wait(1m)
+  answer(tab, "0:30")
+  expect headline(tab) == "Show finishes dead on the hour" and rung(tab) == 13
+}
+
+test "if time runs out, the unchanged order plays, whatever she had selected" {
+  tab = after_overrun()
+  swap_to(tab, "Snug")
+  wait(80s)
+  expect lengths(tab) == "2:00 0:55 0:00 3:44 0:30 0:12"
+    and tab.texts(css(".kind-song .starts")) == ["55:55"]
+  expect tab.texts(css(".annotation strong, .lesson h3, .practice li"))
+    == ["0:17 chopped", "Out of time"]
+  expect tab.texts(css(".prose")) == [
+    "Your guest finished before you answered, so nothing was changed. Even with no link, the order was 0:17 too long. {way_out}",
+  ]
+  expect tab.texts(css(".correct .sum")).last() == "55:38 − 55:55 = −0:17" and rung(tab) == 6
+  tab.click("End the shift")
+  expect tab.texts(css(".prose")) == ["You fitted 0 of 1 show. Listeners lost 0:17 to the news."]
 }

@@ -41,5 +41,7 @@ pub fn is_telling(problem: Problem) -> Bool {
 
 // Whether this link is blamed on just that slip, even if she leaves a breath.
 fn blames(problem: Problem, link: Int, slip: Slip) -> Bool {
-  [link, link - 1, link - 2].all(given => diagnose(problem, given - problem.gap)?.slips == some([slip]))
+  [link, link - 1, link - 2].all(
+    given => diagnose(problem, given - problem.gap)?.slips == some([slip])
+  )
 }

@@ -6,7 +6,12 @@ pub view AnswerControls(problem: Problem, changes: Changes, on.answer: Answer) {
   if problem.question == :pick {
     <Crate problem={problem} on.answer={on.answer(value)}/>
   } else {
-    <TimeForm problem={problem} on.time={on.answer(if problem.question == :rescue { :rescue(changes, value) } else { :time(value) })}/>
+    <TimeForm
+      problem={problem}
+      on.time={on.answer(
+        if problem.question == :rescue { :rescue(changes, value) } else { :time(value) }
+      )}
+    />
   }
 }
 

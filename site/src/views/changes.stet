@@ -6,9 +6,19 @@ pub view ChangeControls(problem: Problem, edit changes: Changes) {
   <div class="changes">
     <fieldset class="songs">
       <legend class="kicker">"Keep the last song, or swap it"</legend>
-      <Song song={problem.last_song()} note="As planned" is_chosen={@changes.spare is none} on.choose={@changes.spare = none}/>
+      <Song
+        song={problem.last_song()}
+        note="As planned"
+        is_chosen={@changes.spare is none}
+        on.choose={@changes.spare = none}
+      />
       for position, spare in problem.crate key position {
-        <Song song={spare} note="Spare" is_chosen={@changes.spare == position} on.choose={@changes.spare = position}/>
+        <Song
+          song={spare}
+          note="Spare"
+          is_chosen={@changes.spare == position}
+          on.choose={@changes.spare = position}
+        />
       }
     </fieldset>
     <label class="drop">
@@ -21,6 +31,8 @@ pub view ChangeControls(problem: Problem, edit changes: Changes) {
 view Song(song: Item, note: Str, is_chosen: Bool, on.choose) {
   <label>
     <input type="radio" name="last-song" checked={is_chosen} on.change={on.choose()}/>
-    <span><strong>{written(song.length)}</strong>" "<small>{note}</small>" "<cite>{song.title}</cite></span>
+    <span>
+      <strong>{written(song.length)}</strong>" "<small>{note}</small>" "<cite>{song.title}</cite>
+    </span>
   </label>
 }

@@ -48,7 +48,9 @@ view Headline(round: Round) {
   <header aria-live="polite">
     if playback.clock is none and round.filler is some(filler) {
       <h2 class="headline">{outcome.headline(judge(round.order_played().lateness(filler)))}</h2>
-      <p class="prose">{outcome.summary(round.problem, filler, round.is_timed_out())}</p>
+      <p class="prose">
+        {outcome.summary(round.problem, round.changes, filler, round.is_timed_out())}
+      </p>
     } else {
       <h2 class="headline">{question.headline(round.problem)}</h2>
       <p class="prose">{question.briefing(round.problem)}</p>

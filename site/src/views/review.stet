@@ -4,11 +4,20 @@ import ../rules/round { Mark, Round }
 import ../rules/working { Theory, work }
 import ../words/lesson
 import ../words/outcome
+import ../words/question
 
 pub view Hint(problem: Problem) {
   <section class="hint" aria-label="Hint">
     <h3 class="kicker">"Hint"</h3>
-    <Sums problem={problem} hides_answer={true}/>
+    if problem.question == :rescue {
+      (changes, _) = problem.suggested_rescue()
+      <p>
+        "One rescue that works: {question.instructions(problem, changes)}. These are its sums, but you can still answer another way."
+      </p>
+      <Sums problem={problem.changed(changes)} hides_answer={true}/>
+    } else {
+      <Sums problem={problem} hides_answer={true}/>
+    }
   </section>
 }
 
@@ -16,8 +25,10 @@ pub view Review(round: Round, mark: Mark) {
   live theory = round.theory()
 
   <section class="review" aria-label="The working">
-    if round.overtaken_plan is some(plan) and round.filler is some(filler) {
-      <p class="late-change">{outcome.late_change(plan, round.problem, filler)}</p>
+    if round.overtaken_plan is not none and round.filler is some(filler) {
+      <p class="late-change">
+        {outcome.late_change(round.plan_she_used(), round.order_played(), filler)}
+      </p>
     }
     if @theory is some(theory) {
       <div class="lesson">
@@ -33,7 +44,11 @@ pub view Review(round: Round, mark: Mark) {
       <div class="lesson">
         <h3>"Out of time"</h3>
         <p>
-          "With nothing cued, the rest of the show played early. Work out the gap before you go live, and then you need only take off the overrun."
+          if round.problem.question == :rescue {
+            "With nothing cued, the order played as it stood, and ran into the news. Before you go live, work out your gap and what each change would save."
+          } else {
+            "With nothing cued, the rest of the show played early. Work out the gap before you go live, and then you need only take off the overrun."
+          }
         </p>
       </div>
     } else if not mark.fits() {
@@ -59,7 +74,7 @@ pub view Review(round: Round, mark: Mark) {
           "How it works out"
           if round.overtaken_plan is not none { ", on the new plan" }
         </h3>
-        <Sums problem={round.problem}/>
+        <Sums problem={round.order_played()}/>
       </div>
     </div>
   </section>

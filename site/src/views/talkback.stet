@@ -9,7 +9,9 @@ pub view Standby(asked: Question, on.go_live) {
 
   <div class="talkback">
     <span class="lamp kicker">"Standby"</span>
-    <p>"“This one's a talker. Work out your gap as planned, and be ready to lose {@loss} of it.”"</p>
+    <p>
+      "“This one's a talker. Work out your gap as planned, and be ready to lose {@loss} of it.”"
+    </p>
   </div>
   <p class="actions">
     <button class="primary" autofocus on.click={on.go_live()}>"Go live"</button>

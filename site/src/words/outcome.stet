@@ -1,7 +1,8 @@
 // The words that report how a show ended.
 import ../rules/playout { Bar }
-import ../rules/problem { Item, Problem, Verdict, judge }
+import ../rules/problem { Changes, Item, Problem, Verdict, judge }
 import ../rules/timing { hour, spoken, written }
+import ./question { instructions, song_name }
 
 pub fn headline(verdict: Verdict) -> Text {
   match verdict {
@@ -42,15 +43,36 @@ fn name(item: Item) -> Text {
 }
 
 // What she answered, and every answer that would have been accepted.
-pub fn summary(problem: Problem, filler: Item, is_timed_out: Bool) -> Text {
+pub fn summary(problem: Problem, changes: Changes, filler: Item, is_timed_out: Bool) -> Text {
   given = match problem.question {
+    :rescue if is_timed_out => "Your guest finished before you answered, so nothing was changed."
     _ if is_timed_out => "Your guest finished before you answered."
     :start => "You started at {written(problem.slot_starts_at() + filler.length)}."
-    :talk | :rescue => "You talked for {written(filler.length)}."
+    :talk => "You talked for {written(filler.length)}."
     :pick => "Your song ran {written(filler.length)}."
+    :rescue => "You {what_changed(problem, changes)}, and talked for {written(filler.length)}."
   }
 
-  "{given} {what_fits(problem)}"
+  played = problem.changed(changes)
+  if played.gap < 0 {
+    return "{given} Even with no link, the order was {written(-played.gap)} too long. {way_out(problem)}"
+  }
+
+  if played.gap == 0 { "{given} Only 0:00 fits." } else { "{given} {what_fits(played)}" }
+}
+
+fn what_changed(problem: Problem, changes: Changes) -> Text {
+  match (changes.drops_trail, problem.spare(changes)) {
+    (false, none) => "changed nothing"
+    (true, none) => "dropped the trail"
+    (false, some(spare)) => "swapped to {song_name(spare)}"
+    (true, some(spare)) => "dropped the trail, swapped to {song_name(spare)}"
+  }
+}
+
+fn way_out(problem: Problem) -> Text {
+  (changes, link) = problem.suggested_rescue()
+  "One rescue that works: {instructions(problem, changes)}, then talk for {written(link)}."
 }
 
 fn what_fits(problem: Problem) -> Text {
@@ -63,7 +85,7 @@ fn what_fits(problem: Problem) -> Text {
   }
 
   if problem.question == :pick {
-    names = problem.fitting_songs().map(song => "“{song.title}” ({written(song.length)})")
+    names = problem.fitting_songs().map(song_name)
     return "The gap was {written(problem.gap)}, which {names.join(" or ")} fits."
   }
 

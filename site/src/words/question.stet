@@ -1,5 +1,5 @@
 // The words that put a problem to her.
-import ../rules/problem { Item, Problem }
+import ../rules/problem { Changes, Item, Problem }
 import ../rules/timing { written }
 
 pub fn headline(problem: Problem) -> Str {
@@ -33,6 +33,15 @@ fn scene(problem: Problem) -> Text {
   }
 
   "“{on_air.title}” started at {opens_at}."
+}
+
+pub fn song_name(song: Item) -> Text { "“{song.title}” ({written(song.length)})" }
+
+// This says what to keep too, since she may have selected something else.
+pub fn instructions(problem: Problem, changes: Changes) -> Text {
+  trail = if changes.drops_trail { "drop the trail" } else { "keep the trail" }
+  spare = problem.spare(changes) else return "{trail} and play the last song as planned"
+  "{trail} and swap to {song_name(spare)}"
 }
 
 // The small print under an item's title in the running order.
