@@ -1,6 +1,6 @@
 // A presenter who knows only what the page shows her, and who shares no arithmetic with it.
 import test_tabs { BrowserTab, css, open_tab, wait }
-import ./presenter { answer, headline, open_problem, pick }
+import ./presenter { answer, headline, open_problem, pick, swap_to }
 import ./rules/level { Rung }
 import ./rules/samples { when_to_start }
 
@@ -30,9 +30,15 @@ pub fn hear_the_guest_out(tab: BrowserTab) {
   wait(15s)
 }
 
+fn swap_to_shortest(tab: BrowserTab) {
+  shortest = tab.texts(css(".songs strong")).min() else panic("a rescue has spares")
+  tab.click(css(".songs strong", text: shortest))
+}
+
 // Answers the problem on the page. If she adds the crossfades, she's out by twice their length.
 pub fn present(tab: BrowserTab, adds_crossfades: Bool = false) {
   hear_the_guest_out(tab)
+  if tab.is_visible("Drop the trail") { swap_to_shortest(tab) }
   listed = total(tab, ".item:not(.slot) .length")
   to_play = if adds_crossfades { listed + crossfades(tab) } else { listed - crossfades(tab) }
   gap = 3600 - to_play - total(tab, ".prose")
@@ -109,6 +115,11 @@ test "at every level, doing the hint's sum gives a fit that leaves her where she
     tab.click("Show a hint")
     hint = tab.texts(css(".hint .sum"))
     reached = add_up(hint[hint.size - 1])
+    for advice in tab.texts(css(".hint p")) {
+      named = advice.cut_text("keep the trail and swap to “").1 else panic("it names a spare")
+      swap_to(tab, named.cut_text("”").0)
+    }
+
     give(tab, reached)
     expect headline(tab).starts_with("Show finishes") and tab.count(css(".climbed")) == rung
 

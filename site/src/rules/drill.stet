@@ -229,19 +229,40 @@ pub fn Drill.deal_next(edit self, seed: Int) {
     }
   }
 
+  // From level three, a rescue follows a talk question that had a guest, and comes again until she
+  // solves one. The song question is next.
+  claim if (old @round).mark() is some(shown) {
+    last = old @round.problem
+    is_due = if shown.fits() {
+      last.question == :talk and last.has_guest()
+    } else {
+      last.question == :rescue
+    }
+
+    if is_due and @level().number() >= 3 {
+      @round.problem.question == :rescue
+    } else if last.question == :rescue {
+      @round.problem.question == :pick
+    } else {
+      @round.problem.question != :rescue
+    }
+  }
+
   mark = @round.mark() else return
   if @is_shift_over or @is_shift_full() { @start_shift() }
 
   asked = @round.problem.question
   focus = @practice.first()
-  var question = if mark.fits() { question_after(asked) } else { asked }
+  var question = if mark.fits() { question_after(asked, @round.problem.has_guest()) } else { asked }
   if question == :start and focus == :overrun { question = :talk }
+  if question == :rescue and not @level().reaches(:afternoons) { question = :pick }
   @round = deal_round(Order { level: @level(), question, focus }, seed)
 }
 
-table question_after(question: Question) -> Question {
-  :start  => :talk
-  :talk   => :pick
-  :rescue => :pick
-  :pick   => :start
+table question_after(question: Question, had_guest: Bool) -> Question {
+  :start  | _     => :talk
+  :talk   | true  => :rescue
+  :talk   | false => :pick
+  :rescue | _     => :pick
+  :pick   | _     => :start
 }

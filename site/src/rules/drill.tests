@@ -1,6 +1,7 @@
 import ./samples { afternoon_rescue, breakfast_rescue, overrunning_guest, when_to_start }
 import ./diagnosis
 import ./problem { Answer, Changes }
+import ./timing { hour }
 
 fn Drill.solve(edit self) {
   @make(:answer(@round.problem.solution()))
@@ -118,7 +119,7 @@ test "a shift can end early, but not in the middle of a problem" {
 
 test "she has less time to replan at each level" {
   for (level, seconds) in [(Level.afternoons, 75), (Level.drivetime, 45), (Level.breakfast, 14)] {
-    var round = deal_round(Order { level, question: :talk }, 1)
+    var round = deal_round(Order { level, question: each(Question.talk, Question.rescue) }, 1)
     _ = round.make(:go_live)
     expect round.seconds_left() == seconds
   }
@@ -202,4 +203,56 @@ test "dropping the trail is still practice at whatever is left" {
     each(Slip.hundred, Slip.carry, Slip.ident, Slip.fade_added, Slip.fade_ignored, Slip.overrun)
   drill = practiced(breakfast_rescue(slip), Changes { drops_trail: true, spare: 0 }, 40)
   expect drill.practice == [slip] and drill.shift[0].traps.has(slip)
+}
+
+// The questions that she's asked as she solves this many problems.
+fn Drill.solve_many(edit self, count: Int) -> Text {
+  var asked = List<Text>()
+  for _ in 0..count {
+    asked.push(@round.problem.question.name)
+    @hear_the_guest_out()
+    @solve()
+  }
+
+  asked.join(" ")
+}
+
+test "a new presenter meets the rescue at level three, between the talk and the song" {
+  var drill = opening(5)
+  expect drill.solve_many(10) == "start talk pick start talk pick start talk rescue pick"
+}
+
+test "the talk question that takes her to level three had no guest, so no rescue follows it" {
+  var drill = Drill(Round(when_to_start()), rung: 4)
+  expect drill.solve_many(6) == "start talk pick start talk rescue"
+}
+
+test "no rescue is dealt below level three, even after a guest" {
+  var drill = Drill(afternoon_rescue(), rung: 4)
+  drill.make(:go_live)
+  drill.make(:tick(hour))
+  drill.deal_next(1)
+  expect drill.round.problem.question == :pick
+
+  drill = Drill(overrunning_guest(1), rung: 3)
+  expect drill.solve_many(2) == "talk pick"
+}
+
+test "a miss with a guest brings the same kind of question again" {
+  round = if each(false, true) { afternoon_rescue() } else { overrunning_guest(1) }
+  var drill = Drill(round, rung: 7)
+  drill.make(:go_live)
+  drill.make(:tick(hour))
+  drill.deal_next(1)
+  expect drill.round.problem.question == round.problem.question
+}
+
+test "a rescue can be saved and loaded, open or marked" (changes: Changes, seed: Int) {
+  var drill = Drill(deal_round(Order { level: :breakfast, question: :rescue }, seed), rung: 13)
+  for move in [Move.go_live, :tick(hour), :answer(:rescue(changes, 0)), :tick(hour)] {
+    drill.make(move)
+    expect json.try_decode<Drill>(json.encode(drill)) == drill
+  }
+
+  expect drill.shift.size == 1
 }

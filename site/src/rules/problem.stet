@@ -123,6 +123,8 @@ pub fn Problem.slot_starts_at(self) -> Int { hour - airtime(@after) - @gap }
 
 pub fn Problem.opens_at(self) -> Int { @slot_starts_at() - airtime(@before) }
 
+pub fn Problem.has_guest(self) -> Bool { @before.any(item => item.kind == :guest) }
+
 // What an answer puts in the slot. It's none for one that can't be played, such as a time that has
 // already gone.
 pub fn Problem.fill(self, answer: Answer) -> Item? {
