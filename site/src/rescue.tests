@@ -1,6 +1,7 @@
 // A rescue at the page, from standby to its verdict.
+import json
 import test_tabs { BrowserTab, css, wait }
-import ./presenter { answer, headline, open_drill, open_problem, swap_to }
+import ./presenter { answer, headline, open_drill, open_problem, open_saved, swap_to }
 import ./rules/drill { Drill }
 import ./rules/problem { Problem }
 import ./rules/samples { afternoon_rescue, breakfast_rescue, too_long }
@@ -234,4 +235,46 @@ test "if time runs out, the unchanged order plays, whatever she had selected" {
   expect tab.texts(css(".correct .sum")).last() == "55:38 − 55:55 = −0:17" and rung(tab) == 6
   tab.click("End the shift")
   expect tab.texts(css(".prose")) == ["You fitted 0 of 1 show. Listeners lost 0:17 to the news."]
+}
+
+test "each slip in a rescue is named, and the next problem is another" {
+  set_time_limit(120s)
+  cases: List<(Text, Text, Text, Text)> = [
+    ("Low Tide", "0:17", "0:34 chopped", "The backward gap"),
+    ("Low Tide", "0:38", "0:55 chopped", "The stale plan"),
+    ("Long", "0:09", "0:18 chopped", "The backward gap"),
+    ("Short", "0:59", "0:12 chopped", "The forgotten ident"),
+  ]
+  (title, link, note, slip) = cases[each(0..4)]
+  tab = after_overrun()
+  rescue(tab, (title, false, link))
+  expect tab.texts(css(".annotation strong, .lesson h3, .practice li"))
+    == [note, slip, "{slip} 2 to solve"]
+  tab.click("Next problem")
+  expect headline(tab) == "How will you get out on time?"
+}
+
+test "the backward gap has a lesson, its working and a place in the closing graphic" {
+  tab = after_overrun()
+  answer(tab, "0:17")
+  expect tab.has_text(css(".lesson"), "the wrong way round")
+    and tab.has_text(css(".lesson em"), "cut something")
+  expect tab.texts(css(".mistaken .sum")).last() == "55:55 − 55:38 = 0:17"
+  expect tab.texts(css(".correct .sum")).last() == "55:38 − 55:55 = −0:17"
+  tab.click("End the shift")
+  expect headline(tab) == "The backward gap strikes once"
+  expect tab.texts(css(".habit.blamed b")) == ["The backward gap"]
+}
+
+test "dropping the trail climbs a rung, but isn't counted as remembering it" {
+  (way, left, trend) = each((0, 2, "Untested"), (1, 1, "No trouble"))
+  saved = json.encode(Drill(afternoon_rescue(:trail), rung: 7))
+  tab = open_saved(saved.replace(`"practice":[]`, `"practice":["trail","trail"]`))
+  tab.click("Go live")
+  wait(5500ms)
+  rescue(tab, fits[way])
+  expect tab.texts(css(".practice li")) == ["The forgotten trail {left} to solve"]
+    and rung(tab) == 8
+  tab.click("End the shift")
+  expect tab.texts(css(".habit b, .habit em"))[6..8] == ["The forgotten trail", trend]
 }

@@ -46,6 +46,14 @@ pub fn deal(order: Order, seed: Int) -> List<Problem> {
   claim every plan in result { has_telling_crossfades(plan) }
   claim if result.size > 1 { airtime(result[1].before) >= shortest_interview }
 
+  // A rescue fits with a link until its last overrun, and then something has to go.
+  claim if order.question == :rescue {
+    last = result[result.size - 1]
+    rescue.is_fair(last)
+      and rescue.is_telling(last)
+      and every plan in result[..result.size - 1] { plan.gap >= 10 }
+  }
+
   var rng = random.new(seed)
   var problem = tightest_plan(edit rng, order)
 

@@ -1,5 +1,8 @@
 import ./pencil { usual_ways_to_make, ways_to_make }
+import ./problem { Changes }
+import ./round { Round }
 import ./working { Theory }
+import ./playout
 
 // Calls `check` with every plan of a few deals for each level, question and focus, and with
 // whether that plan is its deal's last.
@@ -32,6 +35,7 @@ test "a practice problem sets the trap, and its crate has the bait" {
   for_every_order((order, problem, is_final) => {
     slip = order.focus else return
     if not is_final or (slip == :overrun and order.question == :start) { return }
+    if slip == :backward and order.question != :rescue { return }
     expect diagnosis.traps(problem).has(slip)
     if problem.question == :pick {
       blamed = problem.crate.filter_map(song => diagnosis.diagnose(problem, problem.lateness(song)))
@@ -80,7 +84,7 @@ test "a slip that's made with a pencil is named, even if she leaves a breath" {
     }
   })
 
-  expect named.size == 7
+  expect named.size == 8
 }
 
 test "a slip is named at whichever of its chances she makes it" {
@@ -103,13 +107,16 @@ test "a slip is named at whichever of its chances she makes it" {
 
 test "two slips that are made with a pencil are blamed on slips that give that answer" {
   set_time_limit(120s)
-  first = each(Slip.hundred, Slip.carry, Slip.ident, Slip.trail, Slip.fade_added, Slip.fade_ignored)
+  first = Slip.all[each(0..7)]
   for_every_order((_, problem, _) => {
     for second in Slip.all[Int(first) + 1..] {
       if (first, second) is (:hundred, :carry) | (:fade_added, :fade_ignored) { continue }
       for lateness in Set.of(ways_to_make([first, second]).map(way => way.lateness(problem))) {
         // The two may cancel out.
         if -2 <= lateness <= 0 { continue }
+
+        // A link of 0:00 is never a backward gap, and one below that can't be typed.
+        if second == :backward and problem.gap + lateness <= 0 { continue }
 
         blamed = diagnosis.diagnose(problem, lateness)?.slips else []
         expect not blamed.is_empty()
@@ -209,4 +216,55 @@ test "a rescue fits as planned, and then needs something to go" {
   }
 
   expect 75 < saved_by_trail < 225
+}
+
+test "with nothing changed, a backward gap and a stale plan are named rightly" {
+  level = each(Level.afternoons, Level.drivetime, Level.breakfast)
+  for seed in 0..200 {
+    plans = deal(Order { level, question: :rescue }, seed)
+    final = plans[plans.size - 1]
+    stale = plans[..plans.size - 1].map(plan => (Int(plan.gap), Slip.overrun))
+    for (link, slip) in stale + [(-final.gap, Slip.backward)] {
+      for breath in 0..=2 {
+        var round = Round(final)
+        expect round.make(:answer(:rescue(Changes {}, link - breath)))?.slips == some([slip])
+      }
+    }
+  }
+}
+
+// When a rescue ends with no link, by a stopwatch that runs through it from the guest's first word.
+fn timed(plan: Problem, changes: Changes) -> Int {
+  items = plan.before + plan.after
+  var clock = plan.opens_at()
+  for position, item in items {
+    if item.kind == :trail and changes.drops_trail { continue }
+    clock -= item.crossfade
+    clock += if position == items.size - 3 and changes.spare is some(spare) {
+      plan.crate[spare].length
+    } else {
+      item.length
+    }
+  }
+
+  clock
+}
+
+test "every way to change a dealt rescue is charted, worked and accepted as a stopwatch says" {
+  spares: List<Int?> = [none, 0, 1, 2]
+  for_every_order((order, plan, _) => {
+    if order.question != :rescue { return }
+    for drops_trail in [false, true] {
+      for spare in spares {
+        changes = Changes { drops_trail, spare }
+        room = 3600 - timed(plan, changes)
+        expect working.work(plan.changed(changes), Theory {})[3].result.in_seconds() == room
+        for link in max(room - 4, 0)..max(room + 3, 3) {
+          filler = plan.fill(:rescue(changes, link)) else panic("it can be played")
+          expect playout.play(plan.changed(changes), filler).last()?.to == 3600 - room + link
+          expect plan.accepts(:rescue(changes, link)) == (room - 2 <= link <= room)
+        }
+      }
+    }
+  })
 }

@@ -1,5 +1,5 @@
 // Works out which slip would produce an answer, by doing the sums with each slip in turn.
-import ./problem { Problem, breath, judge }
+import ./problem { Length, Problem, breath, judge }
 import ./working { Crossfades, Lines, Overruns, Slip, Theory, overlap }
 
 // A theory says where a slip was made only if it has that slip.
@@ -77,9 +77,13 @@ pub fn traps(problem: Problem) -> List<Slip> {
 }
 
 // Whether this working comes to a miss, and her answer is that miss or up to `leeway` short of it.
+// A link of 0:00 is never a backward gap.
 spec fn explains(theory: Theory, problem: Problem, lateness: Int, leeway: Int) -> Bool {
   reached = working.lateness(problem, theory)
-  makes_sense(theory) and not -2 <= reached <= 0 and 0 <= reached - lateness <= leeway
+  makes_sense(theory)
+    and not -2 <= reached <= 0
+    and 0 <= reached - lateness <= leeway
+    and (if theory.slips.has(:backward) { problem.gap + lateness > 0 })
 }
 
 // Two different slips in the order of the list, of which neither rules out the other.
@@ -99,7 +103,7 @@ pub fn diagnose(problem: Problem, lateness: Int) -> Theory? {
   spec is_miss = not -2 <= lateness <= 0
 
   claim if judge(lateness) is :fits(_) { result is none }
-  claim if result is some(theory) { 0 <= working.lateness(problem, theory) - lateness <= 2 }
+  claim if result is some(theory) { explains(theory, problem, lateness, 2) }
   claim if result is some(theory) and theory.slips.size != 1 {
     is_pair(theory.slips) and explains(theory, problem, lateness, 0)
   }
@@ -164,6 +168,8 @@ fn find_way(
     }
   }
 
+  if slips.has(:backward) and lateness <= -problem.gap { return none }
+
   theories(slips).first_where(theory => {
     if not may_be_rare and not is_usual(theory) { return false }
     reached = working.lateness(problem, theory)
@@ -211,4 +217,15 @@ pub proof fn names_a_slip_at_a_crossfade(problem: Problem, made: Theory, latenes
       working.misreading_costs_what_it_says(problem, found, slip)
     }
   }
+}
+
+// She's never told that her only slip was a backward gap, unless her order was too long and she
+// talked for the excess, or up to a breath less. Such a link is always blamed on a single slip.
+pub proof fn names_a_backward_gap(problem: Problem, link: Length) {
+  spec is_excess = link > 0 and 0 <= -problem.gap - link <= 2
+  spec named = diagnose(problem, link - problem.gap)
+
+  claim if named is some(theory) and theory.slips == [:backward] { is_excess }
+  claim if named is some(theory) and link == 0 { not theory.slips.has(:backward) }
+  claim if is_excess { named is some(theory) and theory.slips.size == 1 }
 }

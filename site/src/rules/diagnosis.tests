@@ -1,5 +1,7 @@
 import ./problem { Answer, Item }
-import ./samples { how_long_to_talk, ident, overrunning_guest, song, when_to_start, which_song }
+import ./samples {
+  how_long_to_talk, ident, overrunning_guest, song, too_long, when_to_start, which_song,
+}
 import ./timing { read_length }
 
 fn blamed(problem: Problem, answer: Answer) -> List<Slip> {
@@ -79,4 +81,20 @@ test "a minute that's carried when she adds, but not when she subtracts, is foun
   // 2:55 + 2:50 is 5:45. She takes that from 60:00 to get 55:15, and 52:58 from that to get 3:17.
   problem = Problem { question: :talk, gap: 77, after: [song("First", 175), song("Second", 170)] }
   expect blamed(problem, typed("3:17")) == [:carry]
+}
+
+test "a backward gap is the excess, or up to a breath less, but never no link at all" {
+  cases: List<(Int, List<Int>)> = [(17, [15, 16, 17]), (2, [1, 2]), (1, [1]), (0, []), (-20, [])]
+  for (excess, links) in cases {
+    problem = Problem { ..too_long(), gap: -excess }
+    expect List
+        .filled_by(60, link => link)
+        .filter(link => blamed(problem, :time(link)) == [:backward])
+      == links
+  }
+}
+
+test "a backward gap is found beside another slip" {
+  // Without the ident, she finds the order 0:05 too long.
+  expect blamed(too_long(), typed("0:05")) == [:ident, :backward]
 }

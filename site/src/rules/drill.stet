@@ -230,7 +230,7 @@ pub fn Drill.deal_next(edit self, seed: Int) {
   }
 
   // From level three, a rescue follows a talk question that had a guest, and comes again until she
-  // solves one. The song question is next.
+  // solves one. Practice at the backward gap is a rescue too. The song question is next.
   claim if (old @round).mark() is some(shown) {
     last = old @round.problem
     is_due = if shown.fits() {
@@ -239,7 +239,7 @@ pub fn Drill.deal_next(edit self, seed: Int) {
       last.question == :rescue
     }
 
-    if is_due and @level().number() >= 3 {
+    if (is_due or @round.focus == :backward) and @level().number() >= 3 {
       @round.problem.question == :rescue
     } else if last.question == :rescue {
       @round.problem.question == :pick
@@ -255,6 +255,7 @@ pub fn Drill.deal_next(edit self, seed: Int) {
   focus = @practice.first()
   var question = if mark.fits() { question_after(asked, @round.problem.has_guest()) } else { asked }
   if question == :start and focus == :overrun { question = :talk }
+  if focus == :backward { question = :rescue }
   if question == :rescue and not @level().reaches(:afternoons) { question = :pick }
   @round = deal_round(Order { level: @level(), question, focus }, seed)
 }

@@ -2,6 +2,7 @@ import ./samples { afternoon_rescue, breakfast_rescue, overrunning_guest, when_t
 import ./diagnosis
 import ./problem { Answer, Changes }
 import ./timing { hour }
+import ./habits
 
 fn Drill.solve(edit self) {
   @make(:answer(@round.problem.solution()))
@@ -61,7 +62,11 @@ test "a slip is practiced until she has solved two like it unaided" {
 
 test "whichever slip she makes, the next two problems set its trap" (rung: Rung) {
   for slip in Slip.all {
-    plans = dealer.deal(Order { level: :overnights, question: :talk, focus: slip }, 1)
+    // Only a rescue has a backward gap, and there's none below level three.
+    if slip == :backward and rung < 6 { continue }
+
+    question = if slip == :backward { Question.rescue } else { Question.talk }
+    plans = dealer.deal(Order { level: :overnights, question, focus: slip }, 1)
     problem = plans[plans.size - 1]
     cost = diagnosis.cost(problem, slip) else panic("it was dealt with that trap")
     var drill = Drill(Round(problem), rung)
@@ -69,6 +74,7 @@ test "whichever slip she makes, the next two problems set its trap" (rung: Rung)
     drill.deal_next(Random.below(1_000_000))
     for _ in 0..2 {
       drill.make(:go_live)
+      if slip == :backward { drill.hear_the_guest_out() }
       expect diagnosis.traps(drill.round.problem).has(slip)
       drill.solve()
     }
@@ -255,4 +261,24 @@ test "a rescue can be saved and loaded, open or marked" (changes: Changes, seed:
   }
 
   expect drill.shift.size == 1
+}
+
+test "a backward gap brings two more rescues, and fades as she solves them" {
+  var drill = Drill(afternoon_rescue(), rung: 7)
+  drill.hear_the_guest_out()
+  drill.make(:answer(:rescue(Changes {}, 17)))
+  drill.deal_next(1)
+  expect drill.solve_many(3) == "rescue rescue pick" and drill.practice.is_empty()
+  expect habits.tally(drill.shift)[0]
+    == habits.Habit { slip: :backward, outcomes: [:slipped, :cleared, :cleared] }
+}
+
+test "a case of the backward gap is a rescue, even out of turn" {
+  var drill = Drill {
+    round: Round(when_to_start(), :ident),
+    rung: 7,
+    practice: [:ident, :backward],
+  }
+
+  expect drill.solve_many(3) == "start rescue pick"
 }

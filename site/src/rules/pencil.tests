@@ -52,7 +52,9 @@ fn Pencil.answer(self, problem: Problem) -> Int {
   start = @add(2, [6000, -@add(1, @jot_down(problem.after))])
   if problem.question == :start { return start }
 
-  @add(4, [start, -@add(3, [in_digits(problem.opens_at())] + @jot_down(problem.before))])
+  opens = @add(3, [in_digits(problem.opens_at())] + @jot_down(problem.before))
+  is_backward = @slips.has(:backward) and problem.gap < 0 and in_seconds(opens) > in_seconds(start)
+  @add(4, if is_backward { [opens, -start] } else { [start, -opens] })
 }
 
 fn Pencil.jot_down(self, items: [Item]) -> List<Int> {
@@ -79,7 +81,7 @@ fn Pencil.add(self, line: Int, figures: [Int]) -> Int {
   if not @lines.has(line) { return right }
   if @slips.has(:hundred) { return figures.sum() }
   if @slips.has(:carry) {
-    figures.sum(figure => figure / 100) * 100 + in_seconds(right).floor_mod(60)
+    in_digits(figures.sum(figure => figure / 100) * 60 + in_seconds(right).floor_mod(60))
   } else {
     right
   }

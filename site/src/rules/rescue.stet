@@ -12,9 +12,22 @@ const worthwhile_link = 10
 const least_excess = 8
 const most_excess = 45
 
+// The order is too long, but had room for a link before its last overrun. Swapping alone, one spare
+// makes room again, and another doesn't do enough.
+pub spec fn is_fair(problem: Problem) -> Bool {
+  room = problem.gap + problem.last_song().length
+  problem.gap < 0
+    and problem.before.last() is some(overrun)
+    and problem.gap + overrun.length >= 10
+    and problem.crate.size == 3
+    and problem.crate.any(spare => room - spare.length >= 10)
+    and problem.crate.any(spare => room - spare.length < 0)
+}
+
 // `draft` ends its interview with an overrun, and that's the one that swallows her link.
 pub fn overfill(edit rng: Rng, draft: Problem) -> Problem {
   claim result.question == :rescue and (result.before, result.after) == (draft.before, draft.after)
+  claim is_fair(result)
 
   overrun = draft.before[draft.before.size - 1].length
   excess = rng.between(least_excess, min(most_excess, overrun - worthwhile_link))
@@ -32,10 +45,12 @@ pub fn overfill(edit rng: Rng, draft: Problem) -> Problem {
   Problem { ..draft, question: :rescue, gap: -excess, crate }
 }
 
-// Whether, with nothing changed, a stale plan is named rightly, whichever overruns it misses.
+// Whether, with nothing changed, a backward gap is named rightly, and so is a stale plan, whichever
+// overruns it misses.
 pub fn is_telling(problem: Problem) -> Bool {
   overruns = problem.before[1..]
-  overruns.all(missed => blames(problem, problem.gap + missed.length, :overrun))
+  blames(problem, -problem.gap, :backward)
+    and overruns.all(missed => blames(problem, problem.gap + missed.length, :overrun))
     and blames(problem, problem.gap + airtime(overruns), :overrun)
 }
 

@@ -322,7 +322,10 @@ pub fn Round.mark(self) -> Mark? {
   // The slips that she'll practice are the ones that are explained to her, and she gets no credit
   // for avoiding one that the problem gave no chance to make.
   claim if result is some(mark) and not mark.is_timed_out {
-    mark.slips == (@theory()?.slips else []) and mark.traps == diagnosis.traps(@order_played())
+    mark.slips == (@theory()?.slips else []) and every slip: Slip {
+      mark.traps.has(slip)
+        == diagnosis.traps(if slip == :backward { @problem } else { @order_played() }).has(slip)
+    }
   }
 
   lateness = @order_played().lateness(try @filler)
@@ -331,5 +334,12 @@ pub fn Round.mark(self) -> Mark? {
   }
 
   slips = @theory()?.slips else []
-  Mark { lateness, is_hinted: @is_hinted, slips, traps: diagnosis.traps(@order_played()) }
+  Mark { lateness, is_hinted: @is_hinted, slips, traps: @traps() }
+}
+
+// An order that fits is no longer too long, so the chance of a backward gap came before her
+// changes.
+fn Round.traps(self) -> List<Slip> {
+  diagnosis.traps(@order_played()).filter(slip => slip != :backward)
+    + diagnosis.traps(@problem).filter(slip => slip == :backward)
 }

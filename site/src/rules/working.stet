@@ -12,6 +12,7 @@ pub table Slip | label: Str {
   fade_added   | "The added crossfade"
   fade_ignored | "The ignored crossfade"
   overrun      | "The stale plan"
+  backward     | "The backward gap"
 }
 
 pub Slip is Json
@@ -166,6 +167,14 @@ pub fn work(problem: Problem, theory: Theory) -> List<Sum> {
 
   on_air = [plus(figure(problem.opens_at()))] + terms_for(problem.before, theory)
   slot_start = add_up(:slot_start, on_air, theory)
+  is_backward = theory.slips.has(:backward)
+    and problem.gap < 0
+    and count_back.result.in_seconds() < slot_start.result.in_seconds()
+  if is_backward {
+    excess = add_up(:gap, [plus(slot_start.result), minus(count_back.result)], theory)
+    return [to_play, count_back, slot_start, excess]
+  }
+
   gap = add_up(:gap, [plus(count_back.result), minus(slot_start.result)], theory)
   prove could_be_out_by(theory, exact(count_back.result) - true_result(problem, :count_back))
   prove could_be_out_by(theory, exact(slot_start.result) - true_result(problem, :slot_start))
@@ -235,18 +244,25 @@ spec fn uncounted(items: [Item], slip: Slip, theory: Theory) -> Int {
       :both => airtime_of(items, :overrun)
       :earlier => airtime_of(items, :overrun) - latest_overrun(items)
     }
-    :hundred | :carry => 0
+    :hundred | :carry | :backward => 0
   }
 }
 
 // A slip in reading the running order makes the show late by just what went uncounted.
 pub proof fn misreading_costs_what_it_says(problem: Problem, theory: Theory, slip: Slip) {
-  require theory.slips == [slip] and slip is not (:hundred | :carry)
+  require theory.slips == [slip] and slip is not (:hundred | :carry | :backward)
 
   spec before = uncounted(problem.before, slip, theory)
   spec after = uncounted(problem.after, slip, theory)
 
   claim lateness(problem, theory) == if problem.question == :start { after } else { before + after }
+}
+
+// A backward gap has her talk for just the excess, and can't be made unless there is one.
+pub proof fn backward_gap_gives_the_excess(problem: Problem, theory: Theory) {
+  require theory.slips == [:backward]
+
+  claim problem.gap + lateness(problem, theory) == max(problem.gap, -problem.gap)
 }
 
 // A slip between the columns that costs anything costs at least 40 seconds, one way or the other.

@@ -9,6 +9,7 @@ pub table what_happened(slip: Slip) -> Str {
   :fade_added   => "Your answer is what comes out if a crossfade is added. In a crossfade two items play at once, so the show gets shorter, not longer."
   :fade_ignored => "Your answer is what comes out if the items play end to end. In a crossfade two play at once, so the show finishes sooner than their lengths suggest."
   :overrun      => "Your answer is what comes out if an overrun isn't counted. The guest took that time, and the news won't move to give it back."
+  :backward     => "Your answer is what comes out if the last sum is done the wrong way round. The order was already too long, so that's time to lose, not time to talk."
 }
 
 pub table remedy(slip: Slip) -> Str {
@@ -19,6 +20,7 @@ pub table remedy(slip: Slip) -> Str {
   :fade_added   => "An overlap gives time back. Take it off the total."
   :fade_ignored => "Look at every join, and take each overlap off the total."
   :overrun      => "Whatever the guest adds comes straight out of your gap."
+  :backward     => "If the guest ends after the music has to start, cut something before you talk."
 }
 
 pub table step_name(step: Step) -> Str {
