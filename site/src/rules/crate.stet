@@ -11,6 +11,7 @@ const most_decoys = 3
 // Turns each of a round's plans into a question about songs. They share one crate, so it has a
 // song for the gap as planned, and one for what's left of it after each overrun.
 pub fn stock(edit rng: Rng, plans: [Problem], focus: Slip?) -> List<Problem> {
+  proved require every plan in plans { plan.question != :rescue }
   claim result.size == plans.size
   claim every i, plan in result {
     plan.question == :pick
@@ -58,6 +59,7 @@ fn padding(edit rng: Rng, gap: Int, taken: [Int]) -> List<Int> {
 }
 
 fn ask_which_song(problem: Problem, crate: List<Item>) -> Problem {
+  proved require problem.gap > breath
   proved require crate.any(item => problem.gap - breath <= item.length <= problem.gap)
   claim never panics
 

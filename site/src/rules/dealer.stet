@@ -5,7 +5,7 @@ import random { Rng }
 import ./crate
 import ./diagnosis { has_telling_crossfades }
 import ./level { Level }
-import ./problem { Item, Length, Problem, Question, airtime }
+import ./problem { Changes, Item, Length, Problem, Question, airtime }
 import ./rescue
 import ./round { are_spaced }
 import ./station { guests, song, tracks }
@@ -44,6 +44,10 @@ pub fn deal(order: Order, seed: Int) -> List<Problem> {
   claim result.size == order.overruns() + 1 and are_spaced(result)
   claim every plan in result { plan.question == order.question }
   claim every plan in result { has_telling_crossfades(plan) }
+  claim if order.question == :rescue {
+    every plan in result { ends_cleanly(plan) }
+  }
+
   claim if result.size > 1 { airtime(result[1].before) >= shortest_interview }
 
   // A rescue fits with a link until its last overrun, and then something has to go.
@@ -60,6 +64,8 @@ pub fn deal(order: Order, seed: Int) -> List<Problem> {
   // Nearly every sum has a minute to borrow, so practice at that takes the draft that has the most.
   if order.focus is some(:hundred | :carry) {
     for _ in 1..drafts_for_columns {
+      invariant is_as_ordered(problem, order)
+
       other = tightest_plan(edit rng, order)
       if minutes_crossed(other) > minutes_crossed(problem) { problem = other }
     }
@@ -69,8 +75,37 @@ pub fn deal(order: Order, seed: Int) -> List<Problem> {
   if order.question == :pick { crate.stock(edit rng, plans, order.focus) } else { plans }
 }
 
+// Nothing fades into the last item.
+spec fn ends_cleanly(problem: Problem) -> Bool { problem.after.last()?.crossfade == 0 }
+
+// However she changes a rescue, the crossfades that are left still tell the two slips apart.
+pub proof fn crossfades_stay_telling(order: Order, seed: Int, heard: Int, changes: Changes) {
+  claim if deal(order, seed).get(heard) is some(plan) {
+    has_telling_crossfades(plan.changed(changes))
+  }
+
+  if deal(order, seed).get(heard) is some(plan) { changes_keep_crossfades_telling(plan, changes) }
+}
+
+proof fn changes_keep_crossfades_telling(problem: Problem, changes: Changes) {
+  require has_telling_crossfades(problem) and (problem.question != :rescue or ends_cleanly(problem))
+
+  claim has_telling_crossfades(problem.changed(changes))
+}
+
+spec fn is_as_ordered(problem: Problem, order: Order) -> Bool {
+  problem.question == (if order.question == :pick { :talk } else { order.question })
+    and (order.overruns() == 0 or is_interview(problem.before, order.overruns()))
+    and has_telling_crossfades(problem)
+    and (if order.question == :rescue {
+      rescue.is_fair(problem) and rescue.is_telling(problem) and ends_cleanly(problem)
+    })
+}
+
 // A rescue's figures range too widely to keep the slips apart, so it's drafted until they do.
 fn tightest_plan(edit rng: Rng, order: Order) -> Problem {
+  claim is_as_ordered(result, order)
+
   if order.question != :rescue { return draft(edit rng, order) }
 
   loop {
@@ -85,12 +120,19 @@ fn tightest_plan(edit rng: Rng, order: Order) -> Problem {
 fn plans_leading_to(problem: Problem, overruns: Int) -> List<Problem> {
   proved require overruns == 0 or is_interview(problem.before, overruns)
   claim result.size == overruns + 1 and are_spaced(result)
-  claim every plan in result { plan.question == problem.question }
+  claim every plan in result {
+    plan.question == problem.question and plan.after == problem.after
+  }
+
   claim if has_telling_crossfades(problem) {
     every plan in result { has_telling_crossfades(plan) }
   }
 
   claim if overruns > 0 { airtime(result[1].before) >= shortest_interview }
+  claim result[overruns] == problem
+  claim every heard in 0..overruns {
+    result[heard].gap >= problem.gap + problem.before[overruns].length
+  }
 
   List.filled_by(overruns + 1, heard => {
     known = problem.before.size - overruns + heard
@@ -118,8 +160,9 @@ fn minutes_crossed(problem: Problem) -> Int {
 fn draft(edit rng: Rng, order: Order) -> Problem {
   claim never panics
   claim order.overruns() == 0 or is_interview(result.before, order.overruns())
-  claim order.question is :pick | :rescue or result.question == order.question
+  claim result.question == if order.question == :start { :start } else { :talk }
   claim has_telling_crossfades(result)
+  claim if order.question == :rescue { ends_cleanly(result) }
 
   var names = Names { next: rng.below(tracks.size) }
   var before = List<Item>(), after = List<Item>()

@@ -208,13 +208,17 @@ pub proof fn names_a_slip_at_a_crossfade(problem: Problem, made: Theory, latenes
   working.misreading_costs_what_it_says(problem, made, made.slips[0])
   prove overlap(problem.after, :both)
     == overlap(problem.after, :into_song) + overlap(problem.after, :into_station_item)
+  prove every crossfades: Crossfades { overlap(problem.before, crossfades) == 0 }
   prove reached == 0 or -38 < reached < -2
   if diagnose(problem, lateness) is some(found) and found.slips is [slip] {
     if slip is :hundred | :carry {
       // These are preferred to a slip at a crossfade, but they cost too much to give her answer.
       working.column_slips_are_large(problem, found)
+    } else if slip == :backward {
+      working.backward_gap_gives_the_excess(problem, found)
     } else {
       working.misreading_costs_what_it_says(problem, found, slip)
+      prove slip is :fade_added | :fade_ignored or working.lateness(problem, found) >= 0
     }
   }
 }
@@ -223,9 +227,16 @@ pub proof fn names_a_slip_at_a_crossfade(problem: Problem, made: Theory, latenes
 // talked for the excess, or up to a breath less. Such a link is always blamed on a single slip.
 pub proof fn names_a_backward_gap(problem: Problem, link: Length) {
   spec is_excess = link > 0 and 0 <= -problem.gap - link <= 2
+  spec made = Theory { slips: [:backward] }
   spec named = diagnose(problem, link - problem.gap)
 
   claim if named is some(theory) and theory.slips == [:backward] { is_excess }
   claim if named is some(theory) and link == 0 { not theory.slips.has(:backward) }
-  claim if is_excess { named is some(theory) and theory.slips.size == 1 }
+  claim if is_excess {
+    explains(made, problem, link - problem.gap, 2)
+      and named is some(theory)
+      and theory.slips.size == 1
+  }
+
+  working.backward_gap_gives_the_excess(problem, made)
 }

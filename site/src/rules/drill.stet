@@ -117,7 +117,9 @@ pub fn Drill.apply(edit self, change: Change, shown: Problem) {
   claim if change is :make(move) and shown == old @round.problem and (old @round).is_open() {
     match move {
       :ask_for_hint => @round.is_hinted
-      :answer(given) => (old @round).is_overtaken(given) or @round.filler == shown.fill(given)
+      :answer(given) => (old @round).is_overtaken(given)
+        or (@round.filler == shown.fill(given)
+          and (@round.filler is none or @round.changes == given.changes()))
       else => true
     }
   }

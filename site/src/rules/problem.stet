@@ -86,11 +86,10 @@ fn can_be_rescued(gap: Gap, after: [Item], spares: [Item]) -> Bool {
 
 // It's none unless these are one or two songs, perhaps a trail, and the ident.
 fn find_last_song(items: [Item]) -> Int? {
-  match items.map(item => item.kind) {
-    [:song, :ident] | [:song, :trail, :ident] => 0
-    [:song, :song, :ident] | [:song, :song, :trail, :ident] => 1
-    else => none
-  }
+  songs = if items.get(1)?.kind == :song { 2 } else { 1 }
+  trails = if items.get(songs)?.kind == :trail { 1 } else { 0 }
+  if items.size != songs + trails + 1 { return none }
+  if items[0].kind == :song and items[items.size - 1].kind == :ident { songs - 1 } else { none }
 }
 
 fn Problem.last_song_position(self) -> Int {
@@ -111,11 +110,13 @@ pub fn Problem.changed(self, changes: Changes) -> Problem {
   if @question != :rescue { return self }
 
   var after = copy @after
+  last = @last_song_position()
   if @spare(changes) is some(spare) {
-    after[@last_song_position()] = Item { ..spare, crossfade: @last_song().crossfade }
+    after[last] = Item { ..spare, crossfade: after[last].crossfade }
   }
 
-  if changes.drops_trail { after.retain(item => item.kind != :trail) }
+  if changes.drops_trail and after[last + 1].kind == :trail { _ = after.remove(last + 1) }
+  prove find_last_song(after) == last
   Problem { ..self, gap: @gap + airtime(@after) - airtime(after), after }
 }
 
@@ -247,6 +248,9 @@ pub proof fn counts_just_what_she_chose(problem: Problem, changes: Changes, leng
 
   claim length - chosen.gap == ends_at - 3600
   claim problem.accepts(:rescue(changes, length)) == (3598 <= ends_at <= 3600)
+
+  // So the links that the verdict says fit her order are just those that would have been accepted.
+  claim problem.accepts(:rescue(changes, length)) == chosen.accepts(:time(length))
 }
 
 pub proof fn ident_is_never_lost(problem: Problem, changes: Changes) {

@@ -203,6 +203,16 @@ pub proof fn correct_working_is_accepted(problem: Problem) {
   }
 }
 
+// A rescue's hint names some changes, and its last sum gives a link that's accepted with them.
+pub proof fn hinted_rescue_is_accepted(problem: Problem) {
+  require problem.question == :rescue
+
+  spec changes = problem.suggested_rescue().0
+  spec sums = work(problem.changed(changes), Theory {})
+
+  claim problem.accepts(:rescue(changes, sums[sums.size - 1].result.in_seconds()))
+}
+
 // How many seconds after the hour the show would end for someone who worked this way.
 pub fn lateness(problem: Problem, theory: Theory) -> Int {
   sums = work(problem, theory)
