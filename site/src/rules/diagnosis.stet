@@ -209,6 +209,8 @@ pub proof fn names_a_slip_at_a_crossfade(problem: Problem, made: Theory, latenes
   prove overlap(problem.after, :both)
     == overlap(problem.after, :into_song) + overlap(problem.after, :into_station_item)
   prove every crossfades: Crossfades { overlap(problem.before, crossfades) == 0 }
+
+  // Her slip leaves dead air, but less than a slip between the columns would.
   prove reached == 0 or -38 < reached < -2
   if diagnose(problem, lateness) is some(found) and found.slips is [slip] {
     if slip is :hundred | :carry {
