@@ -44,12 +44,12 @@ test "dropping the trail, swapping the song or doing both can climb a rung" {
   expect headline(tab) == "Show finishes dead on the hour" and rung(tab) == 8
 }
 
-test "the chart plays just what she chose, even after a reload" {
+test "the chart and the clock play just what she chose, even after a reload" {
   tab = after_overrun()
   rescue(tab, fits[2])
   if each(false, true) { tab.reload() }
   expect tab.texts(css(".starts")) == ["53:00", "55:00", "55:55", "57:08", "59:48"]
-  expect tab.texts(css(".annotation strong")) == ["Out at 60:00"]
+  expect tab.texts(css(".annotation strong, .time")) == ["Out at 60:00", "60:00"]
 }
 
 test "the running order follows her changes as she makes and undoes them, and does no sum" {
@@ -105,7 +105,7 @@ fn after_both_overruns() -> BrowserTab {
 test "a dropped trail takes its crossfade with it" {
   tab = after_both_overruns()
   rescue(tab, ("Last Bus", true, "0:00"))
-  expect tab.texts(css(".annotation strong")) == ["0:05 chopped"]
+  expect tab.texts(css(".annotation strong, .time")) == ["0:05 chopped", "60:05"]
 }
 
 test "a spare keeps the crossfade of the song that it replaces" {

@@ -27,7 +27,10 @@ pub live clock = playback.clock else resting_time(@now)
 
 fn resting_time(drill: Drill) -> Int {
   round = drill.round
-  if round.filler is some(filler) { return playback.last_second(round.problem.lateness(filler)) }
+  if round.filler is some(filler) {
+    return playback.last_second(round.order_played().lateness(filler))
+  }
+
   round.clock()
 }
 
