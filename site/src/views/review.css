@@ -7,6 +7,7 @@
 
 .workings { display: grid; flex: 1 1 22rem; gap: 0.9rem; align-content: start; max-width: 30rem }
 .hint { max-width: 30rem; margin-top: 1rem }
+.hint p { margin-bottom: 0.5rem; font: 1.05rem / 1.4 var(--font-heading) }
 
 li {
   display: flex;
