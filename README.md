@@ -44,12 +44,14 @@ A proof covers every call that returns. No proof says what a view draws, or whic
 **Every problem has a workable answer.**
 
 - *Proved:* every problem has an answer that's accepted, including after each overrun, and each crate of songs that's dealt has one that fits.
+- *Proved:* a rescue that's dealt has room for a link of 0:10 until its last overrun, and is then too long. It has three spares, of which one leaves 0:10 or more, and another isn't enough. It's dealt just when it's due, and never below level three.
+- *Only tested:* which items a dealt rescue has, that no overrun passes 2:00, and that dropping the trail is only sometimes enough.
 - *Checked at run time:* a saved problem, as it's loaded. If it has no answer, or its overruns leave no time for one, the drill starts afresh.
 - *Only tested:* that dealing always finishes, and never panics on the way, on about a thousand deals.
 
 **Any answer that fits is accepted.**
 
-- *Proved:* for each kind of question, an answer is accepted just when the show would end from 59:58 to 60:00, and an open problem marks it as a fit.
+- *Proved:* for each kind of question, an answer is accepted just when the show would end from 59:58 to 60:00, and an open problem marks it as a fit. For a rescue, that's any choice of changes and link.
 - *Proved:* each way of typing a time that's offered above is read as those seconds, for any time under 100 minutes. So is each such time as the page writes it.
 - *Proved:* a bare number of 100 or more, with up to 18 digits, is never read as a length.
 - *Only tested:* extra zeros or spaces around a time, refusing anything else that isn't a time, and that the form reads a start as a time on the clock and a link as a length, and hands back what it can't read.
@@ -58,6 +60,8 @@ A proof covers every call that returns. No proof says what a view draws, or whic
 
 - *Proved:* what's charted and marked is the answer that you gave. An open problem marks every answer, fit or miss, unless it was overtaken or can't be played, such as a start that has gone or a link of over 15 minutes. Those change nothing.
 - *Proved:* each bar has its item's length and overlap, the last one ends on the second that was marked, and the annotation's span runs from there to the hour. The mark is against the current plan, whichever plan explains the slip.
+- *Proved:* a rescue is charted, marked and worked out with just the changes that you answered with. Nothing that you dropped or swapped out takes any time, a spare keeps the crossfade, and the ident is always there.
+- *Only tested:* that the page answers with the changes that you've selected, keeps them meanwhile, and draws the order that was marked.
 - *Only tested:* turning those seconds into pixels and words, by measuring the drawn chart against its axis, and that the chart doesn't give the answer away beforehand.
 
 **Problems solved after a hint never raise your level.**
@@ -70,21 +74,24 @@ A proof covers every call that returns. No proof says what a view draws, or whic
 
 **What it tells you is right is accepted.**
 
-- *Proved:* each line of the hint and of "How it works out" adds up, and the last gives a time that's accepted, or the gap that a song must fit. "Anything from … to … fits" names the ends of just what's accepted, and the songs that are chosen to be named are just those that are.
-- *Only tested:* writing out the sums and the songs. A presenter who just does the hint's sum gets a fit at every level.
+- *Proved:* each line of the hint and of "How it works out" adds up, and the last gives a time that's accepted, the gap that a song must fit, or how much too long your order was. "Anything from … to … fits" names the ends of just what's accepted, and the songs that are chosen to be named are just those that are.
+- *Proved:* the rescue that's suggested is accepted, and so is the result of the hint's last sum, with the hint's changes.
+- *Only tested:* writing out the sums, the songs and the changes. A presenter who just does the hint's sum gets a fit at every level.
 
 **It finds the slip, and deals more cases like it.**
 
-- *Proved:* no slip is found in a fit. If one slip's working gives a miss, and yours is that or up to two seconds short of it, then that slip is named, or a preferred one whose working is also within two seconds. A miss that two slips would give exactly never goes unexplained. Whatever is blamed comes within two seconds of your answer.
+- *Proved:* no slip is found in a fit. If one slip's working gives a miss, and yours is that or up to two seconds short of it, then that slip is named, or a preferred one whose working is also within two seconds. A miss that two slips would give exactly never goes unexplained. The one exception to both is that a link of 0:00 is never blamed on a backward gap. Whatever is blamed comes within two seconds of your answer.
 - *Proved:* made alone, a forgotten ident, trail or overrun costs just its airtime, an ignored crossfade its length, and an added one twice that. A line with a 100-second minute gives what a calculator would, and one with an uncarried minute has the right seconds and carries nothing.
-- *Proved:* on any problem that's dealt, if your only slip is to add one crossfade or both, or to ignore one or both, then that slip alone is found in the plan that you worked from, even if you leave two seconds spare.
+- *Proved:* a backward gap is named alone only if you talked for the excess, or up to two seconds less. Such a link is always blamed on one slip, though after a change that may be an earlier one that gives the same answer.
+- *Checked on every deal:* that a backward gap and a stale plan are named rightly on a rescue's unchanged order. Figures that fail are drawn again.
+- *Proved:* on any problem that's dealt, however you change it, if your only slip is to add one crossfade or both, or to ignore one or both, then that slip alone is found in the plan that you worked from, even if you leave two seconds spare.
 - *Proved:* for three seconds of running clock after an overrun, a miss is blamed on just what's found in the plan before it. At any other time, it's blamed on what's found in the current plan.
-- *Proved:* each slip that's named gets two cases, which only unaided fits work off, even from one shift to the next, and the next problem counts as the first case in line. Every mark stays in its shift until that's over.
+- *Proved:* each slip that's named gets two cases, which only unaided fits work off, even from one shift to the next, and the next problem counts as the first case in line. Every mark stays in its shift until that's over. A fit with no trail, or no crossfade, works off no case of a slip that needs one.
 - *Only tested:* how a slip runs on through the later lines, how two combine, which ways count as usual, and that the dealt problems keep the usual ways of making the other slips apart. Those tests take their wrong answers from a presenter who shares no code with the working. That such a problem sets that slip's trap, the words of each lesson, the note that the plan changed, and the closing graphic are only tested too.
 
 **The running clock is fair.**
 
-- *Proved:* no move takes the clock back, and it stands still after a hint. Time runs out just when the guest finishes, with no overrun still to come. Then the whole gap is dead air, and no slip is blamed.
+- *Proved:* no move takes the clock back, and it stands still after a hint. Time runs out just when the guest finishes, with no overrun still to come. Then the whole gap is dead air, or a rescue's unchanged order is chopped, and no slip is blamed.
 - *Proved:* going live gives you 75 seconds at level three and 45 at level four. At level five, the second overrun comes after nine seconds, however far the clock jumps, and leaves you at least 35. Whether that's enough for a real presenter hasn't been tried.
 - *Only tested:* that the clock moves one second for each real one, with two tabs open too, and that it pauses while the page is closed.
 
@@ -97,4 +104,4 @@ A proof covers every call that returns. No proof says what a view draws, or whic
 | views/ | The page's parts, each with its style sheet |
 | studio.stet, playback.stet | The saved drill, the running clock and the playback |
 
-The page uses Stet's look, restyled as newsprint, and its dialog. It leaves out extra/data_table, because its rows are the bars of charts that share one axis and have one order. It leaves out widgets/shortcuts, because the focus moves to the next step and Enter takes it. It leaves out tabs, tooltips and toasts, because there's one screen at a time, and each figure or warning has to stay in view while you do the sums.
+The page uses Stet's look, restyled as newsprint, and its dialog, with the browser's own radio buttons and checkbox for a rescue. It leaves out extra/data_table, because its rows are the bars of charts that share one axis and have one order. It leaves out widgets/shortcuts, because the focus moves to the next step and Enter takes it. It leaves out tabs, tooltips and toasts, because there's one screen at a time, and each figure or warning has to stay in view while you do the sums.
