@@ -24,6 +24,15 @@ The brief leaves these open, and this is how the page settles them.
 - **A verdict** that appears by itself can't be dismissed for three quarters of a second, so that a late press doesn't skip its lesson.
 - **A shift** is ten problems, or fewer if you end it. It closes with a graphic of how your shows ended, and of your habits over that shift and the twenty problems before it. It leaves out a total of 0:00.
 
+### The problem that comes back
+
+If you miss any of a shift's first eight problems, or run out of time on one, its tenth is the earliest of those again. It's headed, for example, "Problem 10 of 10 · Problem 3 again". Otherwise the tenth is a new one. Nothing comes back from an earlier shift, even one that you ended early.
+
+- **It comes back as it was dealt,** with the same question, running order, songs, overruns and time limit, whatever your level is by then. One with a guest starts on standby. Nothing is typed or selected, and your earlier answer and its lesson aren't shown.
+- **It's marked like any other,** and has its own row on the closing graphic. It isn't a practice case, so it works none off. It takes the place of whatever was due, and the next shift's first question follows from it.
+- **If you had its hint the first time,** it still counts neither way, since a problem that's solved after a hint never raises your level. The page says so. The hint isn't shown, and doesn't stop the clock, until you ask for it again.
+- **A miss that was saved before this rule** doesn't come back, so the earliest one since then does.
+
 ### The rescue
 
 "How will you get out on time?" comes once you've solved a talk question that had a guest, and before the song question. None is dealt below level three.
