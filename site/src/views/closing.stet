@@ -68,10 +68,12 @@ view Endings(shift: List<Mark>) {
 }
 
 view Habits(marks: List<Mark>) {
+  live problems = if marks.size == 1 { "problem" } else { "{marks.size} problems" }
+
   <figure>
     <h3>"Your habits"</h3>
     <p class="legend">
-      "The traps in your last {marks.size.with_noun("problem", "problems")}, oldest first: "
+      "The traps in your last {@problems}, oldest first: "
       <span><i class="slipped"></i>" slipped, "</span>
       <span><i class="cleared"></i>" cleared unaided."</span>
     </p>

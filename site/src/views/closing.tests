@@ -62,6 +62,17 @@ test "a total of 0:00 is left out" {
   expect tab.texts(css(".prose")) == ["You fitted 0 of 1 show. Listeners {cost}."]
 }
 
+test "her habits are those of her last problem, or of her last so many" {
+  tab = open_problem(when_to_start())
+  answer(tab, "56:25")
+  tab.click("End the shift")
+  expect tab.has_text(css(".graphics"), "The traps in your last problem, oldest first")
+  tab.click("Start the next shift")
+  answer(tab, "59:59")
+  tab.click("End the shift")
+  expect tab.has_text(css(".graphics"), "The traps in your last 2 problems, oldest first")
+}
+
 test "each miss is drawn to scale, on its own side of the hour" {
   tab = after_a_mixed_shift()
   expect tab.texts(css(".miss b")) == ["0:40", "1:20", "0:32", "0:20", "1:00", "0:08"]
