@@ -19,6 +19,8 @@ pub type Round {
   pub readonly problem: Problem,
   pub readonly focus: Slip? = none,
   pub readonly is_hinted: Bool = false,
+  // She read the hint when she first met this problem, and hasn't asked for it since it came back.
+  pub readonly is_hint_put_away: Bool = false,
   // What her answer put in the slot, once she has given it.
   pub readonly filler: Item? = none,
   // The changes that she answered a rescue with. What she has only selected isn't here.
@@ -30,6 +32,8 @@ pub type Round {
   pub readonly on_air: Live? = none,
   // The plan before the latest overrun, if she missed too soon after it to have replanned.
   pub readonly overtaken_plan: Problem? = none,
+  // Every plan as it stood on standby, once she has gone live and they begin to replace each other.
+  pub readonly standby_plans: List<Problem> = [],
 }
   // A round always leaves her time to answer. A saved one is checked for this as it's loaded.
   claim if @on_air is some(now) {
@@ -40,20 +44,20 @@ pub type Round {
   claim if @filler is none { @changes == Changes {} }
 
 // Each overrun keeps the guest on for at least another half a minute.
-pub spec fn are_spaced(plans: [Problem]) -> Bool {
+pub fn are_spaced(plans: [Problem]) -> Bool {
   every i in 1..plans.size {
     plans[i].slot_starts_at() >= plans[i - 1].slot_starts_at() + 30
   }
 }
 
 // After its last overrun, a rescue is too long to be left as it is.
-pub spec fn needs_an_answer(last_plan: Problem) -> Bool {
+pub fn needs_an_answer(last_plan: Problem) -> Bool {
   last_plan.question != :rescue or last_plan.gap < 0
 }
 
 // The clock starts after the guest does, and early enough for her to take in the first overrun
 // before she hears of a second.
-pub spec fn can_go_live(problem: Problem, replans: [Problem], notice: Int) -> Bool {
+pub fn can_go_live(problem: Problem, replans: [Problem], notice: Int) -> Bool {
   replans.is_empty()
     or (are_spaced(replans)
       and needs_an_answer(replans[replans.size - 1])
@@ -86,6 +90,26 @@ pub fn Round.new(
   Round { problem, focus, replans, notice }
 }
 
+// The problem as it was dealt: as planned, and then after each overrun.
+pub fn Round.plans(self) -> List<Problem> {
+  if @on_air is none { [@problem] + @replans } else { @standby_plans }
+}
+
+// The same problem from its beginning. It's no practice case, and she can't unread its hint.
+pub fn Round.again(self) -> Round {
+  plans = @plans()
+  if not can_go_live(plans[0], plans[1..], @notice) { panic("it went live the first time") }
+
+  Round {
+    problem: plans[0],
+    replans: plans[1..],
+    notice: @notice,
+    is_hinted: @is_hinted,
+    is_hint_put_away: @is_hinted,
+    standby_plans: [],
+  }
+}
+
 pub type Move = ask_for_hint | answer(Answer) | go_live | tick(clock: Int)
 
 // What's remembered of a marked round. `traps` has the slips that she had the chance to make.
@@ -112,9 +136,11 @@ pub fn Round.could_credit(self, problem: Problem) -> Bool {
   @filler is none and not @is_hinted and (@problem == problem or @replans.has(problem))
 }
 
+pub fn Round.is_hint_showing(self) -> Bool { @is_hinted and not @is_hint_put_away }
+
 // A hint stops the clock, so that nobody has to work at a speed that they can't.
 pub fn Round.is_clock_running(self) -> Bool {
-  @on_air is not none and @filler is none and not @is_hinted
+  @on_air is not none and @filler is none and not @is_hint_showing()
 }
 
 // What the studio clock reads while she works.
@@ -150,7 +176,8 @@ pub fn Round.is_overtaken(self, answer: Answer) -> Bool {
 pub fn Round.make(edit self, move: Move) -> Mark? {
   claim if old @filler is not none { result is none and identical(self, old self) }
   claim if old @is_hinted { @is_hinted }
-  claim if old @is_open() and move is :ask_for_hint { @is_hinted }
+  claim if old @is_hint_showing() { @is_hint_showing() }
+  claim if old @is_open() and move is :ask_for_hint { @is_hinted and not @is_clock_running() }
   claim if result is some(mark) {
     mark.is_hinted == old @is_hinted
       and @filler is some(filler)
@@ -257,7 +284,10 @@ pub fn Round.make(edit self, move: Move) -> Mark? {
 
   if @filler is not none { return none }
   match move {
-    :ask_for_hint if @is_open() => @is_hinted = true
+    :ask_for_hint if @is_open() => {
+      @is_hinted = true
+      @is_hint_put_away = false
+    }
     :answer(answer) if @is_open() and not @is_overtaken(answer) => @play(answer)
     :go_live if @is_on_standby() => @replan(@replans[0].slot_starts_at() - @notice)
     :tick(clock) if @is_clock_running() => @run_clock_to(clock)
@@ -279,6 +309,7 @@ fn Round.play(edit self, answer: Answer) {
 fn Round.replan(edit self, clock: Int) {
   proved require @replans.size > 0 and is_on_schedule(@replans[0], @replans[1..], clock, @filler)
 
+  if @on_air is none { @standby_plans = @plans() }
   old_plan = replace(edit @problem, @replans.remove(0))
   @on_air = Live { clock, replanned_at: clock, old_plan }
 }

@@ -1,4 +1,4 @@
-import ./samples { afternoon_rescue, overrunning_guest }
+import ./samples { afternoon_rescue, breakfast_rescue, overrunning_guest }
 
 fn gone_live(overruns: Int) -> Round {
   var round = overrunning_guest(overruns)
@@ -85,4 +85,33 @@ test "the three-second rule takes her changes and her link together" {
 
 test "when time runs out on a rescue it's chopped, and no slip is blamed" {
   expect rescue_after(75).mark() == Mark { lateness: 17, is_hinted: false, is_timed_out: true }
+}
+
+test "however far a round has got, it comes back as it was on standby" {
+  dealt = each(overrunning_guest(0), overrunning_guest(2), afternoon_rescue(), breakfast_rescue())
+  var round = copy dealt
+  for move in [Move.go_live, at(59, 0), :answer(:rescue(Changes { spare: 0 }, 5)), at(59, 0)] {
+    _ = round.make(move)
+    expect round.again() == dealt
+  }
+}
+
+test "a practice case comes back as an ordinary problem" {
+  expect afternoon_rescue(:trail).again() == afternoon_rescue()
+}
+
+test "a hint comes back with its problem, but stops the clock only if she asks again" {
+  var first = gone_live(2)
+  _ = first.make(:ask_for_hint)
+  var round = first.again()
+  _ = round.make(:go_live)
+  _ = round.make(at(54, 35))
+  expect round.problem.gap == 105 and round.is_clock_running() and not round.is_hint_showing()
+
+  if each(false, true) {
+    _ = round.make(:ask_for_hint)
+    expect round.is_hint_showing() and not round.is_clock_running()
+  }
+
+  expect round.make(:answer(:time(105)))?.is_hinted == true
 }
