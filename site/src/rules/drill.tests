@@ -282,3 +282,21 @@ test "a case of the backward gap is a rescue, even out of turn" {
 
   expect drill.solve_many(3) == "start rescue pick"
 }
+
+test "a round comes back as it was dealt, even from an old save that was on air" (seed: Int) {
+  order = Order {
+    level: each(Level.weekends, Level.afternoons, Level.drivetime, Level.breakfast),
+    question: each(Question.talk, Question.pick, Question.rescue),
+    focus: :overrun,
+  }
+
+  dealt = deal_round(order, seed)
+  var round = copy dealt
+  for move in [Move.go_live, :tick(hour), :tick(hour)] {
+    _ = round.make(move)
+    old_save = json.encode(round).replace(`"standby_plans"`, `"unknown"`)
+    loaded = json.try_decode<Round>(old_save) else panic("an old save opens")
+    expect loaded.standby_plans.is_empty() and loaded.again() == round.again()
+    expect round.again() == Round(dealt.problem, replans: dealt.replans, notice: dealt.notice)
+  }
+}

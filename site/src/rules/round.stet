@@ -92,7 +92,16 @@ pub fn Round.new(
 
 // The problem as it was dealt: as planned, and then after each overrun.
 pub fn Round.plans(self) -> List<Problem> {
-  if @on_air is none { [@problem] + @replans } else { @standby_plans }
+  now = @on_air else return [@problem] + @replans
+  if not @standby_plans.is_empty() { return @standby_plans }
+
+  // An old save that was on air has lost only the first plan, and only after a second overrun.
+  known = [now.old_plan, @problem] + @replans
+  if now.old_plan.before is [guest, overrun] {
+    [Problem { ..now.old_plan, before: [guest], gap: now.old_plan.gap + overrun.length }] + known
+  } else {
+    known
+  }
 }
 
 // The same problem from its beginning. It's no practice case, and she can't unread its hint.
