@@ -11,6 +11,10 @@ pub const shift_size = 10
 // Her habits are judged on this shift, and on this many problems before it.
 const memory = 20
 
+// A round that she missed, and its position in the shift.
+pub data Missed { number: Int, round: Round }
+pub Missed is Json
+
 pub type Drill {
   pub readonly round: Round,
   pub readonly rung: Rung = 0,
@@ -19,6 +23,8 @@ pub type Drill {
   pub readonly shift: List<Mark> = [],
   pub readonly earlier: List<Mark> = [],
   pub readonly is_shift_over: Bool = false,
+  // Her earliest miss in this shift's first eight problems, which comes back as its tenth.
+  pub readonly missed: Missed? = none,
 }
   // Whatever methods are added, her rung moves only as an open problem is marked with no hint.
   claim every method {
@@ -40,7 +46,7 @@ pub type Drill {
   claim every method {
     if old @round.is_hinted and old @round.filler is none { @round.is_hinted }
   }
-  // Only the next deal takes away a mark, so she can't try again once she has seen the working.
+  // Only the next deal takes away a mark, so she can't change an answer after seeing the working.
   claim every method except [apply, deal_next] {
     if old @round.filler is not none { identical(@round, old @round) }
   }
@@ -167,6 +173,11 @@ pub fn Drill.make(edit self, move: Move) {
   is_practice = @round.focus is some(slip) and gives_practice(@round.order_played(), slip)
   @practice = practice_after(@practice, if is_practice { @round.focus } else { none }, mark)
   @shift.push(mark)
+
+  // The ninth is too fresh: she would remember its answer, and not redo its sums.
+  if not mark.fits() and @missed is none and @shift.size < shift_size - 1 {
+    @missed = Missed { number: @shift.size, round: @round }
+  }
 }
 
 // Dropping the trail is no practice at remembering it, or at the crossfade that went with it.
@@ -195,6 +206,16 @@ pub fn Drill.problem_number(self) -> Int {
   @shift.size + (if @round.filler is none { 1 } else { 0 })
 }
 
+// The position of the earlier problem that's showing again, if one is.
+pub fn Drill.repeated_number(self) -> Int? {
+  if @problem_number() == shift_size { @missed?.number } else { none }
+}
+
+// Whether the problem that she missed follows this one, unless she ends the shift.
+pub fn Drill.is_repeat_next(self) -> Bool {
+  @missed is not none and @problem_number() == shift_size - 1
+}
+
 pub fn Drill.end_shift(edit self) {
   claim identical(self, Drill { ..old self, is_shift_over: @is_shift_over })
 
@@ -212,17 +233,23 @@ fn Drill.start_shift(edit self) {
   @earlier = remembered[max(remembered.size - memory, 0)..]
   @shift = []
   @is_shift_over = false
+  @missed = none
 }
 
-// Deals the next problem, once this one is marked. A miss brings the same kind of question again.
+// Deals the next problem, once this one is marked. A miss brings the same kind of question again,
+// unless it's time for the problem that she missed earlier.
 pub fn Drill.deal_next(edit self, seed: Int) {
+  spec is_tenth =
+    old @round.filler is not none and (old @shift).size == 9 and not old @is_shift_over
+  spec is_new = old @round.filler is not none and not (is_tenth and old @missed is not none)
+
   claim @rung == old @rung
   claim if old @round.filler is none { identical(self, old self) }
-  claim if old @round.filler is not none { @round.focus == @practice.first() }
+  claim if is_new { @round.focus == @practice.first() }
 
   // Guests overrun from level three, with 75 seconds' notice, or 45 at level four. At level five,
   // the 14 are nine until she hears of a second overrun, and five more.
-  claim if old @round.filler is not none and @round.problem.question != :start {
+  claim if is_new and @round.problem.question != :start {
     match @level().number() {
       5 => @round.replans.size == 2 and @round.notice == 14
       4 => @round.replans.size == 1 and @round.notice == 45
@@ -233,7 +260,7 @@ pub fn Drill.deal_next(edit self, seed: Int) {
 
   // From level three, a rescue follows a talk question that had a guest, and comes again until she
   // solves one. Practice at the backward gap is a rescue too. The song question is next.
-  claim if (old @round).mark() is some(shown) {
+  claim if is_new and (old @round).mark() is some(shown) {
     last = old @round.problem
     is_due = if shown.fits() {
       last.question == :talk and last.has_guest()
@@ -252,6 +279,10 @@ pub fn Drill.deal_next(edit self, seed: Int) {
 
   mark = @round.mark() else return
   if @is_shift_over or @is_shift_full() { @start_shift() }
+  if @is_repeat_next() and @missed is some(missed) {
+    @round = missed.round.again()
+    return
+  }
 
   asked = @round.problem.question
   focus = @practice.first()

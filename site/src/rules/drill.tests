@@ -300,3 +300,61 @@ test "a round comes back as it was dealt, even from an old save that was on air"
     expect round.again() == Round(dealt.problem, replans: dealt.replans, notice: dealt.notice)
   }
 }
+
+// She closes the page after each answer.
+fn Drill.play(edit self, misses: Bool) {
+  @hear_the_guest_out()
+  if misses {
+    @make(if @round.problem.has_guest() { :tick(hour) } else { :answer(:silence) })
+  } else {
+    @make(:answer(@round.problem.solution()))
+  }
+
+  self = json.try_decode<Drill>(json.encode(self)) else panic("it can be loaded")
+}
+
+// Plays nine problems, missing those with these numbers, and checks which one comes tenth.
+fn Drill.expect_tenth(edit self, misses: [Int], repeated: Int?, seed: Int) {
+  var dealt = List<Round>()
+  for number in 1..=9 {
+    expect @problem_number() == number and @repeated_number() is none
+    dealt.push(Round(@round.problem, replans: @round.replans, notice: @round.notice))
+    @play(misses.has(number))
+    @deal_next(seed +% number)
+  }
+
+  expect @problem_number() == 10 and @repeated_number() == repeated
+  if repeated is some(number) {
+    expect @round == dealt[number - 1]
+  } else {
+    expect dealt.all(round => round.problem != @round.problem)
+  }
+}
+
+test "the earliest miss comes back, unless it's the ninth" {
+  cases: List<(List<Int>, Int?)> = [([3, 6], 3), ([8], 8), ([9], none), ([], none)]
+  (misses, repeated) = cases[each(0..4)]
+  var drill = opening(5)
+  drill.expect_tenth(misses, repeated, seed: 100)
+}
+
+test "each shift closes with its own earliest miss" (rung: Rung, shifts: [[Rung; 3]; 2]) {
+  set_time_limit(120s)
+  var drill = Drill(Round(when_to_start()), rung)
+  for shift, drawn in shifts {
+    misses = drawn.map(number => Int(number))
+    drill.expect_tenth(misses, misses.filter(number => 1 <= number <= 8).min(), 100 * shift)
+    drill.play(misses.has(10))
+    expect drill.shift.map(mark => mark.fits()) == List.filled_by(10, i => not misses.has(i + 1))
+    drill.deal_next(shift)
+  }
+}
+
+test "ending the shift after the ninth brings nothing back" {
+  var drill = after_forgetting_the_ident()
+  _ = drill.solve_many(7)
+  drill.play(misses: false)
+  drill.end_shift()
+  drill.deal_next(1)
+  drill.expect_tenth([], none, seed: 100)
+}

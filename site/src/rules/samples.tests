@@ -16,6 +16,11 @@ pub fn when_to_start() -> Problem {
   Problem { question: :start, gap: 120, after: [song("Last Bus", 215), ident(12, crossfade: 4)] }
 }
 
+// The clock reads 54:30, and 3:44 + 0:12 has to start at 56:04.
+pub fn song_and_ident() -> Problem {
+  Problem { question: :start, gap: 94, after: [song("Low Tide", 224), ident(12)] }
+}
+
 // The guest starts at 51:05 and runs 3:10 + 0:25, until 54:40. What follows is 2:55 + 0:10 − 0:03,
 // which is 3:02, and so starts at 56:58. That leaves 2:18.
 pub fn how_long_to_talk() -> Problem {

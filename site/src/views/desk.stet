@@ -33,7 +33,10 @@ pub view Desk() {
 
   <div class="desk">
     <article>
-      <p id="question" class="kicker">"Problem {@number} of {shift_size}"</p>
+      <p id="question" class="kicker">
+        "Problem {@number} of {shift_size}"
+        if studio.now.repeated_number() is some(earlier) { " · Problem {earlier} again" }
+      </p>
       <Headline round={@round}/>
       <Stage key={@identity} round={@round}/>
     </article>
@@ -97,7 +100,7 @@ view Asking(round: Round, changes: Changes) {
 
   fn ask_for_hint() {
     studio.make(:ask_for_hint)
-    @was_hint_refused = not studio.now.round.is_hinted
+    @was_hint_refused = not studio.now.round.is_hint_showing()
     Window.focus("answer")
   }
 
@@ -108,14 +111,18 @@ view Asking(round: Round, changes: Changes) {
       "The plan changed just as you answered, so that wasn't marked."
     </p>
   }
-  if round.is_hinted {
+  if round.is_hint_showing() {
     <Hint problem={round.problem}/>
   } else {
     <p class="actions">
       <button on.click={ask_for_hint()}>"Show a hint"</button>
       <small>
         if round.is_clock_running() { "This stops the clock. " }
-        "After a hint, this problem won't count toward your level."
+        if round.is_hinted {
+          "You had a hint the first time, so this problem won't count toward your level."
+        } else {
+          "After a hint, this problem won't count toward your level."
+        }
       </small>
     </p>
     if @was_hint_refused {

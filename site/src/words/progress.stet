@@ -5,6 +5,10 @@ import ../rules/round { Mark }
 
 pub fn consequence(drill: Drill, mark: Mark) -> Text {
   if not mark.slips.is_empty() { return "You'll get more cases like this one." }
+  if not mark.fits() and drill.is_repeat_next() {
+    return "Next, have another go at a problem that you missed earlier."
+  }
+
   if not mark.fits() { return "Have another go at the same kind of question." }
   if mark.is_hinted {
     return "That fits. You had a hint, so your level stays where it is."

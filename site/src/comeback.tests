@@ -1,0 +1,168 @@
+// The problem that she missed, as it comes back to close the shift.
+import json
+import test_tabs { BrowserTab, css, open_tab, wait }
+import ./journey { hear_the_guest_out, move_on, present }
+import ./presenter { answer, headline, open_drill, open_problem, swap_to }
+import ./rules/drill { Drill }
+import ./rules/samples { afternoon_rescue, breakfast_guest, song_and_ident }
+
+with test_tabs
+
+fn heading(tab: BrowserTab) -> Text { tab.texts(css("#question")).join("|") }
+
+fn rung(tab: BrowserTab) -> Int { tab.count(css(".climbed")) }
+
+// All that's shown of the problem, apart from its number.
+fn problem_shown(tab: BrowserTab) -> List<Text> {
+  tab.texts(css(".headline, .prose, .chart, .changes, .crate, .talkback, .time"))
+}
+
+// She fits this many problems, and the one after them is dealt. It's done on the saved drill,
+// since that's much quicker than at the page.
+pub fn fit(tab: BrowserTab, count: Int) {
+  saved = tab.stored(:local, "drill") else panic("the drill is saved")
+  var drill = json.try_decode<Drill>(saved) else panic("it can be read")
+  drill.deal_next(count)
+  for seed in 0..count {
+    drill.make(:go_live)
+    drill.make(:answer(drill.round.problem.solution()))
+    drill.deal_next(seed)
+  }
+
+  tab.store(:local, "drill", json.encode(drill))
+}
+
+pub fn after_missing_the_first() -> BrowserTab {
+  tab = open_problem(song_and_ident())
+  answer(tab, "56:16")
+  expect tab.texts(css(".annotation strong, .lesson h3")) == ["0:12 chopped", "The forgotten ident"]
+  tab
+}
+
+test "her first problem comes back tenth, and a fit promotes her" {
+  set_time_limit(120s)
+  tab = after_missing_the_first()
+  for _ in 2..=9 {
+    move_on(tab)
+    present(tab)
+  }
+
+  expect rung(tab) == 8 and heading(tab) == "Problem 9 of 10"
+  tab.click("Next problem")
+  for _ in 0..2 {
+    expect heading(tab) == "Problem 10 of 10 · Problem 1 again"
+    expect tab.texts(css(".time")) == ["54:30"]
+    expect tab.texts(css(".length")) == ["?", "3:44", "0:12"]
+    expect tab.value("Start at") == "" and tab.count(css(".lesson, .sum, .annotation")) == 0
+    tab.reload()
+  }
+
+  answer(tab, "56:04")
+  expect tab.is_visible("Promoted to Drivetime! More songs, less time.")
+  expect heading(tab) == "Problem 10 of 10 · Problem 1 again"
+  tab.click("See your habits")
+  expect tab.texts(css(".prose")) == ["You fitted 9 of 10 shows. Listeners lost 0:12 to the news."]
+  expect tab.texts(css(".cause")) == ["The forgotten ident"] + List.filled(9, Text("Fitted"))
+  tab.click("Start the next shift")
+  expect heading(tab) == "Problem 1 of 10" and headline(tab) == "How long can you talk?"
+}
+
+test "a second miss costs a rung and brings two cases, and the problem doesn't come a third time" {
+  tab = after_missing_the_first()
+  fit(tab, 8)
+  repeated = problem_shown(tab)
+  answer(tab, "56:16")
+  expect tab.texts(css(".annotation strong, .practice li"))
+    == ["0:12 chopped", "The forgotten ident 2 to solve"]
+  expect rung(tab) == 7
+  tab.click("See your habits")
+  expect tab.texts(css(".prose")) == ["You fitted 8 of 10 shows. Listeners lost 0:24 to the news."]
+  tab.click("Start the next shift")
+  expect tab.is_visible("Start at") and problem_shown(tab) != repeated
+  fit(tab, 9)
+  expect heading(tab) == "Problem 10 of 10" and problem_shown(tab) != repeated
+}
+
+test "it works off no case of the slip that she made in the ninth" {
+  tab = after_missing_the_first()
+  fit(tab, 7)
+  saved = tab.stored(:local, "drill") else panic("the drill is saved")
+  ninth = (json.try_decode<Drill>(saved) else panic("it can be read")).round.problem
+  hear_the_guest_out(tab)
+  answer(tab, "{ninth.gap / 60}:{(ninth.gap % 60).zero_pad(2)}")
+  expect tab.texts(css(".practice li")) == ["The stale plan 2 to solve"] and rung(tab) == 6
+  tab.click("Next problem")
+  expect heading(tab) == "Problem 10 of 10 · Problem 1 again"
+  answer(tab, "56:04")
+  expect tab.texts(css(".practice li")) == ["The stale plan 2 to solve"] and rung(tab) == 7
+  move_on(tab)
+  present(tab)
+  expect tab.texts(css(".practice li")) == ["The stale plan 1 to solve"]
+}
+
+test "after a miss in the ninth, she isn't promised the same kind of question" {
+  tab = after_missing_the_first()
+  fit(tab, 7)
+  tab.click("Go live")
+  wait(90s)
+  expect tab.is_visible("Next, have another go at a problem that you missed earlier.")
+}
+
+test "nothing comes back from a shift that she ended early" {
+  tab = after_missing_the_first()
+  tab.click("End the shift")
+  expect tab.has_text(css(".graphics"), "The traps in your last problem")
+  tab.click("Start the next shift")
+  fit(tab, 9)
+  expect heading(tab) == "Problem 10 of 10" and not tab.is_visible("Low Tide")
+}
+
+test "a rescue comes back on standby, with the overrun and the time that it had at level three" {
+  var tab = open_drill(Drill(afternoon_rescue(), rung: 6))
+  on_standby = problem_shown(tab)
+  tab.click("Go live")
+  swap_to(tab, "Snug")
+  wait(90s)
+  expect tab.is_visible("Out of time")
+  fit(tab, 8)
+  if each(false, true) {
+    tab.close()
+    tab = open_tab("/")
+  }
+
+  expect tab.is_visible("Level 5 of 5") and heading(tab) == "Problem 10 of 10 · Problem 1 again"
+  expect problem_shown(tab) == on_standby and tab.count(css(".kind-overrun")) == 0
+  expect tab.is_checked("3:44 As planned Low Tide") and not tab.is_checked("Drop the trail")
+  tab.click("Go live")
+  expect tab.texts(css("[role=timer] b")) == ["1:15"]
+  wait(74500ms)
+  expect tab.texts(css(".kind-overrun .length, [role=timer] b")) == ["0:55", "0:01"]
+  swap_to(tab, "Short")
+  answer(tab, "0:47")
+  expect tab.texts(css(".annotation strong")) == ["Out at 60:00"] and rung(tab) == 15
+  move_on(tab)
+  expect headline(tab) == "Which song fits the gap?"
+}
+
+test "a problem whose hint she read comes back against the clock, and counts neither way" {
+  tab = open_drill(Drill(breakfast_guest()))
+  tab.click("Go live")
+  tab.click("Show a hint")
+  answer(tab, "9:00")
+  fit(tab, 8)
+  tab.reload()
+  hear_the_guest_out(tab)
+  expect tab.count(css(".kind-overrun")) == 2 and tab.is_visible("On air")
+  expect tab.count(css(".hint")) == 0
+  expect tab.has_text(css(".actions small"), "You had a hint the first time")
+  if each(false, true) {
+    tab.click("Show a hint")
+    expect tab.count(css(".hint")) == 1 and tab.is_visible("Stopped")
+  }
+
+  (link, cause) = each(("1:22", "Fitted, after a hint"), ("9:00", "Unexplained"))
+  answer(tab, link)
+  expect rung(tab) == 8
+  tab.click("See your habits")
+  expect tab.texts(css(".cause"))[9] == cause
+}
