@@ -4,6 +4,7 @@ import test_tabs { BrowserTab, css, open_tab, wait }
 import ./journey { hear_the_guest_out, move_on, present }
 import ./presenter { answer, headline, open_drill, open_problem, swap_to }
 import ./rules/drill { Drill }
+import ./rules/round { Round }
 import ./rules/samples { afternoon_rescue, breakfast_guest, song_and_ident }
 
 with test_tabs
@@ -17,11 +18,13 @@ fn problem_shown(tab: BrowserTab) -> List<Text> {
   tab.texts(css(".headline, .prose, .chart, .changes, .crate, .talkback, .time"))
 }
 
-// She fits this many problems, and the one after them is dealt. It's done on the saved drill,
-// since that's much quicker than at the page.
-pub fn fit(tab: BrowserTab, count: Int) {
+fn saved_drill(tab: BrowserTab) -> Drill {
   saved = tab.stored(:local, "drill") else panic("the drill is saved")
-  var drill = json.try_decode<Drill>(saved) else panic("it can be read")
+  json.try_decode<Drill>(saved) else panic("it can be read")
+}
+
+// She fits this many problems, and the one after them is dealt.
+fn after_fits(take drill: Drill, count: Int) -> Drill {
   drill.deal_next(count)
   for seed in 0..count {
     drill.make(:go_live)
@@ -29,10 +32,15 @@ pub fn fit(tab: BrowserTab, count: Int) {
     drill.deal_next(seed)
   }
 
-  tab.store(:local, "drill", json.encode(drill))
+  drill
 }
 
-pub fn after_missing_the_first() -> BrowserTab {
+// This is much quicker than fitting them at the page.
+fn fit(tab: BrowserTab, count: Int) {
+  tab.store(:local, "drill", json.encode(after_fits(saved_drill(tab), count)))
+}
+
+fn after_missing_the_first() -> BrowserTab {
   tab = open_problem(song_and_ident())
   answer(tab, "56:16")
   expect tab.texts(css(".annotation strong, .lesson h3")) == ["0:12 chopped", "The forgotten ident"]
@@ -86,8 +94,7 @@ test "a second miss costs a rung and brings two cases, and the problem doesn't c
 test "it works off no case of the slip that she made in the ninth" {
   tab = after_missing_the_first()
   fit(tab, 7)
-  saved = tab.stored(:local, "drill") else panic("the drill is saved")
-  ninth = (json.try_decode<Drill>(saved) else panic("it can be read")).round.problem
+  ninth = saved_drill(tab).round.problem
   hear_the_guest_out(tab)
   answer(tab, "{ninth.gap / 60}:{(ninth.gap % 60).zero_pad(2)}")
   expect tab.texts(css(".practice li")) == ["The stale plan 2 to solve"] and rung(tab) == 6
@@ -165,4 +172,31 @@ test "a problem whose hint she read comes back against the clock, and counts nei
   expect rung(tab) == 8
   tab.click("See your habits")
   expect tab.texts(css(".cause"))[9] == cause
+}
+
+test "a tab that slept since she first met the problem can't answer it or move on from it" {
+  var drill = Drill(Round(song_and_ident()))
+  had_answered = each(false, true)
+  if had_answered { drill.make(:answer(:silence)) }
+  tab = open_drill(drill)
+  drill.make(:answer(:silence))
+  drill = after_fits(drill, 8)
+  if had_answered { drill.make(:answer(:silence)) }
+  tab.store(:local, "drill", json.encode(drill), is_heard: false)
+  if had_answered { tab.click("Next problem") } else { answer(tab, "56:16") }
+  expect heading(tab) == "Problem 10 of 10 · Problem 1 again"
+  expect tab.is_visible(if had_answered { "See your habits" } else { "Show a hint" })
+}
+
+test "a tab that slept on air doesn't run down the clock of the problem that has come back" {
+  var drill = Drill(afternoon_rescue(), rung: 6)
+  drill.make(:go_live)
+  tab = open_drill(drill)
+  wait(60500ms)
+  drill.make(:tick(3600))
+  drill = after_fits(drill, 8)
+  drill.make(:go_live)
+  tab.store(:local, "drill", json.encode(drill), is_heard: false)
+  wait(6s)
+  expect tab.texts(css("[role=timer] b")) == ["1:10"]
 }

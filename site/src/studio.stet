@@ -37,7 +37,7 @@ fn resting_time(drill: Drill) -> Int {
 // Each tick names the time and doesn't add to it, so two tabs don't run the clock twice as fast.
 task run_clock {
   run while @now.round.is_clock_running()
-  restart on @now.round.problem
+  restart on @now.showing()
 
   (from, started) = (resting_time(@now), Clock.monotonic())
   loop {
@@ -49,7 +49,7 @@ task run_clock {
 
 // Every change to the saved drill comes through here, as the claims in app.stet say.
 fn apply(change: Change) {
-  shown = copy @now.round.problem
+  shown = @now.showing()
   @saved.change(it => it.apply(change, shown))
 }
 

@@ -110,27 +110,33 @@ pub fn Drill.level(self) -> Level { level_at(@rung) }
 // All that the page can ask of a drill.
 pub type Change = make(Move) | deal_next(seed: Int) | end_shift
 
-// `shown` is the problem that was on her screen.
-pub fn Drill.apply(edit self, change: Change, shown: Problem) {
+// A problem can be in a shift twice, so it takes its number too to say what's on a screen.
+pub data Showing { number: Int, problem: Problem }
+
+pub fn Drill.showing(self) -> Showing { Showing { number: @problem_number(), problem: @round.problem } }
+
+// `shown` is what was on her screen.
+pub fn Drill.apply(edit self, change: Change, shown: Showing) {
   claim if old @round.filler is not none and change is not :deal_next(_) {
     identical(@round, old @round)
   }
 
-  // Another tab may have moved on to a problem that hers hasn't shown yet.
-  claim if shown != old @round.problem { identical(self, old self) }
+  // Another tab may have moved on to a problem that hers hasn't shown yet, or round to this again.
+  spec is_current = shown.problem == old @round.problem and shown.number == old @problem_number()
+  claim if not is_current { identical(self, old self) }
 
   // Otherwise her hint is recorded, and her answer is played.
-  claim if change is :make(move) and shown == old @round.problem and (old @round).is_open() {
+  claim if change is :make(move) and is_current and (old @round).is_open() {
     match move {
       :ask_for_hint => @round.is_hinted
       :answer(given) => (old @round).is_overtaken(given)
-        or (@round.filler == shown.fill(given)
+        or (@round.filler == shown.problem.fill(given)
           and (@round.filler is none or @round.changes == given.changes()))
       else => true
     }
   }
 
-  if shown != @round.problem { return }
+  if shown != @showing() { return }
   match change {
     :make(move) => @make(move)
     :deal_next(seed) => @deal_next(seed)
