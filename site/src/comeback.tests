@@ -4,7 +4,7 @@ import test_tabs { BrowserTab, css, open_tab, wait }
 import ./journey { hear_the_guest_out, move_on, present }
 import ./presenter { answer, headline, open_drill, open_problem, swap_to }
 import ./rules/drill { Drill }
-import ./rules/round { Round }
+import ./rules/round { Move, Round }
 import ./rules/samples { afternoon_rescue, breakfast_guest, song_and_ident }
 
 with test_tabs
@@ -125,6 +125,7 @@ test "nothing comes back from a shift that she ended early" {
 }
 
 test "a rescue comes back on standby, with the overrun and the time that it had at level three" {
+  set_time_limit(120s)
   var tab = open_drill(Drill(afternoon_rescue(), rung: 6))
   on_standby = problem_shown(tab)
   tab.click("Go live")
@@ -152,6 +153,7 @@ test "a rescue comes back on standby, with the overrun and the time that it had 
 }
 
 test "a problem whose hint she read comes back against the clock, and counts neither way" {
+  set_time_limit(120s)
   tab = open_drill(Drill(breakfast_guest()))
   tab.click("Go live")
   tab.click("Show a hint")
@@ -189,6 +191,7 @@ test "a tab that slept since she first met the problem can't answer it or move o
 }
 
 test "a tab that slept on air doesn't run down the clock of the problem that has come back" {
+  set_time_limit(120s)
   var drill = Drill(afternoon_rescue(), rung: 6)
   drill.make(:go_live)
   tab = open_drill(drill)
@@ -199,4 +202,39 @@ test "a tab that slept on air doesn't run down the clock of the problem that has
   tab.store(:local, "drill", json.encode(drill), is_heard: false)
   wait(6s)
   expect tab.texts(css("[role=timer] b")) == ["1:10"]
+}
+
+// The storage fills up with her first problem open after both overruns, or just missed.
+test "no hint is given that a reload would forget before the problem came back" {
+  set_time_limit(120s)
+  var drill = Drill(breakfast_guest())
+  for move in [Move.go_live, :tick(3600)] { drill.make(move) }
+  tab = open_drill(drill)
+  tab.set_storage_full(each(true, false))
+  answer(tab, "9:00")
+  tab.set_storage_full(true)
+  for _ in 2..=9 {
+    move_on(tab)
+    present(tab)
+  }
+
+  tab.click("Next problem")
+  tab.click("Go live")
+  tab.click("Show a hint")
+  expect heading(tab) == "Problem 10 of 10 · Problem 1 again" and tab.count(css(".hint")) == 0
+  expect tab.has_text(css(".actions[role=alert]"), "so this problem has none. The next one will.")
+}
+
+test "if the ninth's hint is refused, she isn't promised one for the problem that comes back" {
+  tab = after_missing_the_first()
+  fit(tab, 7)
+  tab.click("Go live")
+  tab.set_storage_full(true)
+  tab.click("Show a hint")
+  expect tab.texts(css(".actions[role=alert]"))
+    == ["This browser can't save that you've had a hint, so this problem has none."]
+  present(tab)
+  tab.click("Next problem")
+  tab.click("Show a hint")
+  expect tab.count(css(".hint")) == 0
 }

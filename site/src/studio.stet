@@ -67,7 +67,7 @@ fn would_forget_hint(problem: Problem) -> Bool {
   if can_save() { return false }
 
   text = Storage.get(:local, storage_key) else return false
-  json.try_decode<Drill>(text) is some(stored) and stored.round.could_credit(problem)
+  json.try_decode<Drill>(text) is some(stored) and stored.could_credit(problem)
 }
 
 pub fn make(move: Move) {

@@ -222,6 +222,14 @@ pub fn Drill.is_repeat_next(self) -> Bool {
   @missed is not none and @problem_number() == shift_size - 1
 }
 
+// Whether solving this problem could still count, now or when it comes back.
+pub fn Drill.could_credit(self, problem: Problem) -> Bool {
+  if @round.could_credit(problem) { return true }
+
+  missed = @missed else return false
+  @problem_number() < shift_size and not @is_shift_over and missed.round.again().could_credit(problem)
+}
+
 pub fn Drill.end_shift(edit self) {
   claim identical(self, Drill { ..old self, is_shift_over: @is_shift_over })
 

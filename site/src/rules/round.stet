@@ -140,9 +140,9 @@ pub fn Round.has_more_to_come(self) -> Bool { @is_clock_running() and not @repla
 
 pub fn Round.is_open(self) -> Bool { @filler is none and not @is_on_standby() }
 
-// Whether solving this problem could still count, now or after an overrun.
+// Whether solving this problem could still count, in any of its plans. She may miss and meet it again.
 pub fn Round.could_credit(self, problem: Problem) -> Bool {
-  @filler is none and not @is_hinted and (@problem == problem or @replans.has(problem))
+  @filler is none and not @is_hinted and @plans().has(problem)
 }
 
 pub fn Round.is_hint_showing(self) -> Bool { @is_hinted and not @is_hint_put_away }

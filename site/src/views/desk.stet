@@ -127,7 +127,8 @@ view Asking(round: Round, changes: Changes) {
     </p>
     if @was_hint_refused {
       <p class="actions" role="alert">
-        "This browser can't save that you've had a hint, so this problem has none. The next one will."
+        "This browser can't save that you've had a hint, so this problem has none."
+        if not studio.now.is_repeat_next() { " The next one will." }
       </p>
     }
   }
