@@ -55,7 +55,30 @@ pub type Drill {
     if old @round.filler is none and @round.mark() is some(shown) {
       @shift == old @shift + [shown]
     } else {
-      @shift == old @shift or old @is_shift_over or (old @shift).size >= 10
+      @shift == old @shift
+        or (@shift.is_empty() and (old @is_shift_over or (old @shift).size >= 10))
+    }
+  }
+  // A shift never has more than ten problems, counting one that's still open.
+  claim every method {
+    if old @problem_number() <= 10 { @problem_number() <= 10 }
+  }
+  // Her first miss in a shift's first eight problems is kept as it is, until the next shift.
+  claim every method {
+    if old @round.filler is none and @round.mark() is some(shown) {
+      if old @missed is none and not shown.fits() and @shift.size <= 8 {
+        @missed == Missed { number: @shift.size, round: @round }
+      } else {
+        @missed == old @missed
+      }
+    } else {
+      @missed == old @missed or (@missed is none and @shift.is_empty())
+    }
+  }
+  // Until a problem is marked, nothing changes the figures that it would come back with.
+  claim every method {
+    if old @round.filler is none {
+      @round.kept_plans() == (old @round).kept_plans() and @round.notice == old @round.notice
     }
   }
   // An unaided miss costs one rung, unless she's on the first of her level.
@@ -95,7 +118,7 @@ pub fn Drill.new(take round: Round, rung: Rung = 0) -> Drill { Drill { round, ru
 
 // Everyone begins with the same gentle kind of problem.
 pub fn opening(seed: Int) -> Drill {
-  claim result.rung == 0
+  claim result.rung == 0 and result.problem_number() == 1 and result.missed is none
 
   Drill(deal_round(Order { level: :overnights, question: :start, focus: :ident }, seed))
 }
@@ -113,7 +136,9 @@ pub type Change = make(Move) | deal_next(seed: Int) | end_shift
 // A problem can be in a shift twice, so it takes its number too to say what's on a screen.
 pub data Showing { number: Int, problem: Problem }
 
-pub fn Drill.showing(self) -> Showing { Showing { number: @problem_number(), problem: @round.problem } }
+pub fn Drill.showing(self) -> Showing {
+  Showing { number: @problem_number(), problem: @round.problem }
+}
 
 // `shown` is what was on her screen.
 pub fn Drill.apply(edit self, change: Change, shown: Showing) {
@@ -227,7 +252,9 @@ pub fn Drill.could_credit(self, problem: Problem) -> Bool {
   if @round.could_credit(problem) { return true }
 
   missed = @missed else return false
-  @problem_number() < shift_size and not @is_shift_over and missed.round.again().could_credit(problem)
+  @problem_number() < shift_size
+    and not @is_shift_over
+    and missed.round.again().could_credit(problem)
 }
 
 pub fn Drill.end_shift(edit self) {
@@ -259,7 +286,26 @@ pub fn Drill.deal_next(edit self, seed: Int) {
 
   claim @rung == old @rung
   claim if old @round.filler is none { identical(self, old self) }
-  claim if is_new { @round.focus == @practice.first() }
+  claim if is_new {
+    @round.focus == @practice.first() and @repeated_number() is none
+  }
+
+  claim if old @round.filler is not none { @round.filler is none and @round.on_air is none }
+
+  // Nothing comes back from an earlier shift.
+  claim if old @round.filler is not none and (old @is_shift_over or (old @shift).size >= 10) {
+    @shift.is_empty() and @missed is none
+  }
+
+  // The tenth is the problem that she missed, as it was dealt. It's no practice case, and a hint
+  // that she had for it still counts.
+  claim if is_tenth and old @missed is some(first) {
+    @repeated_number() == first.number
+      and [@round.problem] + @round.replans == first.round.plans()
+      and @round.notice == first.round.notice
+      and @round.focus is none
+      and @round.is_hinted == first.round.is_hinted
+  }
 
   // Guests overrun from level three, with 75 seconds' notice, or 45 at level four. At level five,
   // the 14 are nine until she hears of a second overrun, and five more.

@@ -90,22 +90,39 @@ pub fn Round.new(
   Round { problem, focus, replans, notice }
 }
 
-// The problem as it was dealt: as planned, and then after each overrun.
-pub fn Round.plans(self) -> List<Problem> {
-  now = @on_air else return [@problem] + @replans
-  if not @standby_plans.is_empty() { return @standby_plans }
+// The problem as it was dealt: as planned, and then after each overrun. It's empty only in an old
+// save that was on air.
+pub fn Round.kept_plans(self) -> List<Problem> {
+  if @on_air is none { [@problem] + @replans } else { @standby_plans }
+}
 
-  // An old save that was on air has lost only the first plan, and only after a second overrun.
-  known = [now.old_plan, @problem] + @replans
-  if now.old_plan.before is [guest, overrun] {
-    [Problem { ..now.old_plan, before: [guest], gap: now.old_plan.gap + overrun.length }] + known
-  } else {
-    known
+// Those plans, worked out if they weren't kept.
+pub fn Round.plans(self) -> List<Problem> {
+  claim @kept_plans().is_empty() or result == @kept_plans()
+
+  if @standby_plans.is_empty() and @on_air is some(now) {
+    // Only the first plan can have been lost, and only after a second overrun.
+    var known = [now.old_plan, @problem] + @replans
+    if now.old_plan.before is [guest, overrun] {
+      known.insert(0, Problem {
+        ..now.old_plan,
+        before: [guest],
+        gap: now.old_plan.gap + overrun.length,
+      })
+    }
+
+    return known
   }
+
+  @kept_plans()
 }
 
 // The same problem from its beginning. It's no practice case, and she can't unread its hint.
 pub fn Round.again(self) -> Round {
+  claim [result.problem] + result.replans == @plans() and result.notice == @notice
+  claim result.on_air is none and result.filler is none and result.focus is none
+  claim result.is_hinted == @is_hinted and not result.is_hint_showing()
+
   plans = @plans()
   if not can_go_live(plans[0], plans[1..], @notice) { panic("it went live the first time") }
 
@@ -140,7 +157,8 @@ pub fn Round.has_more_to_come(self) -> Bool { @is_clock_running() and not @repla
 
 pub fn Round.is_open(self) -> Bool { @filler is none and not @is_on_standby() }
 
-// Whether solving this problem could still count, in any of its plans. She may miss and meet it again.
+// Whether solving this problem could still count, in any of its plans. She may miss and meet it
+// again.
 pub fn Round.could_credit(self, problem: Problem) -> Bool {
   @filler is none and not @is_hinted and @plans().has(problem)
 }
@@ -192,6 +210,9 @@ pub fn Round.make(edit self, move: Move) -> Mark? {
       and @filler is some(filler)
       and mark.lateness == @order_played().lateness(filler)
   }
+
+  // No move changes the figures that it would come back with.
+  claim @kept_plans() == old @kept_plans() and @notice == old @notice
 
   // Any answer that fits the problem in front of her is accepted.
   claim if old @is_open() and move is :answer(answer) and (old @problem).accepts(answer) {
@@ -318,7 +339,7 @@ fn Round.play(edit self, answer: Answer) {
 fn Round.replan(edit self, clock: Int) {
   proved require @replans.size > 0 and is_on_schedule(@replans[0], @replans[1..], clock, @filler)
 
-  if @on_air is none { @standby_plans = @plans() }
+  if @on_air is none { @standby_plans = @kept_plans() }
   old_plan = replace(edit @problem, @replans.remove(0))
   @on_air = Live { clock, replanned_at: clock, old_plan }
 }
