@@ -36,7 +36,7 @@ fn after_fits(take drill: Drill, count: Int) -> Drill {
 }
 
 // This is much quicker than fitting them at the page.
-fn fit(tab: BrowserTab, count: Int) {
+pub fn fit(tab: BrowserTab, count: Int) {
   tab.store(:local, "drill", json.encode(after_fits(saved_drill(tab), count)))
 }
 

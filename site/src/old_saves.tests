@@ -1,5 +1,6 @@
 // Drills as earlier versions of the page saved them.
 import test_tabs { css }
+import ./comeback { fit }
 import ./presenter { answer, open_saved }
 
 with test_tabs
@@ -49,4 +50,13 @@ test "a saved verdict keeps the lesson that her practice was set for" {
   expect open_saved(miss_just_after_overrun)
       .texts(css(".annotation strong, .lesson h3, .practice li"))
     == ["1:00 chopped", "The uncarried minute", "The uncarried minute 2 to solve"]
+}
+
+test "an old save's open problem comes back if she misses it, though its earlier misses don't" {
+  old_miss = `{"lateness":60,"is_hinted":false,"is_timed_out":false,"slips":[],"traps":[]}`
+  tab = open_saved(equal_crossfades.replace(`"shift":[]`, `"shift":[` + old_miss + `]`))
+  answer(tab, "54:03")
+  fit(tab, 7)
+  expect tab.is_visible("Problem 10 of 10 · Problem 2 again")
+  expect tab.texts(css(".length")) == ["?", "3:05", "2:40", "0:12"]
 }
