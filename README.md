@@ -53,7 +53,7 @@ A proof covers every call that returns. No proof says what a view draws, or whic
 **Every problem has a workable answer.**
 
 - *Proved:* every problem has an answer that's accepted, including after each overrun, and each crate of songs that's dealt has one that fits.
-- *Proved:* a rescue that's dealt has room for a link of 0:10 until its last overrun, and is then too long. It has three spares, of which one leaves 0:10 or more, and another isn't enough. It's dealt just when it's due, and never below level three.
+- *Proved:* a rescue that's dealt has room for a link of 0:10 until its last overrun, and is then too long. It has three spares, of which one leaves 0:10 or more, and another isn't enough. A new one is dealt just when it's due, unless a missed problem takes its turn, and never below level three.
 - *Only tested:* which items a dealt rescue has, that no overrun passes 2:00, and that dropping the trail is only sometimes enough.
 - *Checked at run time:* a saved problem, as it's loaded. If it has no answer, or its overruns leave no time for one, the drill starts afresh.
 - *Only tested:* that dealing always finishes, and never panics on the way, on about a thousand deals.
@@ -75,11 +75,11 @@ A proof covers every call that returns. No proof says what a view draws, or whic
 
 **Problems solved after a hint never raise your level.**
 
-- *Proved:* asking for a hint is recorded, and nothing forgets it before the problem is marked. Your rung moves only as an open problem is marked with no hint, and rises only for a fit. A miss then costs just one, unless you're on your level's first. A marked problem can't be answered again.
+- *Proved:* asking for a hint is recorded, and nothing forgets it before the problem is marked, or when a missed problem comes back. Your rung moves only as an open problem is marked with no hint, and rises only for a fit. A miss then costs just one, unless you're on your level's first. An answer that's marked can't be changed.
 - *Checked by the compiler:* every handler saves through the one-line function `studio.apply`, which hands the change to those rules, or through `studio.start_over`. It's proved that you're asked before starting over, and that the trial save before a hint never touches the drill.
 - *Only tested:* those two functions themselves, that the hint shows only once it's recorded, and that a reload or a second tab remembers it, even one that was asleep.
-- *Only tested:* that no problem comes back without its hint. Starting over deals a new one. If the browser stops saving, the page says so, and gives no hint for the one problem that a reload would bring back.
-- *Not kept:* a hint is forgotten if the browser loses a save that it had accepted, as it may if it's killed, or if two tabs save in the same instant. While it refuses to save, a reload also gives a second try at that one problem.
+- *Only tested:* that nothing else brings a problem back with its hint forgotten. Starting over deals a new one. If the browser stops saving, the page says so, and gives no hint for the problems that a reload would bring back: the one that was open, and the miss that was to close the shift.
+- *Not kept:* a hint is forgotten if the browser loses a save that it had accepted, as it may if it's killed, or if two tabs save in the same instant. While it refuses to save, a reload also gives another try at those problems.
 
 **What it tells you is right is accepted.**
 
@@ -95,13 +95,20 @@ A proof covers every call that returns. No proof says what a view draws, or whic
 - *Checked on every deal:* that a backward gap and a stale plan are named rightly on a rescue's unchanged order. Figures that fail are drawn again.
 - *Proved:* on any problem that's dealt, however you change it, if your only slip is to add one crossfade or both, or to ignore one or both, then that slip alone is found in the plan that you worked from, even if you leave two seconds spare.
 - *Proved:* for three seconds of running clock after an overrun, a miss is blamed on just what's found in the plan before it. At any other time, it's blamed on what's found in the current plan.
-- *Proved:* each slip that's named gets two cases, which only unaided fits work off, even from one shift to the next, and the next problem counts as the first case in line. Every mark stays in its shift until that's over. A fit with no trail, or no crossfade, works off no case of a slip that needs one.
+- *Proved:* each slip that's named gets two cases, which only unaided fits work off, even from one shift to the next, and the next new problem counts as the first case in line. Every mark stays in its shift until that's over. A fit with no trail, or no crossfade, works off no case of a slip that needs one.
 - *Only tested:* how a slip runs on through the later lines, how two combine, which ways count as usual, and that the dealt problems keep the usual ways of making the other slips apart. Those tests take their wrong answers from a presenter who shares no code with the working. That such a problem sets that slip's trap, the words of each lesson, the note that the plan changed, and the closing graphic are only tested too.
+
+**The problem that you missed comes back as it was dealt.**
+
+- *Proved:* your first miss in a shift's first eight problems is kept until that shift is over, and no longer. If there is one, it's the tenth, under its own number, unanswered, off the air and no practice case.
+- *Proved:* it has just the running order, songs, overruns and time limit that it was dealt with, since nothing that you do to a problem changes those. That it can still go live is checked as it comes back.
+- *Proved:* a shift never has more than ten problems, and each answer adds just one mark to it. A tab that still shows the first time can't answer the second, or move on from it.
+- *Only tested:* that a reload keeps those figures, and working them out for a problem that an older version saved on air. So are the heading, that nothing is typed or selected, and that the closing graphic draws one row for each mark.
 
 **The running clock is fair.**
 
-- *Proved:* no move takes the clock back, and it stands still after a hint. Time runs out just when the guest finishes, with no overrun still to come. Then the whole gap is dead air, or a rescue's unchanged order is chopped, and no slip is blamed.
-- *Proved:* going live gives you 75 seconds at level three and 45 at level four. At level five, the second overrun comes after nine seconds, however far the clock jumps, and leaves you at least 35. Whether that's enough for a real presenter hasn't been tried.
+- *Proved:* no move takes the clock back, and it stands still once you ask for a hint. Time runs out just when the guest finishes, with no overrun still to come. Then the whole gap is dead air, or a rescue's unchanged order is chopped, and no slip is blamed.
+- *Proved:* on a new problem, going live gives you 75 seconds at level three and 45 at level four. At level five, the second overrun comes after nine seconds, however far the clock jumps, and leaves you at least 35. Whether that's enough for a real presenter hasn't been tried.
 - *Only tested:* that the clock moves one second for each real one, with two tabs open too, and that it pauses while the page is closed.
 
 ## The code
