@@ -48,26 +48,26 @@ If you miss any of a shift's first eight problems, or run out of time on one, it
 
 ## The rules that it keeps
 
-A proof covers every call that returns. No proof says what a view draws, or which control makes which move, so those are always only tested.
+The proofs are about the drill's rules, and hold whenever those give an answer. The page around them is only tested: what it draws, what each control asks of the rules, the passing of real time, and saving and loading. REVIEWS.md lists the known faults.
 
 **Every problem has a workable answer.**
 
 - *Proved:* every problem has an answer that's accepted, including after each overrun, and each crate of songs that's dealt has one that fits.
 - *Proved:* a rescue that's dealt has room for a link of 0:10 until its last overrun, and is then too long. It has three spares, of which one leaves 0:10 or more, and another isn't enough. A new one is dealt just when it's due, unless a missed problem takes its turn, and never below level three.
 - *Only tested:* which items a dealt rescue has, that no overrun passes 2:00, and that dropping the trail is only sometimes enough.
-- *Checked at run time:* a saved problem, as it's loaded. If it has no answer, or its overruns leave no time for one, the drill starts afresh.
-- *Only tested:* that dealing always finishes, and never panics on the way, on about a thousand deals.
+- *Checked at run time:* a saved problem, as it's loaded. If the save can't be read, has no answer or leaves no time for one, you start again from level one, with no message.
+- *Only tested:* that dealing always finishes without an error, on about a thousand deals.
 
 **Any answer that fits is accepted.**
 
-- *Proved:* for each kind of question, an answer is accepted just when the show would end from 59:58 to 60:00, and an open problem marks it as a fit. For a rescue, that's any choice of changes and link.
+- *Proved:* for each kind of question, an answer is accepted just when the show would end from 59:58 to 60:00, and it's then marked as a fit. For a rescue, that's any choice of changes and link.
 - *Proved:* each way of typing a time that's offered above is read as those seconds, for any time under 100 minutes. So is each such time as the page writes it.
 - *Proved:* a bare number of 100 or more, with up to 18 digits, is never read as a length.
 - *Only tested:* extra zeros or spaces around a time, refusing anything else that isn't a time, and that the form reads a start as a time on the clock and a link as a length, and hands back what it can't read.
 
 **The chart and the marking agree to the second.** The bars are laid out forward and the marking counts backward.
 
-- *Proved:* what's charted and marked is the answer that you gave. An open problem marks every answer, fit or miss, unless it was overtaken or can't be played, such as a start that has gone or a link of over 15 minutes. Those change nothing.
+- *Proved:* what's charted and marked is the answer that you gave. Every answer is marked, fit or miss, with two exceptions that change nothing. One is an answer that can't be played, such as a start that has gone or a link of over 15 minutes. The other would have fitted but for an overrun in the last three seconds.
 - *Proved:* each bar has its item's length and overlap, the last one ends on the second that was marked, and the annotation's span runs from there to the hour. The mark is against the current plan, whichever plan explains the slip.
 - *Proved:* a rescue is charted, marked and worked out with just the changes that you answered with. Nothing that you dropped or swapped out takes any time, a spare keeps the crossfade, and the ident is always there.
 - *Only tested:* that the page answers with the changes that you've selected, keeps them meanwhile, and draws the order that was marked.
@@ -75,41 +75,46 @@ A proof covers every call that returns. No proof says what a view draws, or whic
 
 **Problems solved after a hint never raise your level.**
 
-- *Proved:* asking for a hint is recorded, and nothing forgets it before the problem is marked, or when a missed problem comes back. Your rung moves only as an open problem is marked with no hint, and rises only for a fit. A miss then costs just one, unless you're on your level's first. An answer that's marked can't be changed.
-- *Checked by the compiler:* every handler saves through the one-line function `studio.apply`, which hands the change to those rules, or through `studio.start_over`. It's proved that you're asked before starting over, and that the trial save before a hint never touches the drill.
-- *Only tested:* those two functions themselves, that the hint shows only once it's recorded, and that a reload or a second tab remembers it, even one that was asleep.
+- *Proved:* asking for a hint is recorded, and nothing forgets it before the problem is marked, or when a missed problem comes back. Your rung moves only when a problem is marked with no hint. A fit then climbs one, until you're at the top, and a miss costs one, unless you're on your level's first. An answer that's marked can't be changed.
+- *Proved:* the page saves your progress in just two places, one for playing and one for starting over, and it asks before it starts over.
+- *Only tested:* that what's saved as you play is what those rules gave, that the hint shows only once it's recorded, and that a reload or a second tab remembers it, even one that was asleep.
 - *Only tested:* that nothing else brings a problem back with its hint forgotten. Starting over deals a new one. If the browser stops saving, the page says so, and gives no hint for the problems that a reload would bring back: the one that was open, and the miss that was to close the shift.
-- *Not kept:* a hint is forgotten if the browser loses a save that it had accepted, as it may if it's killed, or if two tabs save in the same instant. While it refuses to save, a reload also gives another try at those problems.
+- *Not kept:* a hint is forgotten if the browser loses a save that it had accepted, as it may if it's killed, or if two tabs save in the same instant. An idle tab saves every second while a guest is on air. While the browser refuses to save, a reload also gives another try at those problems.
 
 **What it tells you is right is accepted.**
 
-- *Proved:* each line of the hint and of "How it works out" adds up, and the last gives a time that's accepted, the gap that a song must fit, or how much too long your order was. "Anything from … to … fits" names the ends of just what's accepted, and the songs that are chosen to be named are just those that are.
+- *Proved:* each line of the hint and of "How it works out" adds up, and the last gives a time that's accepted, the gap that a song must fit, or how much too long your order was. "Anything from … to … fits" names the ends of just what's accepted, and the songs that are said to fit are just those that do.
 - *Proved:* the rescue that's suggested is accepted, and so is the result of the hint's last sum, with the hint's changes.
 - *Only tested:* writing out the sums, the songs and the changes. A presenter who just does the hint's sum gets a fit at every level.
 
 **It finds the slip, and deals more cases like it.**
 
-- *Proved:* no slip is found in a fit. If one slip's working gives a miss, and yours is that or up to two seconds short of it, then that slip is named, or a preferred one whose working is also within two seconds. A miss that two slips would give exactly never goes unexplained. The one exception to both is that a link of 0:00 is never blamed on a backward gap. Whatever is blamed comes within two seconds of your answer.
+- *Proved:* no slip is found in a fit, and whatever is blamed for a miss gives your answer, or up to two seconds more.
+- *Proved:* if one slip explains your miss that closely, one slip is named. If two together give it exactly, something is named. The exception is that a link of 0:00 is never blamed on a backward gap.
+- *Not kept:* that what's named is the slip that you made. One slip that comes close is preferred to two that are exact, so forgetting both the trail and the ident is often called a 100-second minute. An uncarried minute that puts you 2:00 out can be called that too.
 - *Proved:* made alone, a forgotten ident, trail or overrun costs just its airtime, an ignored crossfade its length, and an added one twice that. A line with a 100-second minute gives what a calculator would, and one with an uncarried minute has the right seconds and carries nothing.
 - *Proved:* a backward gap is named alone only if you talked for the excess, or up to two seconds less. Such a link is always blamed on one slip, though after a change that may be an earlier one that gives the same answer.
-- *Checked on every deal:* that a backward gap and a stale plan are named rightly on a rescue's unchanged order. Figures that fail are drawn again.
+- *Checked on every deal:* that a backward gap and a stale plan are named rightly on a rescue's unchanged order, as it stands after the last overrun. Figures that fail are drawn again.
 - *Proved:* on any problem that's dealt, however you change it, if your only slip is to add one crossfade or both, or to ignore one or both, then that slip alone is found in the plan that you worked from, even if you leave two seconds spare.
 - *Proved:* for three seconds of running clock after an overrun, a miss is blamed on just what's found in the plan before it. At any other time, it's blamed on what's found in the current plan.
-- *Proved:* each slip that's named gets two cases, which only unaided fits work off, even from one shift to the next, and the next new problem counts as the first case in line. Every mark stays in its shift until that's over. A fit with no trail, or no crossfade, works off no case of a slip that needs one.
-- *Only tested:* how a slip runs on through the later lines, how two combine, which ways count as usual, and that the dealt problems keep the usual ways of making the other slips apart. Those tests take their wrong answers from a presenter who shares no code with the working. That such a problem sets that slip's trap, the words of each lesson, the note that the plan changed, and the closing graphic are only tested too.
+- *Proved:* each slip that's named gets two cases, and the next new problem counts as the first case in line. Cases last from one shift to the next, and only unaided fits work them off. A fit with no trail, or no crossfade, works off no case of a slip that needs one.
+- *Only tested:* that a case gives you the chance to make its slip. At level five, a case of the backward gap doesn't until its second overrun, and an earlier fit still works it off.
+- *Only tested:* how a slip runs on through the later lines, how two combine, which slip is preferred as the usual one, and that other single slips are told apart on a problem as it's dealt. Those tests take their wrong answers from a presenter who shares no code with the working. The words of each lesson, the note that the plan changed, and the closing graphic are only tested too.
 
 **The problem that you missed comes back as it was dealt.**
 
-- *Proved:* your first miss in a shift's first eight problems is kept until that shift is over, and no longer. If there is one, it's the tenth, under its own number, unanswered, off the air and no practice case.
+- *Proved:* your first miss in a shift's first eight problems comes back as that shift's tenth, and in no later shift. It comes back unanswered, with its clock not started, and isn't a practice case.
 - *Proved:* it has just the running order, songs, overruns and time limit that it was dealt with, since nothing that you do to a problem changes those. That it can still go live is checked as it comes back.
-- *Proved:* a shift never has more than ten problems, and each answer adds just one mark to it. A tab that still shows the first time can't answer the second, or move on from it.
-- *Only tested:* that a reload keeps those figures, and working them out for a problem that an older version saved on air. So are the heading, that nothing is typed or selected, and that the closing graphic draws one row for each mark.
+- *Proved:* a shift never has more than ten problems, and each marked answer adds just one mark, which stays until the shift is over.
+- *Proved:* the rules ignore a move that's meant for the problem's first showing, once it has come back. That a tab left asleep tells them which showing it has is only tested.
+- *Only tested:* that a reload keeps the problem's figures, and working them out for a problem that an older version saved on air. So are the heading, that nothing is typed or selected, and that the closing graphic draws one row for each mark.
 
 **The running clock is fair.**
 
 - *Proved:* no move takes the clock back, and it stands still once you ask for a hint. Time runs out just when the guest finishes, with no overrun still to come. Then the whole gap is dead air, or a rescue's unchanged order is chopped, and no slip is blamed.
 - *Proved:* on a new problem, going live gives you 75 seconds at level three and 45 at level four. At level five, the second overrun comes after nine seconds, however far the clock jumps, and leaves you at least 35. Whether that's enough for a real presenter hasn't been tried.
 - *Only tested:* that the clock moves one second for each real one, with two tabs open too, and that it pauses while the page is closed.
+- *Not kept:* if you go to another address and return with the browser's Back button, the clock has run while you were away.
 
 ## The code
 
