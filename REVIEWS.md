@@ -30,3 +30,32 @@ README.md or the claims allow each of these, but they could hurt a presenter.
 - **A save that can't be read puts her back on level one, with no message.** The save was cut short by hand. Its text is kept under `drill.unread`, but the page doesn't offer it back.
 - **With storage full, a reload undoes a miss.** Miss, read which times fit, reload and give one: she's promoted. The page does say that it couldn't save.
 - **A missed problem whose hint she read counts neither way when it comes back.** The ticket says that a fit climbs, and SPEC.md that a problem solved after a hint never does. The page follows SPEC.md, and tells her so.
+
+## 2027-01-08, at 5d8c9df
+
+This one looked where the review above didn't, and doesn't repeat its findings.
+
+**Tried, in Chromium, on the released site.** What's in view at each step, on screens from 320 pixels wide to a laptop's. High contrast, dark mode, reduced motion, the keyboard alone, double taps, the earliest and longest answers, blocked storage, a frozen tab, two new tabs, Back with a rescue's changes selected, "Start over" on air and in a playback, and a slowed processor. All 420 saves made by playing five older builds, from the first on, opened with the same figures, level and lesson. A throwaway test dealt 54,000 problems with no error, and made slips on song questions and changed rescues. Phones were emulated, with no keyboard on the screen.
+
+### Bugs, worst first
+
+Neither changes a mark or loses progress.
+
+1. **On a phone, a rescue plays out above the top of the screen.**
+   - *Input:* the rescue of the ticket's case 6, on a touch screen of 390 by 664. Tap "Go live" and the 2:40 spare, type 0.59, and tap "Play it out". Don't scroll after going live.
+   - *Right:* she sees the bars play, and the red "0:12 chopped". SPEC.md says that her answer plays out on the chart, with an annotation that points to the chop.
+   - *Seen:* the studio clock and the ladder, and then the lesson. No bar is ever in view, nor "0:12 chopped", nor the headline, which is 520 pixels above the screen. "Replay" plays out of sight too, unless she scrolls up. It was the same at 360 by 640, 375 by 553, 390 by 750 and 430 by 740. On three taller screens, the annotation showed, under at most the last two rows.
+2. **In high contrast, the chart loses its bars and the ladder its rungs.**
+   - *Input:* turn on forced colors, as a Windows contrast theme does (here it was emulated). On level one's top rung, answer 56:16 to the ticket's first problem. Also end a shift that has misses.
+   - *Right:* each item has a bar, as SPEC.md and the chart's caption say. The rungs that she has climbed differ from the others, and the closing graphic draws each miss.
+   - *Seen:* her link and the song have no bar once they've played, and only the chopped ident is drawn. All fifteen rungs are empty, even at level three. The closing graphic has no bar for any miss, and no marks for her habits or in their legend. The words and figures can still be read.
+
+### For the owner to decide
+
+README.md allows each of these, but they could hurt a presenter.
+
+- **A song question that's dealt to practice the 100-second minute often has no song for it.** A guest starts at 53:43 for 2:25 and overruns by 0:50, and a 0:10 ident has a 0:05 crossfade. The gap is 2:57, and a calculator gives 4:17. The longest song is 3:45. If she takes that, she's told "The stale plan", and gets two cases of it. With the slip on every line, 659 of 1,000 such cases had no song for her, and the longest under her figure was blamed on another slip in 522. For the uncarried minute, those were 967 and 200. There is a song for making the slip on just one line.
+- **A song question can clear a trap that it didn't set.** A 2:25 song starts at 53:42, and a 0:13 ident has a 0:06 crossfade. The gap is 3:46, or 3:53 if she forgets the ident. The nearest songs are 3:46 and 4:00, so she fits either way, and the closing graphic counts the forgotten ident as cleared. From level two, 690 of 800 song questions had a slip with no song, which a fit would count as cleared.
+- **The clock runs while the browser has frozen the tab,** as a phone may when she takes a call. Frozen for 80 seconds with 1:13 left, she came back to "Out of time" and lost a rung. The clock runs out behind the "Start over?" dialog too, even if she then cancels.
+- **With reduced motion, finishing a late answer skips the verdict.** Type 1.20 and Enter at about two keys a second, with time running out after the point. Enter comes just after the three quarters of a second, and deals the next problem. She has lost a rung, and can't get the lesson back.
+- **Running out of time isn't seen as a habit.** After ten time-outs in a row, the closing graphic says "No pattern found in presenter's misses", above ten rows of "Out of time", and gives no advice.
