@@ -1,0 +1,56 @@
+// The clock runs only while some tab is showing the page. test/away.mjs tries Back and freezing.
+import test_tabs { BrowserTab, css, open_tab, wait }
+import ./presenter { answer, open_drill, swap_to }
+import ./rules/drill { Drill }
+import ./rules/samples { afternoon_rescue }
+
+with test_tabs
+
+fn gone_live() -> BrowserTab {
+  tab = open_drill(Drill(afternoon_rescue(), rung: 7))
+  tab.click("Go live")
+  tab
+}
+
+fn time_left(tab: BrowserTab) -> Text { tab.texts(css("[role=timer] b")).join("|") }
+
+test "the clock stands still while the tab is hidden, and then runs on" {
+  tab = gone_live()
+  wait(2500ms)
+  tab.hide()
+  wait(80s)
+  tab.show()
+  expect time_left(tab) == "1:13"
+  wait(3s)
+  expect time_left(tab) == "1:10"
+  swap_to(tab, "Short")
+  answer(tab, "0:47")
+  expect tab.is_visible("Out at 60:00") and tab.count(css(".climbed")) == 8
+}
+
+test "with two tabs, she's out of time once either has shown the page for 75 seconds" {
+  tab = gone_live()
+  open_tab("/").hide()
+  wait(30500ms)
+  expect time_left(tab) == "0:45"
+  if each(false, true) {
+    tab.hide()
+    wait(20s)
+    tab.show()
+  }
+
+  wait(44300ms)
+  expect time_left(tab) == "0:01"
+  wait(400ms)
+  expect tab.is_visible("Skip to the news")
+  wait(5s)
+  expect tab.is_visible("Out of time") and tab.count(css(".climbed")) == 6
+}
+
+test "the clock runs on behind the question about starting over" {
+  tab = gone_live()
+  tab.click("Start over")
+  wait(10500ms)
+  tab.click("Cancel")
+  expect time_left(tab) == "1:05"
+}
