@@ -25,6 +25,14 @@ const absences = {
     await tab.send("Page.setWebLifecycleState", { state: "active" });
     await tab.send("Emulation.setFocusEmulationEnabled", { enabled: true });
   },
+
+  // No event says that a computer has gone to sleep.
+  async "with the page stopped, and not told"(tab) {
+    await tab.send("Debugger.enable");
+    await tab.send("Debugger.pause");
+    await stayAway();
+    await tab.send("Debugger.disable");
+  },
 };
 
 async function secondsLeft(tab) {

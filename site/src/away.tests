@@ -3,6 +3,7 @@ import test_tabs { BrowserTab, css, open_tab, wait }
 import ./presenter { answer, open_drill, swap_to }
 import ./rules/drill { Drill }
 import ./rules/samples { afternoon_rescue }
+import ./rules/timing { read_length }
 
 with test_tabs
 
@@ -52,5 +53,59 @@ test "the clock runs on behind the question about starting over" {
   tab.click("Start over")
   wait(10500ms)
   tab.click("Cancel")
+  expect time_left(tab) == "1:05"
+}
+
+type Presence = showing | hidden | closed
+type Stay = Int where 0 <= it <= 12
+
+// One of her two tabs changes, and then things stay that way for some seconds.
+type Turn { is_second_tab: Bool, presence: Presence, seconds: Stay }
+
+fn seconds_spent(tab: BrowserTab) -> Int {
+  75 - (read_length(time_left(tab)) else panic("the problem is still open"))
+}
+
+test "however her tabs come and go, the clock runs just while one is showing" (turns: [Turn; 5]) {
+  set_time_limit(120s)
+  var tabs = [gone_live(), open_tab("/")]
+  var presences = [Presence.showing, Presence.showing]
+  var shown = 0
+
+  // A third tab is never shown, and only reads the clock.
+  watcher = open_tab("/")
+  watcher.hide()
+  for turn in turns {
+    at = if turn.is_second_tab { 1 } else { 0 }
+    if presences[at] == :closed { tabs[at] = open_tab("/") }
+    presences[at] = turn.presence
+    match turn.presence {
+      :showing => tabs[at].show()
+      :hidden => tabs[at].hide()
+      :closed => tabs[at].close()
+    }
+
+    before = seconds_spent(watcher)
+    wait(1s * turn.seconds)
+    spent = seconds_spent(watcher)
+    if presences.has(:showing) {
+      shown += turn.seconds
+      expect spent - before >= turn.seconds - 1 and spent <= shown
+    } else {
+      expect spent == before
+    }
+  }
+}
+
+test "glances at the page add up, and the moments between them don't" {
+  tab = gone_live()
+  away = each(300ms, 5s)
+  for _ in 0..15 {
+    wait(700ms)
+    tab.hide()
+    wait(away)
+    tab.show()
+  }
+
   expect time_left(tab) == "1:05"
 }
