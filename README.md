@@ -3,7 +3,7 @@
 A back-timing drill for volunteer radio presenters. It shows the last minutes of an invented show, and asks when the final track must start, how long you can talk, which song fits the gap, or how to rescue a show that no longer fits. Your answer plays out on a chart. If it leaves dead air or runs into the news, the page looks for the slip that would give that answer, shows you the sums, and deals more cases like it.
 
     stet run        # serves it at http://127.0.0.1:8080
-    stet test       # runs the tests, some of them in Chromium
+    stet test       # runs the tests, some of them in Chromium; --scripts adds those in test/
     stet prove      # proves the claims
     stet release    # writes the site to site/dist
 
@@ -19,7 +19,8 @@ The brief leaves these open, and this is how the page settles them.
 - **Levels.** There are five, each with three rungs. An unaided fit climbs a rung. A miss costs one, but never a level. After a hint, the answer counts neither way.
 - **Slips.** It knows eight: a 100-second minute, an uncarried minute, a forgotten ident or trail, a crossfade that's added or ignored, an overrun that isn't counted, and a gap that's subtracted backward. It also finds two made together, and one that's made on only some lines, or at only one of two crossfades or overruns. Each comes back until you've solved two like it unaided. It only sees your answer, so it can be wrong about the cause. Where two slips give the same answer, it prefers one that's made in a usual way: on one line or all, at every crossfade, or missing the latest overrun. Then it names the earlier in that list.
 - **Crossfades** last 3 to 6 seconds. Where a problem has two, the one between songs lasts 9 to 12, and they're paired so that adding either or both is never taken for ignoring either or both, even if you leave two seconds spare. A problem that was saved with other lengths keeps them, so there the two slips can still be confused.
-- **Guests** overrun from level three. Plan on standby for as long as you like, then go live, and you have 75 seconds, or 45 at level four. At level five, a second overrun follows after nine seconds. If time runs out, the gap becomes dead air, or a rescue is chopped. A hint stops the clock, and closing the page pauses it.
+- **Guests** overrun from level three. Plan on standby for as long as you like, then go live, and you have 75 seconds, or 45 at level four. At level five, a second overrun follows after nine seconds. If time runs out, the gap becomes dead air, or a rescue is chopped. A hint stops the clock.
+- **The clock runs only while some tab or window is showing the page,** and goes on from where it stopped. It stands still while the page is closed, hidden, frozen or left for another address, and through any stall of a second or more. A reload or a change of tabs can give you back part of a second. It does run behind the "Start over?" dialog.
 - **For three seconds after any overrun,** with the clock running, an answer that would have fitted before it isn't marked. Any other is charted and marked against the new plan. If it fits neither, it's a miss, but its slip is looked for only in the plan before that overrun. That's the slip that's explained, practiced and counted, and if there's none, none is named. The page says that the plan changed, and by how much.
 - **A verdict** that appears by itself can't be dismissed for three quarters of a second, so that a late press doesn't skip its lesson.
 - **A shift** is ten problems, or fewer if you end it. It closes with a graphic of how your shows ended, and of your habits over that shift and the twenty problems before it. It leaves out a total of 0:00.
@@ -79,7 +80,7 @@ The proofs are about the drill's rules, and hold whenever those give an answer. 
 - *Proved:* the page saves your progress in just two places, one for playing and one for starting over, and it asks before it starts over.
 - *Only tested:* that what's saved as you play is what those rules gave, that the hint shows only once it's recorded, and that a reload or a second tab remembers it, even one that was asleep.
 - *Only tested:* that nothing else brings a problem back with its hint forgotten. Starting over deals a new one. If the browser stops saving, the page says so, and gives no hint for the problems that a reload would bring back: the one that was open, and the miss that was to close the shift.
-- *Not kept:* a hint is forgotten if the browser loses a save that it had accepted, as it may if it's killed, or if two tabs save in the same instant. An idle tab saves every second while a guest is on air. While the browser refuses to save, a reload also gives another try at those problems.
+- *Not kept:* a hint is forgotten if the browser loses a save that it had accepted, as it may if it's killed, or if two tabs save in the same instant. An idle window saves every second while a guest is on air. While the browser refuses to save, a reload also gives another try at those problems.
 
 **What it tells you is right is accepted.**
 
@@ -113,8 +114,7 @@ The proofs are about the drill's rules, and hold whenever those give an answer. 
 
 - *Proved:* no move takes the clock back, and it stands still once you ask for a hint. Time runs out just when the guest finishes, with no overrun still to come. Then the whole gap is dead air, or a rescue's unchanged order is chopped, and no slip is blamed.
 - *Proved:* on a new problem, going live gives you 75 seconds at level three and 45 at level four. At level five, the second overrun comes after nine seconds, however far the clock jumps, and leaves you at least 35. Whether that's enough for a real presenter hasn't been tried.
-- *Only tested:* that the clock moves one second for each real one, with two tabs open too, and that it pauses while the page is closed.
-- *Not kept:* if you go to another address and return with the browser's Back button, the clock has run while you were away.
+- *Only tested:* that the clock moves one second for each real one, with two tabs open too, and that you lose no time and no rung while no tab is showing the page.
 
 ## The code
 

@@ -1,4 +1,5 @@
 // The clock runs only while some tab is showing the page. test/away.mjs tries Back and freezing.
+import random
 import test_tabs { BrowserTab, css, open_tab, wait }
 import ./presenter { answer, open_drill, swap_to }
 import ./rules/drill { Drill }
@@ -57,17 +58,14 @@ test "the clock runs on behind the question about starting over" {
 }
 
 type Presence = showing | hidden | closed
-type Stay = Int where 0 <= it <= 12
-
-// One of her two tabs changes, and then things stay that way for some seconds.
-type Turn { is_second_tab: Bool, presence: Presence, seconds: Stay }
 
 fn seconds_spent(tab: BrowserTab) -> Int {
   75 - (read_length(time_left(tab)) else panic("the problem is still open"))
 }
 
-test "however her tabs come and go, the clock runs just while one is showing" (turns: [Turn; 5]) {
+test "however her tabs come and go, the clock runs just while one is showing" {
   set_time_limit(120s)
+  var rng = random.new(each(0..12))
   var tabs = [gone_live(), open_tab("/")]
   var presences = [Presence.showing, Presence.showing]
   var shown = 0
@@ -75,22 +73,23 @@ test "however her tabs come and go, the clock runs just while one is showing" (t
   // A third tab is never shown, and only reads the clock.
   watcher = open_tab("/")
   watcher.hide()
-  for turn in turns {
-    at = if turn.is_second_tab { 1 } else { 0 }
+  for _ in 0..14 {
+    // One of her two tabs changes, and then things stay that way for some seconds.
+    (at, presence, seconds) = (rng.below(2), Presence.all[rng.below(3)], rng.between(0, 5))
     if presences[at] == :closed { tabs[at] = open_tab("/") }
-    presences[at] = turn.presence
-    match turn.presence {
+    presences[at] = presence
+    match presence {
       :showing => tabs[at].show()
       :hidden => tabs[at].hide()
       :closed => tabs[at].close()
     }
 
     before = seconds_spent(watcher)
-    wait(1s * turn.seconds)
+    wait(1s * seconds)
     spent = seconds_spent(watcher)
     if presences.has(:showing) {
-      shown += turn.seconds
-      expect spent - before >= turn.seconds - 1 and spent <= shown
+      shown += seconds
+      expect spent - before >= seconds - 1 and spent <= shown
     } else {
       expect spent == before
     }

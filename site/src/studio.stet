@@ -2,6 +2,7 @@
 // its hint, so neither a reload nor a second tab gives her a fresh try.
 import json
 import storage
+import tab
 import ./playback
 import ./rules/drill { Change, Drill, opening }
 import ./rules/problem { Problem }
@@ -34,16 +35,30 @@ fn resting_time(drill: Drill) -> Int {
   round.clock()
 }
 
-// Each tick names the time and doesn't add to it, so two tabs don't run the clock twice as fast.
+// A step that takes this long means that the page was frozen or the computer asleep, which no event
+// need announce.
+const stalled_step = 1s
+
+// A tab counts only the time for which it's showing the page. Each tick names the time and doesn't
+// add to it, so two tabs don't run the clock twice as fast.
 task run_clock {
   run while @now.round.is_clock_running()
   restart on @now.showing()
 
-  (from, started) = (resting_time(@now), Clock.monotonic())
+  var time = Duration.from_seconds(resting_time(@now))
   loop {
-    await sleep(100ms)
-    time = from + (Clock.monotonic() - started).ms() / 1000
-    if time > resting_time(@now) { make(:tick(time)) }
+    await until tab.visible
+    var counted_to = Clock.monotonic()
+    while tab.visible {
+      await race(() => await sleep(100ms), () => { await until not tab.visible })
+      step = Clock.monotonic() - counted_to
+      counted_to += step
+      if step < stalled_step { time += step }
+
+      // Another tab may have run the clock meanwhile.
+      time = max(time, Duration.from_seconds(resting_time(@now)))
+      if tab.visible and time.seconds() > resting_time(@now) { make(:tick(time.seconds())) }
+    }
   }
 }
 
