@@ -1,5 +1,6 @@
 .chart { --names: 17.5rem; --note-height: 3.9rem; margin: 1rem 0; border-top: 1px solid var(--ink) }
 .plot { position: relative; padding-top: 3rem }
+#plot-end { position: absolute; bottom: 0; width: 1px; height: 1px }
 .overlay { position: absolute; inset: 1.6rem 0 0 var(--names); pointer-events: none }
 .overlay > div { position: absolute; top: 0; bottom: 0 }
 

@@ -18,6 +18,7 @@ pub view Chart(problem: Problem, changes: Changes, filler: Item?, clock: Int, ha
 
   <figure class="chart">
     <div
+      id="plot"
       class="plot"
       class.answered={filler is not none}
       class.rescue={problem.question == :rescue}
@@ -50,6 +51,7 @@ pub view Chart(problem: Problem, changes: Changes, filler: Item?, clock: Int, ha
           <Stretch class="playhead" from={clock} to={clock} axis={@axis}/>
         }
       </div>
+      <div id="plot-end"></div>
     </div>
     <figcaption>
       if filler is none {
@@ -60,6 +62,12 @@ pub view Chart(problem: Problem, changes: Changes, filler: Item?, clock: Int, ha
       "To fit, finish on the hour or up to {spoken(breath)} early."
     </figcaption>
   </figure>
+}
+
+// Scrolls no further than it must. A chart that's taller than the screen shows its end.
+pub fn bring_into_view() {
+  Window.scroll_into_view("plot")
+  Window.scroll_into_view("plot-end")
 }
 
 fn open_slot(problem: Problem) -> Item {

@@ -1,4 +1,5 @@
 // One problem, from its question to its verdict.
+import browser
 import ../playback
 import ../rules/drill { shift_size }
 import ../rules/problem { Answer, Changes, judge }
@@ -10,6 +11,7 @@ import ../words/question
 import ./answer { AnswerControls }
 import ./changes { ChangeControls }
 import ./chart { Chart }
+import ./chart_in_view { ChartInView }
 import ./clock { StudioClock }
 import ./glossary { Glossary }
 import ./review { Hint, Review }
@@ -33,6 +35,7 @@ pub view Desk() {
 
   <div class="desk">
     <article>
+      <ChartInView key={@identity} round={@round}/>
       <p id="question" class="kicker">
         "Problem {@number} of {shift_size}"
         if studio.now.repeated_number() is some(earlier) { " · Problem {earlier} again" }
@@ -77,7 +80,9 @@ view Stage(round: Round) {
   }
   if playback.clock is not none {
     <p class="actions">
-      <button autofocus on.click={playback.stop()}>"Skip to the news"</button>
+      <button on.mount={focus_in_place(element)} on.click={playback.stop()}>
+        "Skip to the news"
+      </button>
     </p>
   } else if round.mark() is some(mark) {
     <Marked round={round} mark={mark}/>
@@ -137,9 +142,13 @@ view Asking(round: Round, changes: Changes) {
 view Marked(round: Round, mark: Mark) {
   <p class="actions">
     if studio.now.is_shift_full() {
-      <button class="primary" autofocus on.click={studio.end_shift()}>"See your habits"</button>
+      <button class="primary" on.mount={focus_in_place(element)} on.click={studio.end_shift()}>
+        "See your habits"
+      </button>
     } else {
-      <button class="primary" autofocus on.click={studio.deal_next()}>"Next problem"</button>
+      <button class="primary" on.mount={focus_in_place(element)} on.click={studio.deal_next()}>
+        "Next problem"
+      </button>
       <button on.click={studio.end_shift()}>"End the shift"</button>
     }
     <button on.click={studio.replay()}>"Replay"</button>
@@ -147,3 +156,6 @@ view Marked(round: Round, mark: Mark) {
   </p>
   <Review round={round} mark={mark}/>
 }
+
+// `autofocus` would scroll to the button, and so away from the chart.
+fn focus_in_place(button: HTMLElement) { button.focus(prevent_scroll: true) }
