@@ -1,6 +1,7 @@
 import ./problem { Answer, Item }
 import ./samples {
-  how_long_to_talk, ident, overrunning_guest, song, too_long, when_to_start, which_song,
+  how_long_to_talk, ident, overrunning_guest, song, too_long, trail, trail_and_ident, when_to_start,
+  which_song,
 }
 import ./timing { read_length }
 
@@ -97,4 +98,26 @@ test "a backward gap is the excess, or up to a breath less, but never no link at
 test "a backward gap is found beside another slip" {
   // Without the ident, she finds the order 0:05 too long.
   expect blamed(too_long(), typed("0:05")) == [:ident, :backward]
+}
+
+test "counting only the music is blamed on the ident and the trail, though one slip comes close" {
+  expect blamed(trail_and_ident(), typed("55:52")) == [:ident, :trail]
+}
+
+test "an answer beside that one, or that one slip gives exactly too, is still blamed on one slip" {
+  expect blamed(trail_and_ident(), typed(each("55:51", "55:53"))) == [:hundred]
+  expect blamed(trail_and_ident(14), typed("55:52")) == [:hundred]
+}
+
+test "counting only the music isn't taken for a stale plan" {
+  // The guest runs from 52:00 to 54:36, and 3:05 + 0:25 − 0:03 + 0:12 has to start at 56:21.
+  before = [
+    Item { kind: :guest, title: "Mina Holt", length: 120 },
+    Item { kind: :overrun, title: "Overrun", length: 36 },
+  ]
+  after = [song("Low Tide", 185), trail(25, crossfade: 3), ident(12)]
+  problem = Problem { question: :talk, before, gap: 105, after }
+  expect problem.opens_at() == 52 * 60
+  expect blamed(problem, typed("2:19")) == [:ident, :trail]
+  expect blamed(problem, typed("2:21")) == [:overrun]
 }

@@ -126,3 +126,10 @@ pub fn breakfast_rescue(focus: Slip? = none) -> Round {
   twice = Problem { ..plan, before: heard[..3], gap: -27 }
   Round(plan, focus, replans: [once, twice], notice: 14)
 }
+
+// The clock reads 53:42, and 4:08 + 0:30 − 0:04 + 0:13 has to start at 55:13. With a longer ident,
+// it starts that much sooner.
+pub fn trail_and_ident(ident_length: Length = 13) -> Problem {
+  after = [song("Low Tide", 248), trail(30, crossfade: 4), ident(ident_length)]
+  Problem { question: :start, gap: 104 - ident_length, after }
+}

@@ -1,7 +1,9 @@
 import test_tabs { css }
 import ../presenter { answer, open_problem, pick }
 import ../rules/problem { Item }
-import ../rules/samples { how_long_to_talk, ident, song, when_to_start, which_song }
+import ../rules/samples {
+  how_long_to_talk, ident, song, trail_and_ident, when_to_start, which_song,
+}
 
 with test_tabs
 
@@ -90,4 +92,17 @@ test "a link that runs long is told what it cost, and what would have fitted" {
   expect tab.is_visible("You talked for 1:10. Anything from 0:58 to 1:00 fits.")
   expect tab.is_visible("Listeners miss the ident.")
   expect tab.texts(css(".lesson h3")) == ["The forgotten ident"]
+}
+
+test "counting only the music gets both lessons, and a working that comes to her answer" {
+  tab = open_problem(trail_and_ident())
+  answer(tab, "55:52")
+  expect tab.texts(css(".annotation strong, .lesson h3, .practice li")) == [
+    "0:39 chopped",
+    "The forgotten ident",
+    "The forgotten trail",
+    "The forgotten ident 2 to solve",
+    "The forgotten trail 2 to solve",
+  ]
+  expect tab.texts(css(".mistaken .sum")) == ["4:08 = 4:08", "60:00 − 4:08 = 55:52"]
 }
