@@ -67,6 +67,29 @@ fn single_slips(problem: Problem) -> List<(Slip, Int)> {
   misses.filter(((_, lateness)) => lateness != 0)
 }
 
+// How late she is if she counts only the music, on a question where that miss is blamed on it.
+fn music_alone(problem: Problem) -> Int? {
+  if problem.question is :pick | :rescue { return none }
+  lateness = pencil.Pencil { slips: [:ident, :trail] }.lateness(problem)
+  ways = Slip.all.flat_map(slip => ways_to_make([slip]))
+  if lateness == 0 or ways.any(way => way.lateness(problem) == lateness) { none } else { lateness }
+}
+
+test "counting only the music is named, unless one slip gives the very same answer" {
+  level = each(Level.weekends, Level.afternoons, Level.drivetime, Level.breakfast)
+  question = each(Question.start, Question.talk)
+  var named = 0
+  for seed in 0..100 {
+    for problem in deal(Order { level, question, focus: :trail }, seed) {
+      lateness = music_alone(problem) else continue
+      expect diagnosis.diagnose(problem, lateness)?.slips == some([Slip.ident, Slip.trail])
+      named += 1
+    }
+  }
+
+  expect named > 50
+}
+
 test "a slip that's made with a pencil is named, even if she leaves a breath" {
   set_time_limit(120s)
   var named = Set<Slip>()

@@ -95,6 +95,14 @@ spec fn is_pair(slips: [Slip]) -> Bool {
   }
 }
 
+// Her start or her link is just what forgetting both the ident and the trail gives, and isn't just
+// what any one slip gives.
+spec fn counted_only_the_music(problem: Problem, lateness: Int) -> Bool {
+  problem.question is :start | :talk
+    and explains(Theory { slips: [:ident, :trail] }, problem, lateness, 0)
+    and every made: Theory { made.slips is not [_] or not explains(made, problem, lateness, 0) }
+}
+
 // Explains why a show ended `lateness` seconds after the hour. One slip is preferred to two, and
 // then a usual way of slipping to a rare one. Someone who made one slip may also have left a breath
 // before the news, but two have to match exactly, as there are enough pairs to explain almost
@@ -106,6 +114,10 @@ pub fn diagnose(problem: Problem, lateness: Int) -> Theory? {
   claim if result is some(theory) { explains(theory, problem, lateness, 2) }
   claim if result is some(theory) and theory.slips.size != 1 {
     is_pair(theory.slips) and explains(theory, problem, lateness, 0)
+  }
+
+  claim if counted_only_the_music(problem, lateness) {
+    result is some(theory) and theory.slips == [:ident, :trail]
   }
 
   // If one slip explains a miss, then one is named: that one, or a likelier one that does too.
