@@ -96,11 +96,14 @@ test "a slip that's made with a pencil is named, even if she leaves a breath" {
   for_every_order((_, problem, _) => {
     misses = single_slips(problem)
     expect diagnosis.traps(problem) == Slip.all.filter(slip => misses.any(miss => miss.0 == slip))
+    music = music_alone(problem)
     for (slip, lateness) in misses {
       is_tie = slip == :carry and misses.has((Slip.hundred, lateness))
       expected = if is_tie { Slip.hundred } else { slip }
       for breath in 0..=2 {
-        expect diagnosis.diagnose(problem, lateness - breath)?.slips == some([expected])
+        given = lateness - breath
+        blamed: List<Slip> = if given == music { [:ident, :trail] } else { [expected] }
+        expect diagnosis.diagnose(problem, given)?.slips == some(blamed)
       }
 
       named.add(expected)
@@ -115,6 +118,7 @@ test "a slip is named at whichever of its chances she makes it" {
   for_every_order((_, problem, _) => {
     misses =
       Slip.all.flat_map(slip => ways_to_make([slip]).map(way => (slip, way.lateness(problem))))
+    music = music_alone(problem)
     for (_, lateness) in Set.of(misses) {
       if lateness == 0 { continue }
       for breath in 0..=2 {
@@ -122,7 +126,11 @@ test "a slip is named at whichever of its chances she makes it" {
         given = lateness - breath
         culprits = misses.filter(miss => 0 <= miss.1 - given <= 2).map(miss => miss.0)
         blamed = diagnosis.diagnose(problem, given)?.slips else []
-        expect blamed.size == 1 and culprits.has(blamed[0])
+        if given == music {
+          expect blamed == [:ident, :trail]
+        } else {
+          expect blamed.size == 1 and culprits.has(blamed[0])
+        }
       }
     }
   })

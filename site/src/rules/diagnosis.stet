@@ -100,13 +100,15 @@ spec fn is_pair(slips: [Slip]) -> Bool {
 spec fn counted_only_the_music(problem: Problem, lateness: Int) -> Bool {
   problem.question is :start | :talk
     and explains(Theory { slips: [:ident, :trail] }, problem, lateness, 0)
-    and every made: Theory { made.slips is not [_] or not explains(made, problem, lateness, 0) }
+    and every made: Theory {
+      made.slips is not [_] or not explains(made, problem, lateness, 0)
+    }
 }
 
 // Explains why a show ended `lateness` seconds after the hour. One slip is preferred to two, and
 // then a usual way of slipping to a rare one. Someone who made one slip may also have left a breath
 // before the news, but two have to match exactly, as there are enough pairs to explain almost
-// anything loosely.
+// anything loosely. Counting only the music is the one pair that's preferred to a near miss.
 pub fn diagnose(problem: Problem, lateness: Int) -> Theory? {
   spec is_miss = not -2 <= lateness <= 0
 
@@ -120,8 +122,9 @@ pub fn diagnose(problem: Problem, lateness: Int) -> Theory? {
     result is some(theory) and theory.slips == [:ident, :trail]
   }
 
-  // If one slip explains a miss, then one is named: that one, or a likelier one that does too.
-  claim every made: Theory {
+  // Otherwise, if one slip explains a miss, then one is named: that one, or a likelier one that
+  // does too.
+  claim counted_only_the_music(problem, lateness) or every made: Theory {
     if is_miss and made.slips is [slip] and explains(made, problem, lateness, 2) {
       result is some(theory)
         and theory.slips is [named]
@@ -139,6 +142,7 @@ pub fn diagnose(problem: Problem, lateness: Int) -> Theory? {
   }
 
   if judge(lateness) is :fits(_) { return none }
+  if find_music_alone(problem, lateness) is some(theory) { return theory }
 
   for may_be_rare in [false, true] {
     for slip in Slip.all {
@@ -159,6 +163,19 @@ pub fn diagnose(problem: Problem, lateness: Int) -> Theory? {
   }
 
   none
+}
+
+fn find_music_alone(problem: Problem, lateness: Int) -> Theory? {
+  claim (result is not none) == counted_only_the_music(problem, lateness)
+  claim if result is some(theory) { theory == Theory { slips: [:ident, :trail] } }
+
+  if problem.question is not (:start | :talk) { return none }
+  both = try find_way(problem, [:ident, :trail], lateness, 0, true)
+  for slip in Slip.all {
+    if find_way(problem, [slip], lateness, 0, true) is not none { return none }
+  }
+
+  both
 }
 
 fn find_way(
@@ -224,6 +241,10 @@ pub proof fn names_a_slip_at_a_crossfade(problem: Problem, made: Theory, latenes
 
   // Her slip leaves dead air, but less than a slip between the columns would.
   prove reached == 0 or -38 < reached < -2
+
+  // Counting only the music never leaves dead air.
+  working.music_alone_costs_the_rest(problem)
+  prove lateness >= 0 or not counted_only_the_music(problem, lateness)
   if diagnose(problem, lateness) is some(found) and found.slips is [slip] {
     if slip is :hundred | :carry {
       // These are preferred to a slip at a crossfade, but they cost too much to give her answer.

@@ -268,6 +268,18 @@ pub proof fn misreading_costs_what_it_says(problem: Problem, theory: Theory, sli
   claim lateness(problem, theory) == if problem.question == :start { after } else { before + after }
 }
 
+spec fn station_airtime(items: [Item]) -> Int {
+  items.sum(item => if item.kind is :ident | :trail { item.length - item.crossfade } else { 0 })
+}
+
+// Counting only the music makes the show late by just the airtime of the ident and the trail.
+pub proof fn music_alone_costs_the_rest(problem: Problem) {
+  spec late = lateness(problem, Theory { slips: [:ident, :trail] })
+  spec before = if problem.question == :start { 0 } else { station_airtime(problem.before) }
+
+  claim late == before + station_airtime(problem.after) and late >= 0
+}
+
 // A backward gap has her talk for just the excess, and can't be made unless there is one.
 pub proof fn backward_gap_gives_the_excess(problem: Problem, theory: Theory) {
   require theory.slips == [:backward]
@@ -288,8 +300,16 @@ fn terms_for(items: [Item], theory: Theory) -> List<Term> {
     total(result) == airtime(items) - uncounted(items, slip, theory)
   }
 
+  claim if theory.slips == [:ident, :trail] {
+    total(result) == airtime(items) - station_airtime(items)
+  }
+
   var terms = List<Term>()
   for position, item in items {
+    invariant if theory.slips == [:ident, :trail] {
+      total(terms) == airtime(items[..position]) - station_airtime(items[..position])
+    }
+
     invariant if theory.slips is [slip] {
       lost = match theory.overruns {
         _ if slip != :overrun or position == items.size =>
