@@ -18,7 +18,7 @@ The brief leaves these open, and this is how the page settles them.
 - **A fit** ends on the hour, or up to two seconds before it. One second over is a chop.
 - **Levels.** There are five, each with three rungs. An unaided fit climbs a rung. A miss costs one, but never a level. After a hint, the answer counts neither way.
 - **Slips.** It knows eight: a 100-second minute, an uncarried minute, a forgotten ident or trail, a crossfade that's added or ignored, an overrun that isn't counted, and a gap that's subtracted backward. It also finds two made together, and one that's made on only some lines, or at only one of two crossfades or overruns. Each comes back until you've solved two like it unaided. It only sees your answer, so it can be wrong about the cause. Where two slips give the same answer, it prefers one that's made in a usual way: on one line or all, at every crossfade, or missing the latest overrun. Then it names the earlier in that list.
-- **Counting only the music.** On a start or talk question, an answer that's exactly what forgetting both the ident and the trail gives is blamed on those two, unless one slip alone gives it exactly too. An answer can't always settle the cause, so this has limits. If you forget both and leave a second or two spare, or do so on a song question or a rescue, you may be told of another slip. And if you make one slip and leave just enough spare to land on that answer, you're told of these two.
+- **Counting only the music.** On a start or talk question, an answer that's exactly what forgetting both the ident and the trail gives is blamed on those two, unless one slip alone gives it exactly too. An answer can't always settle the cause, so this has limits. If you forget both and leave a second or two spare, or do so on a song question or a rescue, you may be told of another slip. And if you make one slip and leave just enough spare to land on that answer, you're told of these two. A verdict that was saved before this rule keeps its lesson.
 - **Crossfades** last 3 to 6 seconds. Where a problem has two, the one between songs lasts 9 to 12, and they're paired so that adding either or both is never taken for ignoring either or both, even if you leave two seconds spare. A problem that was saved with other lengths keeps them, so there the two slips can still be confused.
 - **Guests** overrun from level three. Plan on standby for as long as you like, then go live, and you have 75 seconds, or 45 at level four. At level five, a second overrun follows after nine seconds. If time runs out, the gap becomes dead air, or a rescue is chopped. A hint stops the clock.
 - **The clock runs only while some tab or window is showing the page,** and goes on from where it stopped. It stands still while the page is closed, hidden, frozen or left for another address, and through any stall of a second or more. A reload or a change of tabs can give you back part of a second. It does run behind the "Start over?" dialog.

@@ -60,3 +60,21 @@ test "an old save's open problem comes back if she misses it, though its earlier
   expect tab.is_visible("Problem 10 of 10 · Problem 2 again")
   expect tab.texts(css(".length")) == ["?", "3:05", "2:40", "0:12"]
 }
+
+const music_alone_as_a_hundred = `{"round":{"problem":{"question":"start","before":[],"gap":91,`
+  + `"after":[{"kind":"song","title":"Low Tide","credit":"","length":248,"crossfade":0},`
+  + `{"kind":"trail","title":"Trail","credit":"","length":30,"crossfade":4},`
+  + `{"kind":"ident","title":"Station ident","credit":"","length":13,"crossfade":0}],"crate":[]},`
+  + `"is_hinted":false,`
+  + `"filler":{"kind":"talk","title":"You, on the mic","credit":"","length":130,"crossfade":0},`
+  + `"replans":[],"notice":75},"rung":3,"practice":["hundred","hundred"],`
+  + `"shift":[{"lateness":39,"is_hinted":false,"is_timed_out":false,"slips":["hundred"],`
+  + `"traps":["hundred","carry","ident","trail","fade_added","fade_ignored"]}],`
+  + `"earlier":[],"is_shift_over":false}`
+
+test "a saved verdict keeps its lesson, though that answer would now get another" {
+  tab = open_saved(music_alone_as_a_hundred)
+  expect tab.texts(css(".annotation strong, .lesson h3, .practice li"))
+    == ["0:39 chopped", "The 100-second minute", "The 100-second minute 2 to solve"]
+  expect tab.texts(css(".mistaken .sum")).last() == "60:00 − 4:47 = 55:53"
+}

@@ -165,6 +165,15 @@ pub fn diagnose(problem: Problem, lateness: Int) -> Theory? {
   none
 }
 
+// The likeliest way in which these very slips give her answer.
+pub fn explain(problem: Problem, slips: [Slip], lateness: Int) -> Theory? {
+  claim if result is some(theory) { theory.slips == slips and explains(theory, problem, lateness, 2) }
+
+  leeway = if slips.size == 1 { breath } else { 0 }
+  if find_way(problem, slips, lateness, leeway, false) is some(usual) { return usual }
+  find_way(problem, slips, lateness, leeway, true)
+}
+
 fn find_music_alone(problem: Problem, lateness: Int) -> Theory? {
   claim (result is not none) == counted_only_the_music(problem, lateness)
   claim if result is some(theory) { theory == Theory { slips: [:ident, :trail] } }

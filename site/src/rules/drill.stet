@@ -1,10 +1,11 @@
 // Everything that the drill knows about a presenter, and the only ways in which that can change.
 import json { Json }
 import ./dealer { Order }
+import ./diagnosis
 import ./level { Level, Rung, climb, level_at, notice }
 import ./problem { Problem, Question }
 import ./round { Mark, Move, Round }
-import ./working { Slip }
+import ./working { Slip, Theory }
 
 pub const shift_size = 10
 
@@ -228,6 +229,24 @@ fn practice_after(practice: [Slip], focus: Slip?, mark: Mark) -> List<Slip> {
   }
 
   queue
+}
+
+// What's explained to her. A verdict that an earlier version saved keeps the slips that it named,
+// since her practice was set for those.
+pub fn Drill.lesson(self) -> Theory? {
+  claim if @shift.last() == @round.mark() { result == @round.theory() }
+  claim if result is some(theory) {
+    plan = @round.plan_she_used()
+    @round.filler is some(played)
+      and 0 <= working.lateness(plan, theory) - plan.lateness(played) <= 2
+  }
+
+  found = try @round.theory()
+  named = @shift.last()?.slips else found.slips
+  if named == found.slips { return found }
+
+  plan = @round.plan_she_used()
+  diagnosis.explain(plan, named, plan.lateness(try @round.filler)) else found
 }
 
 pub fn Drill.is_shift_full(self) -> Bool { @shift.size >= shift_size }

@@ -154,7 +154,7 @@ view Marked(round: Round, mark: Mark) {
     <button on.click={studio.replay()}>"Replay"</button>
     <small>{progress.consequence(studio.now, mark)}</small>
   </p>
-  <Review round={round} mark={mark}/>
+  <Review round={round} mark={mark} explained={studio.now.lesson()}/>
 }
 
 // `autofocus` would scroll to the button, and so away from the chart.

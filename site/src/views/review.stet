@@ -21,16 +21,14 @@ pub view Hint(problem: Problem) {
   </section>
 }
 
-pub view Review(round: Round, mark: Mark) {
-  live theory = round.theory()
-
+pub view Review(round: Round, mark: Mark, explained: Theory?) {
   <section class="review" aria-label="The working">
     if round.overtaken_plan is not none and round.filler is some(filler) {
       <p class="late-change">
         {outcome.late_change(round.plan_she_used(), round.order_played(), filler)}
       </p>
     }
-    if @theory is some(theory) {
+    if explained is some(theory) {
       <div class="lesson">
         <p class="kicker">
           if theory.slips.size > 1 { "Two likely slips" } else { "The likely slip" }
@@ -60,7 +58,7 @@ pub view Review(round: Round, mark: Mark) {
       </div>
     }
     <div class="workings">
-      if @theory is some(theory) {
+      if explained is some(theory) {
         <div class="mistaken">
           <h3 class="kicker">
             "How it goes wrong"
