@@ -3,10 +3,16 @@ import random { Rng }
 import ./diagnosis
 import ./problem { Item, Problem, breath }
 import ./station { song, tracks }
-import ./working { Slip }
+import ./working { Slip, Theory }
 
 const crate_size = 6
 const most_decoys = 3
+
+// One of the songs would seem to fit, after a 100-second minute on every line.
+pub spec fn suits_a_calculator(problem: Problem) -> Bool {
+  believed = problem.gap + working.lateness(problem, Theory { slips: [:hundred], lines: :every_line })
+  problem.crate.any(item => believed - 2 <= item.length <= believed)
+}
 
 // Turns each of a round's plans into a question about songs. They share one crate, so it has a
 // song for the gap as planned, and one for what's left of it after each overrun.

@@ -58,6 +58,11 @@ pub fn deal(order: Order, seed: Int) -> List<Problem> {
       and every plan in result[..result.size - 1] { plan.gap >= 10 }
   }
 
+  // Someone who keys every line into a calculator finds a song for the gap that it gives.
+  claim if order.question == :pick and order.focus == :hundred {
+    crate.suits_a_calculator(result[result.size - 1])
+  }
+
   var rng = random.new(seed)
   var problem = tightest_plan(edit rng, order)
 

@@ -44,6 +44,29 @@ test "a practice problem sets the trap, and its crate has the bait" {
   })
 }
 
+// Whether there's a song for a gap that looks this much too long, and it gets the right verdict.
+fn has_song_for_hundred(problem: Problem, lateness: Int) -> Bool {
+  song =
+    problem.crate.first_where(it => 0 <= lateness - problem.lateness(it) <= 2) else return false
+  lateness == 0
+    or diagnosis.diagnose(problem, problem.lateness(song))?.slips == some([Slip.hundred])
+}
+
+test "a case of the 100-second minute has a song for the slip on every line, and on just one" {
+  level = Level.all[each(0..5)]
+  for seed in 0..300 {
+    plans = deal(Order { level, question: :pick, focus: :hundred }, seed)
+    final = plans[plans.size - 1]
+    expect final.crate.size == 6 and Set.of(final.crate.map(song => song.length)).size == 6
+    expect plans.all(plan => final.crate.any(song => 0 <= plan.gap - song.length <= 2))
+
+    calculator = pencil.Pencil { slips: [:hundred], lines: [1, 2, 3, 4] }
+    expect has_song_for_hundred(final, calculator.lateness(final))
+    misses = [1, 2, 3, 4].map(line => pencil.Pencil { ..calculator, lines: [line] }.lateness(final))
+    expect misses.any(lateness => lateness != 0 and has_song_for_hundred(final, lateness))
+  }
+}
+
 test "no slip is mistaken for another" {
   for_every_order((_, problem, _) => {
     for slip in Slip.all {
