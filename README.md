@@ -20,6 +20,7 @@ The brief leaves these open, and this is how the page settles them.
 - **Slips.** It knows eight: a 100-second minute, an uncarried minute, a forgotten ident or trail, a crossfade that's added or ignored, an overrun that isn't counted, and a gap that's subtracted backward. It also finds two made together, and one that's made on only some lines, or at only one of two crossfades or overruns. Each comes back until you've solved two like it unaided. It only sees your answer, so it can be wrong about the cause. Where two slips give the same answer, it prefers one that's made in a usual way: on one line or all, at every crossfade, or missing the latest overrun. Then it names the earlier in that list.
 - **Counting only the music.** On a start or talk question, an answer that's exactly what forgetting both the ident and the trail gives is blamed on those two, unless one slip alone gives it exactly too. An answer can't always settle the cause, so this has limits. If you forget both and leave a second or two spare, or do so on a song question or a rescue, you may be told of another slip. And if you make one slip and leave just enough spare to land on that answer, you're told of these two. A verdict that was saved before this rule keeps its lesson.
 - **Crossfades** last 3 to 6 seconds. Where a problem has two, the one between songs lasts 9 to 12, and they're paired so that adding either or both is never taken for ignoring either or both, even if you leave two seconds spare. A problem that was saved with other lengths keeps them, so there the two slips can still be confused.
+- **A song question** has six songs, with one that fits each plan. A case of the 100-second minute has one for that slip on a single line, and one for what a calculator gives, with the slip on every line, after the last overrun. If two of those figures are the same, they share a song. Six songs can't stand for every slip, such as an uncarried minute on every line, and a fit counts as clearing those that had none.
 - **Guests** overrun from level three. Plan on standby for as long as you like, then go live, and you have 75 seconds, or 45 at level four. At level five, a second overrun follows after nine seconds. If time runs out, the gap becomes dead air, or a rescue is chopped. A hint stops the clock.
 - **The clock runs only while some tab or window is showing the page,** and goes on from where it stopped. It stands still while the page is closed, hidden, frozen or left for another address, and through any stall of a second or more. A reload or a change of tabs can give you back part of a second. It does run behind the "Start over?" dialog.
 - **For three seconds after any overrun,** with the clock running, an answer that would have fitted before it isn't marked. Any other is charted and marked against the new plan. If it fits neither, it's a miss, but its slip is looked for only in the plan before that overrun. That's the slip that's explained, practiced and counted, and if there's none, none is named. The page says that the plan changed, and by how much.
@@ -102,6 +103,8 @@ The proofs are about the drill's rules, and hold whenever those give an answer. 
 - *Proved:* on any problem that's dealt, however you change it, if your only slip is to add one crossfade or both, or to ignore one or both, then that slip alone is found in the plan that you worked from, even if you leave two seconds spare.
 - *Proved:* for three seconds of running clock after an overrun, a miss is blamed on just what's found in the plan before it. At any other time, it's blamed on what's found in the current plan.
 - *Proved:* each slip that's named gets two cases, and the next new problem counts as the first case in line. Cases last from one shift to the next, and only unaided fits work them off. A fit with no trail, or no crossfade, works off no case of a slip that needs one.
+- *Proved:* a song question that's dealt as a case of the 100-second minute has a song for the gap that the working gives with that slip on every line, after the last overrun.
+- *Only tested:* that taking that song is blamed on that slip, and that there are six songs, with one for the slip on a single line.
 - *Only tested:* that a case gives you the chance to make its slip. At level five, a case of the backward gap doesn't until its second overrun, and an earlier fit still works it off.
 - *Only tested:* how a slip runs on through the later lines, how two combine, which slip is preferred as the usual one, and that other single slips are told apart on a problem as it's dealt. Those tests take their wrong answers from a presenter who shares no code with the working. The words of each lesson, the note that the plan changed, and the closing graphic are only tested too.
 

@@ -10,7 +10,8 @@ const most_decoys = 3
 
 // One of the songs would seem to fit, after a 100-second minute on every line.
 pub spec fn suits_a_calculator(problem: Problem) -> Bool {
-  believed = problem.gap + working.lateness(problem, Theory { slips: [:hundred], lines: :every_line })
+  believed =
+    problem.gap + working.lateness(problem, Theory { slips: [:hundred], lines: :every_line })
   problem.crate.any(item => believed - 2 <= item.length <= believed)
 }
 
@@ -22,6 +23,10 @@ pub fn stock(edit rng: Rng, plans: [Problem], focus: Slip?) -> List<Problem> {
   claim every i, plan in result {
     plan.question == :pick
       and (plan.before, plan.gap, plan.after) == (plans[i].before, plans[i].gap, plans[i].after)
+  }
+
+  claim if focus == :hundred and plans.last()?.question == :talk {
+    suits_a_calculator(result[result.size - 1])
   }
 
   var lengths = List<Int>()
@@ -40,16 +45,40 @@ pub fn stock(edit rng: Rng, plans: [Problem], focus: Slip?) -> List<Problem> {
   spare = rng.sample(tracks.filter(track => not playing.has(track.0)), lengths.size)
   var crate = List.filled_by(lengths.size, i => song(spare[i], lengths[i]))
   rng.shuffle(edit crate)
-  plans.map(plan => ask_which_song(plan, crate))
+  stocked = plans.map(plan => ask_which_song(plan, crate))
+  proof if focus == :hundred and final.question == :talk {
+    theory = Theory { slips: [:hundred] }
+    late = working.lateness(final, theory)
+    at = if late == 0 { plans.size - 1 } else { plans.size }
+    prove 0 <= final.gap + late - lengths[at] <= 2
+    prove crate.any(item => item.length == lengths[at])
+    working.songs_change_no_sum(final, stocked[plans.size - 1], theory)
+  }
+
+  stocked
 }
 
 // The lengths that would seem to fit after a slip. The stale plan has its song already.
 fn decoys(edit rng: Rng, problem: Problem, focus: Slip?) -> List<Int> {
+  spec keyed_in = working.lateness(problem, Theory { slips: [:hundred] })
+  claim if focus == :hundred and keyed_in != 0 {
+    result.first() is some(length) and 0 <= problem.gap + keyed_in - length <= 2
+  }
+
   var slips = diagnosis.traps(problem).filter(slip => slip != :overrun)
   rng.shuffle(edit slips)
   slips.sort_by(slip => slip != focus)
-  slips.truncate(most_decoys)
-  costs = slips.filter_map(slip => diagnosis.cost(problem, slip))
+  var costs = slips.filter_map(slip => diagnosis.cost(problem, slip))
+
+  // A calculator slips on every line. If those slips cancel out, the song that fits is its song.
+  if focus == :hundred {
+    calculated = working.lateness(problem, Theory { slips: [:hundred], lines: :every_line })
+    if calculated != 0 {
+      costs = [calculated] + costs.filter(cost => cost != calculated)
+    }
+  }
+
+  costs.truncate(most_decoys)
   costs.map(cost => problem.gap + cost - rng.between(0, breath))
 }
 

@@ -167,7 +167,9 @@ pub fn diagnose(problem: Problem, lateness: Int) -> Theory? {
 
 // The likeliest way in which these very slips give her answer.
 pub fn explain(problem: Problem, slips: [Slip], lateness: Int) -> Theory? {
-  claim if result is some(theory) { theory.slips == slips and explains(theory, problem, lateness, 2) }
+  claim if result is some(theory) {
+    theory.slips == slips and explains(theory, problem, lateness, 2)
+  }
 
   leeway = if slips.size == 1 { breath } else { 0 }
   if find_way(problem, slips, lateness, leeway, false) is some(usual) { return usual }
