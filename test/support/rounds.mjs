@@ -15,3 +15,16 @@ export const afternoonRescue = {
   replans: [tooLong],
   notice: 75,
 };
+
+export const songAndIdent = {
+  problem: {
+    question: "start",
+    before: [],
+    gap: 94,
+    after: [item("song", "Low Tide", 224), item("ident", "Station ident", 12)],
+    crate: [],
+  },
+  is_hinted: false,
+  replans: [],
+  notice: 75,
+};

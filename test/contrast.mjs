@@ -1,0 +1,74 @@
+#!/usr/bin/env node
+// With forced colors on, the graphics still show. These look at the pixels on the screen.
+import assert from "node:assert/strict";
+import { test } from "node:test";
+import { withTab } from "./support/chromium.mjs";
+import { songAndIdent } from "./support/rounds.mjs";
+
+function setTheme(tab, scheme, forcedColors = "active") {
+  const features = { "forced-colors": forcedColors, "prefers-color-scheme": scheme };
+  return tab.send("Emulation.setEmulatedMedia", {
+    features: Object.entries(features).map(([name, value]) => ({ name, value })),
+  });
+}
+
+// For each match, the share of its box that stands out from the page's corner, by 3 to 1 or more.
+async function ink(tab, selector) {
+  await tab.run(() => Promise.allSettled(document.getAnimations().map((it) => it.finished)).then(() => scrollTo(0, 0)));
+  const { data } = await tab.send("Page.captureScreenshot");
+  return tab.run(async (png, selector) => {
+    const picture = await createImageBitmap(new Blob([Uint8Array.from(atob(png), (it) => it.charCodeAt())]));
+    const pen = new OffscreenCanvas(picture.width, picture.height).getContext("2d");
+    pen.drawImage(picture, 0, 0);
+
+    function brightness(x, y) {
+      const [r, g, b] = [...pen.getImageData(x, y, 1, 1).data].map((it) => (it / 255) ** 2.2);
+      return 0.2126 * r + 0.7152 * g + 0.0722 * b + 0.05;
+    }
+
+    const paper = brightness(0, 0);
+    return [...document.querySelectorAll(selector)].map((element) => {
+      const box = element.getBoundingClientRect();
+      if (box.bottom > picture.height) throw Error(`${selector} is below the screen`);
+      let [inked, all] = [0, 0];
+      for (let y = Math.round(box.top); y < Math.round(box.bottom); y++) {
+        for (let x = Math.round(box.left); x < Math.round(box.right); x++, all++) {
+          const ratio = brightness(x, y) / paper;
+          if (ratio >= 3 || ratio <= 1 / 3) inked++;
+        }
+      }
+      return inked / all;
+    });
+  }, data, selector);
+}
+
+async function assertDrawn(tab, selector, count) {
+  const shares = await ink(tab, selector);
+  assert.equal(shares.filter((share) => share > 0.15).length, count, `${selector} has this much ink: ${shares}`);
+}
+
+// Each match of the first is plainly more solid than any of the second, and those show too.
+async function assertBolder(tab, bold, light) {
+  const [more, less] = [await ink(tab, bold), await ink(tab, light)];
+  const message = `${bold} has this much ink: ${more}, and ${light} this much: ${less}`;
+  assert.ok(more.length > 0 && less.length > 0, message);
+  assert.ok(Math.min(...more) > Math.max(...less) + 0.25 && Math.min(...less) > 0.05, message);
+}
+
+for (const scheme of ["light", "dark"]) {
+  test(`a forgotten ident is drawn in a ${scheme} theme`, () => withTab(async (tab) => {
+    await setTheme(tab, scheme);
+    await tab.openDrill(songAndIdent, 2);
+    await tab.answer("56:16");
+    await assertDrawn(tab, ".bar", 3);
+    await assertBolder(tab, ".item:not(.kind-ident) .bar", ".kind-ident .bar");
+    await assertBolder(tab, ".rungs .climbed", ".rungs :not(.climbed)");
+    assert.equal((await ink(tab, ".rungs i")).filter((share) => share > 0.75).length, 1);
+
+    await tab.click("End the shift");
+    assert.deepEqual(await tab.texts(".miss b, .habit:has(.slipped) b"), ["0:12", "The forgotten ident"]);
+    await assertDrawn(tab, ".miss", 1);
+    await assertDrawn(tab, ".habit .slipped", 1);
+    await assertBolder(tab, ".legend .slipped", ".legend .cleared");
+  }));
+}
