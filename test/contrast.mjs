@@ -3,7 +3,7 @@
 import assert from "node:assert/strict";
 import { test } from "node:test";
 import { withTab } from "./support/chromium.mjs";
-import { songAndIdent } from "./support/rounds.mjs";
+import { afternoonRescue, songAndIdent } from "./support/rounds.mjs";
 
 function setTheme(tab, scheme, forcedColors = "active") {
   const features = { "forced-colors": forcedColors, "prefers-color-scheme": scheme };
@@ -30,9 +30,12 @@ async function ink(tab, selector) {
     return [...document.querySelectorAll(selector)].map((element) => {
       const box = element.getBoundingClientRect();
       if (box.bottom > picture.height) throw Error(`${selector} is below the screen`);
+
+      // A line has no width of its own.
+      const reach = box.width === 0 ? 3 : 0;
       let [inked, all] = [0, 0];
       for (let y = Math.round(box.top); y < Math.round(box.bottom); y++) {
-        for (let x = Math.round(box.left); x < Math.round(box.right); x++, all++) {
+        for (let x = Math.round(box.left) - reach; x < Math.round(box.right) + reach; x++, all++) {
           const ratio = brightness(x, y) / paper;
           if (ratio >= 3 || ratio <= 1 / 3) inked++;
         }
@@ -55,6 +58,27 @@ async function assertBolder(tab, bold, light) {
   assert.ok(Math.min(...more) > Math.max(...less) + 0.25 && Math.min(...less) > 0.05, message);
 }
 
+// Whatever the ordinary look draws with a background alone, with no words on it, has to show.
+async function assertNoShapeVanishes(tab, scheme) {
+  await setTheme(tab, scheme, "none");
+  const shapes = await tab.run(() => {
+    const isFilled = (style) => style.backgroundImage !== "none" || style.backgroundColor !== "rgba(0, 0, 0, 0)";
+    for (const element of document.querySelectorAll("main :not(button, input, label)")) {
+      const hasWords = [...element.childNodes].some((it) => it.nodeType === Node.TEXT_NODE && it.data.trim() !== "");
+      const styles = [getComputedStyle(element), getComputedStyle(element, "::before")];
+      element.toggleAttribute("data-shape", !hasWords && styles.some(isFilled));
+    }
+    return [...document.querySelectorAll("[data-shape]")].map((it) => it.className);
+  });
+
+  await setTheme(tab, scheme);
+  const shares = await ink(tab, "[data-shape]");
+  assert.ok(shapes.length > 0);
+  assert.deepEqual(shapes.filter((_, at) => !(shares[at] > 0.05)), []);
+}
+
+const mark = (lateness, is_hinted) => ({ lateness, is_hinted, is_timed_out: false, slips: [], traps: ["ident"] });
+
 for (const scheme of ["light", "dark"]) {
   test(`a forgotten ident is drawn in a ${scheme} theme`, () => withTab(async (tab) => {
     await setTheme(tab, scheme);
@@ -70,5 +94,22 @@ for (const scheme of ["light", "dark"]) {
     await assertDrawn(tab, ".miss", 1);
     await assertDrawn(tab, ".habit .slipped", 1);
     await assertBolder(tab, ".legend .slipped", ".legend .cleared");
+  }));
+
+  test(`no shape on any screen vanishes in a ${scheme} theme`, () => withTab(async (tab) => {
+    // With no changes, the first of these is chopped. After the swap, the second leaves dead air.
+    for (const [song, link] of [["Low Tide", "0:17"], ["Short", "0:01"]]) {
+      await tab.openDrill(afternoonRescue, 7, [mark(0, false), mark(0, true), mark(-20, false)]);
+      await assertNoShapeVanishes(tab, scheme);
+      await tab.click("Go live");
+      await tab.click("Show a hint");
+      await assertNoShapeVanishes(tab, scheme);
+      await tab.click(song);
+      await tab.answer(link);
+      await assertNoShapeVanishes(tab, scheme);
+      await tab.click("End the shift");
+      await assertNoShapeVanishes(tab, scheme);
+      await assertBolder(tab, ".dot:not(.hinted)", ".dot.hinted");
+    }
   }));
 }

@@ -63,8 +63,8 @@ class Tab {
     await this.until((path) => location.pathname === path && document.readyState === "complete", path);
   }
 
-  async openDrill(round, rung) {
-    const drill = { round, rung, practice: [], shift: [], earlier: [], is_shift_over: false };
+  async openDrill(round, rung, shift = []) {
+    const drill = { round, rung, practice: [], shift, earlier: [], is_shift_over: false };
     await this.visit("/elsewhere");
     await this.run((text) => localStorage.setItem("drill", text), JSON.stringify(drill));
     await this.visit("/");
