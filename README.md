@@ -26,6 +26,7 @@ The brief leaves these open, and this is how the page settles them.
 - **For three seconds after any overrun,** with the clock running, an answer that would have fitted before it isn't marked. Any other is charted and marked against the new plan. If it fits neither, it's a miss, but its slip is looked for only in the plan before that overrun. That's the slip that's explained, practiced and counted, and if there's none, none is named. The page says that the plan changed, and by how much.
 - **The chart comes into view** when your answer or a replay starts to play, when time runs out, and when the verdict appears, with reduced motion too. That holds on any screen from 360 by 550 up. If the chart is taller than the screen, you see its end, and if it's already in view, the page doesn't scroll. The focus goes to the next button, even if that's below the screen.
 - **A verdict** that appears by itself can't be dismissed for three quarters of a second, so that a late press doesn't skip its lesson.
+- **In high contrast,** light or dark, played bars, climbed rungs and slipped marks are solid. What's chopped is hatched, dead air is dotted, and other rungs and cleared marks are hollow. The closing graphic's red bars stay red, in an outline.
 - **A shift** is ten problems, or fewer if you end it. It closes with a graphic of how your shows ended, and of your habits over that shift and the twenty problems before it. It leaves out a total of 0:00.
 
 ### The problem that comes back
@@ -75,7 +76,7 @@ The proofs are about the drill's rules, and hold whenever those give an answer. 
 - *Proved:* each bar has its item's length and overlap, the last one ends on the second that was marked, and the annotation's span runs from there to the hour. The mark is against the current plan, whichever plan explains the slip.
 - *Proved:* a rescue is charted, marked and worked out with just the changes that you answered with. Nothing that you dropped or swapped out takes any time, a spare keeps the crossfade, and the ident is always there.
 - *Only tested:* that the page answers with the changes that you've selected, keeps them meanwhile, and draws the order that was marked.
-- *Only tested:* turning those seconds into pixels and words, by measuring the drawn chart against its axis, that the chart doesn't give the answer away beforehand, and that it's in view as it plays. Phones and their keyboards were only emulated.
+- *Only tested:* turning those seconds into pixels and words, by measuring the drawn chart against its axis, that the chart doesn't give the answer away beforehand, and that it's in view as it plays. So is what shows in high contrast, by reading the screen's pixels. Phones, their keyboards and high contrast were only emulated.
 
 **Problems solved after a hint never raise your level.**
 

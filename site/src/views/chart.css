@@ -132,3 +132,12 @@ figcaption {
   /* A song takes two lines whatever its title, so that a swap doesn't move the controls. */
   .rescue .kind-song .name { flex-direction: column }
 }
+
+/* Forced colors blank out every background but their own. What was played is solid, so that only
+   what was chopped is hatched. */
+@media (forced-colors: active) {
+  .heard, .kind-overrun .heard, .slot .heard, .playhead::before { background: CanvasText }
+  .lost, .silence { forced-color-adjust: none }
+  .lost { background: repeating-linear-gradient(135deg, CanvasText 0 1.5px, Canvas 1.5px 4px); outline-color: CanvasText }
+  .silence { background: radial-gradient(CanvasText 0.7px, transparent 1px) 0 0 / 4px 4px }
+}

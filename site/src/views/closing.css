@@ -48,3 +48,12 @@ q { display: block; font: italic 1.35rem / 1.25 var(--font-heading) }
 @media (max-width: 52rem) {
   .graphics { grid-template-columns: 1fr }
 }
+
+/* Forced colors blank out every background but their own. The legend speaks of red bars, so those
+   stay red, inside an outline that shows on any theme. */
+@media (forced-colors: active) {
+  .dot:not(.hinted), .miss, .slipped { background: CanvasText }
+  .cleared { border: 1px solid CanvasText }
+  .blamed .miss { forced-color-adjust: none; outline: 2px solid CanvasText; outline-offset: -2px }
+  .miss b { forced-color-adjust: auto }
+}

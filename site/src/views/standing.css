@@ -16,3 +16,7 @@ li div { display: grid }
 .rungs .climbed { border-color: var(--ink); background: var(--ink) }
 
 .practice { color: var(--red) }
+
+@media (forced-colors: active) {
+  .rungs .climbed { background: CanvasText }
+}
