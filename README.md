@@ -51,9 +51,17 @@ If you miss any of a shift's first eight problems, or run out of time on one, it
 - **The backward gap** is talking for as long as your chosen order is too long, or up to two seconds less. A link of 0:00 is never this slip. Like the others, it can be one of two slips, and the excess is then the one that your sums gave. On the unchanged order, it and the stale plan are always named rightly. Its practice cases are rescues, even out of turn. The closing graphic counts it as avoided when you rescue, unaided, an order that was too long.
 - **Dropping the trail is no practice at remembering it.** If the order that you played has no trail, or no crossfade, a fit works off no case of a slip that needs one, and the closing graphic doesn't count that slip as avoided.
 
+### Other limits
+
+- A miss on the problem that comes back can promise "the same kind of question", though a practice case of another kind is next.
+- With storage nearly full, a refused hint can promise one for the next problem, which is refused too.
+- After a change to a rescue, a backward gap is named as another slip about one time in five. No lesson says that another slip gives the same answer.
+- With reduced motion, if time runs out as you type, a late Enter can skip the verdict, and you can't get its lesson back.
+- Running out of time isn't counted as a habit, so the closing graphic gives no advice about it.
+
 ## The rules that it keeps
 
-The proofs are about the drill's rules, and hold whenever those give an answer. The page around them is only tested: what it draws, what each control asks of the rules, the passing of real time, and saving and loading. REVIEWS.md lists the known faults.
+The proofs are about the drill's rules, and hold whenever those give an answer. The page around them is only tested: what it draws, what each control asks of the rules, the passing of real time, and saving and loading. The known faults are given here as limits, and REVIEWS.md has the inputs that showed them.
 
 **Every problem has a workable answer.**
 
@@ -131,5 +139,7 @@ The proofs are about the drill's rules, and hold whenever those give an answer. 
 | words/ | The headlines and explanations |
 | views/ | The page's parts, each with its style sheet |
 | studio.stet, playback.stet | The saved drill, the running clock and the playback |
+
+The scripts in test/ drive the built site in Chromium, for what a page test can't do: the Back button, a frozen tab and forced colors.
 
 The page uses Stet's look, restyled as newsprint, and its dialog, with the browser's own radio buttons and checkbox for a rescue. It leaves out extra/data_table, because its rows are the bars of charts that share one axis and have one order. It leaves out widgets/shortcuts, because the focus moves to the next step and Enter takes it. It leaves out tabs, tooltips and toasts, because there's one screen at a time, and each figure or warning has to stay in view while you do the sums.
