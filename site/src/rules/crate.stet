@@ -49,9 +49,15 @@ pub fn stock(edit rng: Rng, plans: [Problem], focus: Slip?) -> List<Problem> {
   proof if focus == :hundred and final.question == :talk {
     theory = Theory { slips: [:hundred] }
     late = working.lateness(final, theory)
+
+    // The calculator's song is the last plan's own, or else the first decoy.
     at = if late == 0 { plans.size - 1 } else { plans.size }
     prove 0 <= final.gap + late - lengths[at] <= 2
+
+    // Shuffling doesn't lose it.
     prove crate.any(item => item.length == lengths[at])
+
+    // The decoys were worked out before this became a question about songs.
     working.songs_change_no_sum(final, stocked[plans.size - 1], theory)
   }
 

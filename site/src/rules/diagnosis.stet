@@ -255,7 +255,6 @@ pub proof fn names_a_slip_at_a_crossfade(problem: Problem, made: Theory, latenes
 
   // Counting only the music never leaves dead air.
   working.music_alone_costs_the_rest(problem)
-  prove lateness >= 0 or not counted_only_the_music(problem, lateness)
   if diagnose(problem, lateness) is some(found) and found.slips is [slip] {
     if slip is :hundred | :carry {
       // These are preferred to a slip at a crossfade, but they cost too much to give her answer.
