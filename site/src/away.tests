@@ -3,7 +3,7 @@ import random
 import test_tabs { BrowserTab, css, open_tab, wait }
 import ./presenter { answer, open_drill, swap_to }
 import ./rules/drill { Drill }
-import ./rules/samples { afternoon_rescue }
+import ./rules/samples { afternoon_guest, afternoon_rescue }
 import ./rules/timing { read_length }
 
 with test_tabs
@@ -107,4 +107,24 @@ test "glances at the page add up, and the moments between them don't" {
   }
 
   expect time_left(tab) == "1:05"
+}
+
+test "her three seconds after an overrun don't pass while the tab is hidden" {
+  tab = open_drill(Drill(afternoon_guest(), rung: 7))
+  tab.click("Go live")
+  wait(1500ms)
+  tab.hide()
+  wait(1m)
+  tab.show()
+  if each(false, true) {
+    answer(tab, "2:21")
+    expect tab.is_visible("The plan changed just as you answered, so that wasn't marked.")
+    expect time_left(tab) == "1:14" and tab.count(css(".climbed")) == 7
+  }
+
+  answer(tab, "2:55")
+  expect tab.texts(css(".annotation strong, .lesson h3"))
+    == ["1:10 chopped", "The forgotten ident", "The forgotten trail"]
+  expect tab.has_text(css(".late-change"), "on the old plan, where you'd have had 0:34 chopped.")
+  expect tab.count(css(".climbed")) == 6
 }

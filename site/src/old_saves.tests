@@ -1,7 +1,7 @@
 // Drills as earlier versions of the page saved them.
-import test_tabs { css }
+import test_tabs { css, wait }
 import ./comeback { fit }
-import ./presenter { answer, open_saved }
+import ./presenter { answer, headline, open_saved }
 
 with test_tabs
 
@@ -77,4 +77,15 @@ test "a saved verdict keeps its lesson, though that answer would now get another
   expect tab.texts(css(".annotation strong, .lesson h3, .practice li"))
     == ["0:39 chopped", "The 100-second minute", "The 100-second minute 2 to solve"]
   expect tab.texts(css(".mistaken .sum")).last() == "60:00 − 4:47 = 55:53"
+}
+
+test "a saved verdict keeps that lesson after a replay, and in the closing graphic" {
+  tab = open_saved(music_alone_as_a_hundred)
+  tab.click("Replay")
+  expect tab.texts(css(".time")) == ["53:42"] and tab.count(css(".lesson")) == 0
+  wait(5s)
+  expect tab.texts(css(".lesson h3")) == ["The 100-second minute"]
+  expect tab.texts(css(".mistaken .sum")).last() == "60:00 − 4:47 = 55:53"
+  tab.click("End the shift")
+  expect headline(tab) == "The 100-second minute strikes once"
 }

@@ -1,9 +1,9 @@
 // Answers that she gives just after an overrun.
 import test_tabs { BrowserTab, css, wait }
-import ./presenter { answer, open_drill }
+import ./presenter { answer, open_drill, pick }
 import ./rules/drill { Drill }
 import ./rules/level { Rung }
-import ./rules/samples { breakfast_guest }
+import ./rules/samples { afternoon_songs, breakfast_guest }
 
 with test_tabs
 
@@ -97,4 +97,22 @@ test "once a hint has stopped the clock, her slip is looked for in the new plan"
   expect verdict(tab) == ["0:10 chopped", "The forgotten ident", "The forgotten ident 2 to solve"]
   expect tab.count(css(".climbed")) == 13
   expect tab.count(css(".late-change")) == 0
+}
+
+test "the song for the old plan is handed back, and if time then runs out, the gap is dead air" {
+  tab = open_drill(Drill(afternoon_songs(), rung: 7))
+  expect tab.has_text(css(".prose"), "went on air at 53:43")
+  tab.click("Go live")
+  wait(1500ms)
+  pick(tab, "Planned")
+  expect tab.is_visible("The plan changed just as you answered, so that wasn't marked.")
+  wait(80s)
+  expect verdict(tab) == ["2:57 of dead air", "Out of time"] and tab.count(css(".climbed")) == 6
+  expect tab.is_visible(
+    "Your guest finished before you answered. The gap was 2:57, which “Snug” (2:56) fits."
+  )
+  expect tab.is_visible("Have another go at the same kind of question.")
+  expect tab.texts(css(".lesson p")) == [
+    "With nothing cued, the rest of the show played early. Work out the gap before you go live, and then you need only take off the overrun.",
+  ]
 }

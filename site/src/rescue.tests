@@ -278,3 +278,22 @@ test "dropping the trail climbs a rung, but isn't counted as remembering it" {
   tab.click("End the shift")
   expect tab.texts(css(".habit b, .habit em"))[6..8] == ["The forgotten trail", trend]
 }
+
+test "a reload undoes her changes and her typing, and leaves the clock where it was" {
+  tab = open_drill(Drill(afternoon_rescue(), rung: 7))
+  expect tab.has_text(css(".talkback"), "be ready to lose all of it")
+  tab.click("Go live")
+  swap_to(tab, "Short")
+  tab.click("Drop the trail")
+  tab.type("Talk for", "1:13")
+  wait(10500ms)
+  expect lengths(tab) == "2:00 0:55 ? 2:40 – 0:12"
+  tab.reload()
+  expect lengths(tab) == "2:00 0:55 ? 3:44 0:30 0:12" and tab.value("Talk for") == ""
+  expect tab.texts(css("[role=timer] b")) == ["1:05"]
+  wait(70s)
+  expect tab.texts(css(".annotation strong, .lesson p")) == [
+    "0:17 chopped",
+    "With nothing cued, the order played as it stood, and ran into the news. Before you go live, work out your gap and what each change would save.",
+  ]
+}

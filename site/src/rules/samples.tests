@@ -133,3 +133,33 @@ pub fn trail_and_ident(ident_length: Length = 13) -> Problem {
   after = [song("Low Tide", 248), trail(30, crossfade: 4), ident(ident_length)]
   Problem { question: :start, gap: 104 - ident_length, after }
 }
+
+// A guest runs from 52:00 to 54:00, and 3:05 + 0:25 − 0:03 + 0:12 has to start at 56:21, which
+// leaves 2:21. An overrun of 0:36 leaves 1:45. The trail and the ident take 0:34.
+pub fn afternoon_guest() -> Round {
+  heard = [
+    Item { kind: :guest, title: "Mina Holt", length: 120 },
+    Item { kind: :overrun, title: "Overrun", length: 36 },
+  ]
+  after = [song("Low Tide", 185), trail(25, crossfade: 3), ident(12)]
+  late = Problem { question: :talk, before: heard, gap: 105, after }
+  Round(Problem { ..late, before: heard[..1], gap: 141 }, replans: [late], notice: 75)
+}
+
+// A guest runs from 53:43 to 56:08, and 0:10 − 0:05 has to start at 59:55, which leaves 3:47. An
+// overrun of 0:50 leaves 2:57.
+pub fn afternoon_songs() -> Round {
+  heard = [
+    Item { kind: :guest, title: "Mina Holt", length: 145 },
+    Item { kind: :overrun, title: "Overrun", length: 50 },
+  ]
+  late = Problem {
+    question: :pick,
+    before: heard,
+    gap: 177,
+    after: [ident(10, crossfade: 5)],
+    crate: [song("Short", 160), song("Snug", 176), song("Planned", 227)],
+  }
+
+  Round(Problem { ..late, before: heard[..1], gap: 227 }, replans: [late], notice: 75)
+}

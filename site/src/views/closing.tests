@@ -2,7 +2,7 @@ import json
 import test_tabs { BrowserTab, css }
 import ../presenter { answer, headline, open_drill, open_problem }
 import ../rules/round { Round }
-import ../rules/samples { when_to_start }
+import ../rules/samples { song_and_ident, when_to_start }
 
 with test_tabs
 
@@ -115,4 +115,28 @@ test "Next problem in a tab that slept through the shift doesn't skip the closin
   tab.store(:local, "drill", json.encode(drill), is_heard: false)
   tab.click("Next problem")
   expect tab.is_visible("See your habits")
+}
+
+test "a start with over 59 seconds is read as a clock would, and a clean shift gets no advice" {
+  tab = open_problem(song_and_ident(), rung: 13)
+  expect tab.texts(css(".time")) == ["54:30"]
+  tab.type("Start at", "55:64")
+  expect tab.texts(css("#reading")) == ["56:04 on the studio clock"]
+  answer(tab, "55:64")
+  expect tab.is_visible("Out at 60:00") and tab.is_visible("1 more like that to reach the top.")
+  tab.click("End the shift")
+  expect headline(tab) == "Presenter makes the news on time, every time"
+  expect not tab.is_visible("Tape this to the desk")
+}
+
+test "a slip after a hint costs no rung, but is practiced, and its remedy closes the shift" {
+  tab = open_problem(song_and_ident(), rung: 2)
+  tab.click("Show a hint")
+  answer(tab, "56:44")
+  expect tab.texts(css(".annotation strong, .lesson h3, .practice li"))
+    == ["0:40 chopped", "The 100-second minute", "The 100-second minute 2 to solve"]
+  expect tab.is_visible("You'll get more cases like this one.") and tab.count(css(".climbed")) == 2
+  tab.click("End the shift")
+  expect tab.is_visible("Tape this to the desk")
+  expect tab.texts(css("footer q")) == ["Before you subtract, write 60:00 as 59:60."]
 }

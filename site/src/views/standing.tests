@@ -1,8 +1,9 @@
 import json
-import test_tabs { BrowserTab, css, open_tab }
+import test_tabs { BrowserTab, css, open_tab, wait }
+import ../journey { move_on, present }
 import ../presenter { answer, open_drill, open_problem }
 import ../rules/round { Round }
-import ../rules/samples { when_to_start }
+import ../rules/samples { afternoon_guest, when_to_start }
 
 with test_tabs
 
@@ -76,4 +77,26 @@ test "the last rung is the top, and not another promotion" {
   tab = open_problem(when_to_start(), rung: 14)
   answer(tab, "56:17")
   expect tab.is_visible("You're at the top of the ladder. The breakfast show is yours.")
+}
+
+test "the cases of two slips take turns" {
+  set_time_limit(120s)
+  tab = open_drill(Drill(afternoon_guest(), rung: 7))
+  tab.click("Go live")
+  wait(5s)
+  answer(tab, "2:19")
+  expect tab.texts(css(".practice li"))
+    == ["The forgotten ident 2 to solve", "The forgotten trail 2 to solve"]
+
+  after_each_fit: List<List<Text>> = [
+    ["The forgotten trail 2 to solve", "The forgotten ident 1 to solve"],
+    ["The forgotten ident 1 to solve", "The forgotten trail 1 to solve"],
+    ["The forgotten trail 1 to solve"],
+    [],
+  ]
+  for left in after_each_fit {
+    move_on(tab)
+    present(tab)
+    expect tab.texts(css(".practice li")) == left
+  }
 }
