@@ -1,5 +1,5 @@
 import test_tabs { css, open_tab }
-import ./presenter { answer, open_drill, open_problem }
+import ./presenter { answer, gone_live, open_drill, open_problem }
 import ./rules/drill { Drill }
 import ./rules/problem { Problem }
 import ./rules/samples { ident, overrunning_guest, song, when_to_start }
@@ -56,8 +56,7 @@ test "starting over on the first problem leaves nothing of it behind" {
 }
 
 test "however a new problem arrives, the page looks as it would if she had just opened it" {
-  tab = open_drill(Drill(overrunning_guest(1)))
-  tab.click("Go live")
+  tab = gone_live(overrunning_guest(1))
 
   // The first can't be read, and the second is overtaken.
   answer(tab, each("soon", "2:43"))

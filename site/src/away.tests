@@ -1,24 +1,15 @@
 // The clock runs only while some tab is showing the page. test/away.mjs tries Back and freezing.
 import random
 import test_tabs { BrowserTab, css, open_tab, wait }
-import ./presenter { answer, open_drill, swap_to }
+import ./presenter { answer, gone_live, rungs_climbed, swap_to, time_left, verdict }
 import ./rules/drill { Drill }
 import ./rules/samples { afternoon_guest, afternoon_rescue }
 import ./rules/timing { read_length }
 
 with test_tabs
 
-fn gone_live() -> BrowserTab {
-  tab = open_drill(Drill(afternoon_rescue(), rung: 7))
-  tab.click("Go live")
-  tab
-}
-
-fn time_left(tab: BrowserTab) -> Text { tab.texts(css("[role=timer] b")).join("|") }
-
 test "the clock stands still while the tab is hidden, and then runs on" {
-  tab = gone_live()
-  wait(2500ms)
+  tab = gone_live(afternoon_rescue(), rung: 7, after: 2500ms)
   tab.hide()
   wait(80s)
   tab.show()
@@ -27,11 +18,11 @@ test "the clock stands still while the tab is hidden, and then runs on" {
   expect time_left(tab) == "1:10"
   swap_to(tab, "Short")
   answer(tab, "0:47")
-  expect tab.is_visible("Out at 60:00") and tab.count(css(".climbed")) == 8
+  expect tab.is_visible("Out at 60:00") and rungs_climbed(tab) == 8
 }
 
 test "with two tabs, she's out of time once either has shown the page for 75 seconds" {
-  tab = gone_live()
+  tab = gone_live(afternoon_rescue(), rung: 7)
   open_tab("/").hide()
   wait(30500ms)
   expect time_left(tab) == "0:45"
@@ -46,11 +37,11 @@ test "with two tabs, she's out of time once either has shown the page for 75 sec
   wait(400ms)
   expect tab.is_visible("Skip to the news")
   wait(5s)
-  expect tab.is_visible("Out of time") and tab.count(css(".climbed")) == 6
+  expect tab.is_visible("Out of time") and rungs_climbed(tab) == 6
 }
 
 test "the clock runs on behind the question about starting over" {
-  tab = gone_live()
+  tab = gone_live(afternoon_rescue(), rung: 7)
   tab.click("Start over")
   wait(10500ms)
   tab.click("Cancel")
@@ -66,7 +57,7 @@ fn seconds_spent(tab: BrowserTab) -> Int {
 test "however her tabs come and go, the clock runs just while one is showing" {
   set_time_limit(120s)
   var rng = random.new(each(0..12))
-  var tabs = [gone_live(), open_tab("/")]
+  var tabs = [gone_live(afternoon_rescue(), rung: 7), open_tab("/")]
   var presences = [Presence.showing, Presence.showing]
   var shown = 0
 
@@ -97,7 +88,7 @@ test "however her tabs come and go, the clock runs just while one is showing" {
 }
 
 test "glances at the page add up, and the moments between them don't" {
-  tab = gone_live()
+  tab = gone_live(afternoon_rescue(), rung: 7)
   away = each(300ms, 5s)
   for _ in 0..15 {
     wait(700ms)
@@ -110,21 +101,24 @@ test "glances at the page add up, and the moments between them don't" {
 }
 
 test "her three seconds after an overrun don't pass while the tab is hidden" {
-  tab = open_drill(Drill(afternoon_guest(), rung: 7))
-  tab.click("Go live")
-  wait(1500ms)
+  tab = gone_live(afternoon_guest(), rung: 7, after: 1500ms)
   tab.hide()
   wait(1m)
   tab.show()
   if each(false, true) {
     answer(tab, "2:21")
     expect tab.is_visible("The plan changed just as you answered, so that wasn't marked.")
-    expect time_left(tab) == "1:14" and tab.count(css(".climbed")) == 7
+    expect time_left(tab) == "1:14" and rungs_climbed(tab) == 7
   }
 
   answer(tab, "2:55")
-  expect tab.texts(css(".annotation strong, .lesson h3"))
-    == ["1:10 chopped", "The forgotten ident", "The forgotten trail"]
+  expect verdict(tab) == [
+    "1:10 chopped",
+    "The forgotten ident",
+    "The forgotten trail",
+    "The forgotten ident 2 to solve",
+    "The forgotten trail 2 to solve",
+  ]
   expect tab.has_text(css(".late-change"), "on the old plan, where you'd have had 0:34 chopped.")
-  expect tab.count(css(".climbed")) == 6
+  expect rungs_climbed(tab) == 6
 }

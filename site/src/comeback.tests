@@ -1,8 +1,11 @@
 // The problem that she missed, as it comes back to close the shift.
 import json
 import test_tabs { BrowserTab, css, open_tab, wait }
-import ./journey { hear_the_guest_out, move_on, present }
-import ./presenter { answer, headline, open_drill, open_problem, swap_to }
+import ./by_hand { present }
+import ./presenter {
+  after_fits, answer, fit_elsewhere, gone_live, headline, hear_the_guest_out, move_on, open_drill,
+  open_problem, rungs_climbed, save_unheard, saved_drill, swap_to, time_left, verdict,
+}
 import ./rules/drill { Drill }
 import ./rules/round { Move, Round }
 import ./rules/samples { afternoon_rescue, breakfast_guest, song_and_ident }
@@ -11,39 +14,15 @@ with test_tabs
 
 fn heading(tab: BrowserTab) -> Text { tab.texts(css("#question")).join("|") }
 
-fn rung(tab: BrowserTab) -> Int { tab.count(css(".climbed")) }
-
 // All that's shown of the problem, apart from its number.
 fn problem_shown(tab: BrowserTab) -> List<Text> {
   tab.texts(css(".headline, .prose, .chart, .changes, .crate, .talkback, .time"))
 }
 
-fn saved_drill(tab: BrowserTab) -> Drill {
-  saved = tab.stored(:local, "drill") else panic("the drill is saved")
-  json.try_decode<Drill>(saved) else panic("it can be read")
-}
-
-// She fits this many problems, and the one after them is dealt.
-fn after_fits(take drill: Drill, count: Int) -> Drill {
-  drill.deal_next(count)
-  for seed in 0..count {
-    drill.make(:go_live)
-    drill.make(:answer(drill.round.problem.solution()))
-    drill.deal_next(seed)
-  }
-
-  drill
-}
-
-// This is much quicker than fitting them at the page.
-pub fn fit(tab: BrowserTab, count: Int) {
-  tab.store(:local, "drill", json.encode(after_fits(saved_drill(tab), count)))
-}
-
 fn after_missing_the_first() -> BrowserTab {
   tab = open_problem(song_and_ident())
   answer(tab, "56:16")
-  expect tab.texts(css(".annotation strong, .lesson h3")) == ["0:12 chopped", "The forgotten ident"]
+  expect verdict(tab) == ["0:12 chopped", "The forgotten ident", "The forgotten ident 2 to solve"]
   tab
 }
 
@@ -55,7 +34,7 @@ test "her first problem comes back tenth, and a fit promotes her" {
     present(tab)
   }
 
-  expect rung(tab) == 8 and heading(tab) == "Problem 9 of 10"
+  expect rungs_climbed(tab) == 8 and heading(tab) == "Problem 9 of 10"
   tab.click("Next problem")
   for _ in 0..2 {
     expect heading(tab) == "Problem 10 of 10 · Problem 1 again"
@@ -77,31 +56,30 @@ test "her first problem comes back tenth, and a fit promotes her" {
 
 test "a second miss costs a rung and brings two cases, and the problem doesn't come a third time" {
   tab = after_missing_the_first()
-  fit(tab, 8)
+  fit_elsewhere(tab, 8)
   repeated = problem_shown(tab)
   answer(tab, "56:16")
-  expect tab.texts(css(".annotation strong, .practice li"))
-    == ["0:12 chopped", "The forgotten ident 2 to solve"]
-  expect rung(tab) == 7
+  expect verdict(tab) == ["0:12 chopped", "The forgotten ident", "The forgotten ident 2 to solve"]
+  expect rungs_climbed(tab) == 7
   tab.click("See your habits")
   expect tab.texts(css(".prose")) == ["You fitted 8 of 10 shows. Listeners lost 0:24 to the news."]
   tab.click("Start the next shift")
   expect tab.is_visible("Start at") and problem_shown(tab) != repeated
-  fit(tab, 9)
+  fit_elsewhere(tab, 9)
   expect heading(tab) == "Problem 10 of 10" and problem_shown(tab) != repeated
 }
 
 test "it works off no case of the slip that she made in the ninth" {
   tab = after_missing_the_first()
-  fit(tab, 7)
+  fit_elsewhere(tab, 7)
   ninth = saved_drill(tab).round.problem
   hear_the_guest_out(tab)
   answer(tab, "{ninth.gap / 60}:{(ninth.gap % 60).zero_pad(2)}")
-  expect tab.texts(css(".practice li")) == ["The stale plan 2 to solve"] and rung(tab) == 6
+  expect tab.texts(css(".practice li")) == ["The stale plan 2 to solve"] and rungs_climbed(tab) == 6
   tab.click("Next problem")
   expect heading(tab) == "Problem 10 of 10 · Problem 1 again"
   answer(tab, "56:04")
-  expect tab.texts(css(".practice li")) == ["The stale plan 2 to solve"] and rung(tab) == 7
+  expect tab.texts(css(".practice li")) == ["The stale plan 2 to solve"] and rungs_climbed(tab) == 7
   move_on(tab)
   present(tab)
   expect tab.texts(css(".practice li")) == ["The stale plan 1 to solve"]
@@ -109,7 +87,7 @@ test "it works off no case of the slip that she made in the ninth" {
 
 test "after a miss in the ninth, she isn't promised the same kind of question" {
   tab = after_missing_the_first()
-  fit(tab, 7)
+  fit_elsewhere(tab, 7)
   tab.click("Go live")
   wait(90s)
   expect tab.is_visible("Next, have another go at a problem that you missed earlier.")
@@ -120,7 +98,7 @@ test "nothing comes back from a shift that she ended early" {
   tab.click("End the shift")
   expect tab.has_text(css(".graphics"), "The traps in your last problem")
   tab.click("Start the next shift")
-  fit(tab, 9)
+  fit_elsewhere(tab, 9)
   expect heading(tab) == "Problem 10 of 10" and not tab.is_visible("Low Tide")
 }
 
@@ -132,7 +110,7 @@ test "a rescue comes back on standby, with the overrun and the time that it had 
   swap_to(tab, "Snug")
   wait(90s)
   expect tab.is_visible("Out of time")
-  fit(tab, 8)
+  fit_elsewhere(tab, 8)
   if each(false, true) {
     tab.close()
     tab = open_tab("/")
@@ -142,23 +120,22 @@ test "a rescue comes back on standby, with the overrun and the time that it had 
   expect problem_shown(tab) == on_standby and tab.count(css(".kind-overrun")) == 0
   expect tab.is_checked("3:44 As planned Low Tide") and not tab.is_checked("Drop the trail")
   tab.click("Go live")
-  expect tab.texts(css("[role=timer] b")) == ["1:15"]
+  expect time_left(tab) == "1:15"
   wait(74500ms)
   expect tab.texts(css(".kind-overrun .length, [role=timer] b")) == ["0:55", "0:01"]
   swap_to(tab, "Short")
   answer(tab, "0:47")
-  expect tab.texts(css(".annotation strong")) == ["Out at 60:00"] and rung(tab) == 15
+  expect tab.texts(css(".annotation strong")) == ["Out at 60:00"] and rungs_climbed(tab) == 15
   move_on(tab)
   expect headline(tab) == "Which song fits the gap?"
 }
 
 test "a problem whose hint she read comes back against the clock, and counts neither way" {
   set_time_limit(120s)
-  tab = open_drill(Drill(breakfast_guest()))
-  tab.click("Go live")
+  tab = gone_live(breakfast_guest())
   tab.click("Show a hint")
   answer(tab, "9:00")
-  fit(tab, 8)
+  fit_elsewhere(tab, 8)
   tab.reload()
   hear_the_guest_out(tab)
   expect tab.count(css(".kind-overrun")) == 2 and tab.is_visible("On air")
@@ -171,7 +148,7 @@ test "a problem whose hint she read comes back against the clock, and counts nei
 
   (link, cause) = each(("1:22", "Fitted, after a hint"), ("9:00", "Unexplained"))
   answer(tab, link)
-  expect rung(tab) == 8
+  expect rungs_climbed(tab) == 8
   tab.click("See your habits")
   expect tab.texts(css(".cause"))[9] == cause
 }
@@ -184,7 +161,7 @@ test "a tab that slept since she first met the problem can't answer it or move o
   drill.make(:answer(:silence))
   drill = after_fits(drill, 8)
   if had_answered { drill.make(:answer(:silence)) }
-  tab.store(:local, "drill", json.encode(drill), is_heard: false)
+  save_unheard(tab, drill)
   if had_answered { tab.click("Next problem") } else { answer(tab, "56:16") }
   expect heading(tab) == "Problem 10 of 10 · Problem 1 again"
   expect tab.is_visible(if had_answered { "See your habits" } else { "Show a hint" })
@@ -199,9 +176,9 @@ test "a tab that slept on air doesn't run down the clock of the problem that has
   drill.make(:tick(3600))
   drill = after_fits(drill, 8)
   drill.make(:go_live)
-  tab.store(:local, "drill", json.encode(drill), is_heard: false)
+  save_unheard(tab, drill)
   wait(6s)
-  expect tab.texts(css("[role=timer] b")) == ["1:10"]
+  expect time_left(tab) == "1:10"
 }
 
 // The storage fills up with her first problem open after both overruns, or just missed.
@@ -227,7 +204,7 @@ test "no hint is given that a reload would forget before the problem came back" 
 
 test "if the ninth's hint is refused, she isn't promised one for the problem that comes back" {
   tab = after_missing_the_first()
-  fit(tab, 7)
+  fit_elsewhere(tab, 7)
   tab.click("Go live")
   tab.set_storage_full(true)
   tab.click("Show a hint")

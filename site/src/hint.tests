@@ -1,8 +1,8 @@
 // However she comes back to a problem whose hint she has read, solving it doesn't raise her level.
 import clock { FakeRandom }
 import test_tabs { BrowserTab, css, open_blank_tab, open_tab }
-import ./journey { hear_the_guest_out, move_on, present }
-import ./presenter { answer, open_drill, open_problem }
+import ./by_hand { present }
+import ./presenter { answer, hear_the_guest_out, move_on, open_drill, open_problem, rungs_climbed }
 import ./rules/drill { Drill }
 import ./rules/samples { overrunning_guest, when_to_start }
 
@@ -42,7 +42,7 @@ test "if the storage fills up, a reload can't give her both a hint and a promoti
   tab.set_storage_full(each(true, false))
   tab.reload()
   answer(tab, "56:17")
-  expect tab.count(css(".climbed")) == if has_read_hint { 2 } else { 3 }
+  expect rungs_climbed(tab) == if has_read_hint { 2 } else { 3 }
 }
 
 type Start = first_visit | open_problem | on_standby
@@ -84,9 +84,9 @@ test "a fit climbs just when she has never seen its hint" (start: Start, turns: 
     }
 
     if not turn.solves { continue }
-    earned = tab.count(css(".climbed")) + (if hinted.has(running_order(tab)) { 0 } else { 1 })
+    earned = rungs_climbed(tab) + (if hinted.has(running_order(tab)) { 0 } else { 1 })
     present(tab)
-    expect tab.count(css(".climbed")) == earned
+    expect rungs_climbed(tab) == earned
     move_on(tab)
   }
 }

@@ -1,6 +1,7 @@
 // She sees her answer play out without scrolling. These measure the page in Chromium.
 import json
 import test_tabs { BrowserTab, css, open_blank_tab, wait }
+import ./presenter { save }
 import ./rules/dealer { Order }
 import ./rules/drill { Drill }
 import ./rules/problem { Question }
@@ -13,7 +14,7 @@ fn on_touch_screen(drill: Drill, width: Int, height: Int) -> BrowserTab {
   tab = open_blank_tab()
   tab.add_touch_screen()
   tab.resize(width, height)
-  tab.store(:local, "drill", json.encode(drill))
+  save(tab, drill)
   tab.visit("/")
   tab.set_frame_rate(4)
   tab

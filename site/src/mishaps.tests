@@ -1,7 +1,7 @@
 // Slips of the hand and failures of the browser, none of which should cost her a problem.
 import test_tabs { css, open_tab, wait }
-import ./journey { present }
-import ./presenter { answer, headline, open_drill, open_problem }
+import ./by_hand { present }
+import ./presenter { answer, headline, open_drill, open_problem, saved_text }
 import ./rules/dealer { Order }
 import ./rules/drill { Drill }
 import ./rules/round { Round }
@@ -65,7 +65,7 @@ test "the drill goes on if the browser can't save it" {
 
 test "a saved problem that has no answer isn't served" {
   tab = open_problem(how_long_to_talk())
-  saved = tab.stored(:local, "drill") else panic("the drill is saved")
+  saved = saved_text(tab)
   tab.store(:local, "drill", saved.replace(`"question":"talk"`, `"question":"pick"`))
   tab.reload()
   expect headline(tab) == "When must the final track start?"
@@ -74,7 +74,7 @@ test "a saved problem that has no answer isn't served" {
 test "a saved overrun that would leave her no time isn't served" {
   tab = open_drill(Drill(overrunning_guest(1)))
   expect tab.is_visible("Go live")
-  saved = tab.stored(:local, "drill") else panic("the drill is saved")
+  saved = saved_text(tab)
   tab.store(:local, "drill", saved.replace(`"notice":20`, `"notice":0`))
   tab.reload()
   expect headline(tab) == "When must the final track start?"

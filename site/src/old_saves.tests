@@ -1,7 +1,6 @@
 // Drills as earlier versions of the page saved them.
 import test_tabs { css, wait }
-import ./comeback { fit }
-import ./presenter { answer, headline, open_saved }
+import ./presenter { answer, fit_elsewhere, headline, open_saved, verdict }
 
 with test_tabs
 
@@ -15,12 +14,12 @@ const equal_crossfades = `{"round":{"problem":{"question":"start","before":[],"g
 test "a saved problem with two equal crossfades still opens, and is marked as it was" {
   fit = open_saved(equal_crossfades)
   answer(fit, "54:11")
-  expect fit.texts(css(".annotation strong, .lesson h3")) == ["Out at 60:00"]
+  expect verdict(fit) == ["Out at 60:00"]
 
   miss = open_saved(equal_crossfades)
   answer(miss, "54:03")
-  expect miss.texts(css(".annotation strong, .lesson h3"))
-    == ["0:08 of dead air", "The ignored crossfade"]
+  expect verdict(miss)
+    == ["0:08 of dead air", "The ignored crossfade", "The ignored crossfade 2 to solve"]
 }
 
 const guest_and_overrun =
@@ -47,8 +46,7 @@ const miss_just_after_overrun = `{"round":{"problem":{"question":"talk","before"
   + `"traps":["hundred","carry","ident","overrun"]}],"earlier":[],"is_shift_over":false}`
 
 test "a saved verdict keeps the lesson that her practice was set for" {
-  expect open_saved(miss_just_after_overrun)
-      .texts(css(".annotation strong, .lesson h3, .practice li"))
+  expect verdict(open_saved(miss_just_after_overrun))
     == ["1:00 chopped", "The uncarried minute", "The uncarried minute 2 to solve"]
 }
 
@@ -56,7 +54,7 @@ test "an old save's open problem comes back if she misses it, though its earlier
   old_miss = `{"lateness":60,"is_hinted":false,"is_timed_out":false,"slips":[],"traps":[]}`
   tab = open_saved(equal_crossfades.replace(`"shift":[]`, `"shift":[` + old_miss + `]`))
   answer(tab, "54:03")
-  fit(tab, 7)
+  fit_elsewhere(tab, 7)
   expect tab.is_visible("Problem 10 of 10 · Problem 2 again")
   expect tab.texts(css(".length")) == ["?", "3:05", "2:40", "0:12"]
 }
@@ -74,7 +72,7 @@ const music_alone_as_a_hundred = `{"round":{"problem":{"question":"start","befor
 
 test "a saved verdict keeps its lesson, though that answer would now get another" {
   tab = open_saved(music_alone_as_a_hundred)
-  expect tab.texts(css(".annotation strong, .lesson h3, .practice li"))
+  expect verdict(tab)
     == ["0:39 chopped", "The 100-second minute", "The 100-second minute 2 to solve"]
   expect tab.texts(css(".mistaken .sum")).last() == "60:00 − 4:47 = 55:53"
 }

@@ -1,37 +1,27 @@
 // Answers that she gives just after an overrun.
 import test_tabs { BrowserTab, css, wait }
-import ./presenter { answer, open_drill, pick }
+import ./presenter { answer, gone_live, open_drill, pick, rungs_climbed, verdict }
 import ./rules/drill { Drill }
 import ./rules/level { Rung }
 import ./rules/samples { afternoon_songs, breakfast_guest }
 
 with test_tabs
 
-// The extra half second puts her between two ticks of the clock.
-fn after_second_overrun(delay: Duration, rung: Rung = 13) -> BrowserTab {
-  tab = open_drill(Drill(breakfast_guest(), rung))
-  tab.click("Go live")
-  wait(9500ms + delay)
-  tab
-}
-
-// The chart's note, the lesson's heading, and what she has to practice.
-fn verdict(tab: BrowserTab) -> List<Text> {
-  tab.texts(css(".annotation strong, .lesson h3, .practice li"))
-}
+// How long after going live she has just heard of the second overrun.
+const second_overrun = 9500ms
 
 test "an ident that's forgotten just as the guest overruns is named, and costs a rung" {
-  tab = after_second_overrun(1s, rung: each(12, 13))
+  tab = gone_live(breakfast_guest(), rung: each(12, 13), after: second_overrun + 1s)
   answer(tab, "2:22")
   expect verdict(tab) == ["1:00 chopped", "The forgotten ident", "The forgotten ident 2 to solve"]
-  expect tab.count(css(".climbed")) == 12
+  expect rungs_climbed(tab) == 12
   tab.click("End the shift")
   expect tab.texts(css(".cause, .miss b")) == ["The forgotten ident", "1:00"]
   expect tab.texts(css(".habit.blamed b")) == ["The forgotten ident"]
 }
 
 test "the page says how the plan changed, and which plan each working is for, even after a reload" {
-  tab = after_second_overrun(1s)
+  tab = gone_live(breakfast_guest(), rung: 13, after: second_overrun + 1s)
   answer(tab, "2:22")
   wait(1m)
   if each(false, true) { tab.reload() }
@@ -57,45 +47,43 @@ test "the page says how the plan changed, and which plan each working is for, ev
 }
 
 test "the first overrun is allowed for in the same way" {
-  tab = open_drill(Drill(breakfast_guest()))
-  tab.click("Go live")
-  wait(2500ms)
+  tab = gone_live(breakfast_guest(), after: 2500ms)
   answer(tab, "2:55")
   expect verdict(tab) == ["0:43 chopped", "The forgotten ident", "The forgotten ident 2 to solve"]
   expect tab.has_text(css(".late-change"), "your guest took another 0:33")
 }
 
 test "just after an overrun, an answer to the old plan is handed back, and one to the new plan fits" {
-  tab = after_second_overrun(1s)
+  tab = gone_live(breakfast_guest(), rung: 13, after: second_overrun + 1s)
   answer(tab, "2:12")
   expect tab.is_visible("The plan changed just as you answered, so that wasn't marked.")
   answer(tab, "1:22")
-  expect verdict(tab) == ["Out at 60:00"] and tab.count(css(".climbed")) == 14
+  expect verdict(tab) == ["Out at 60:00"] and rungs_climbed(tab) == 14
   expect tab.count(css(".late-change")) == 0
 }
 
 test "just after an overrun, no slip is named unless it explains the miss on the old plan" {
   // On the new plan, 1:32 would be a forgotten ident.
   (typed, note) = each(("2:17", "0:55 chopped"), ("1:32", "0:10 chopped"))
-  tab = after_second_overrun(1s)
+  tab = gone_live(breakfast_guest(), rung: 13, after: second_overrun + 1s)
   answer(tab, typed)
   expect verdict(tab) == [note, "Not one of the usual slips"]
   expect tab.has_text(css(".late-change"), "your guest took another 0:50")
 }
 
 test "five seconds after the overrun, an answer to the old plan is stale" {
-  tab = after_second_overrun(5s)
+  tab = gone_live(breakfast_guest(), rung: 13, after: second_overrun + 5s)
   answer(tab, "2:12")
   expect verdict(tab) == ["0:50 chopped", "The stale plan", "The stale plan 2 to solve"]
   expect tab.count(css(".late-change")) == 0
 }
 
 test "once a hint has stopped the clock, her slip is looked for in the new plan" {
-  tab = after_second_overrun(1s)
+  tab = gone_live(breakfast_guest(), rung: 13, after: second_overrun + 1s)
   tab.click("Show a hint")
   answer(tab, "1:32")
   expect verdict(tab) == ["0:10 chopped", "The forgotten ident", "The forgotten ident 2 to solve"]
-  expect tab.count(css(".climbed")) == 13
+  expect rungs_climbed(tab) == 13
   expect tab.count(css(".late-change")) == 0
 }
 
@@ -107,7 +95,7 @@ test "the song for the old plan is handed back, and if time then runs out, the g
   pick(tab, "Planned")
   expect tab.is_visible("The plan changed just as you answered, so that wasn't marked.")
   wait(80s)
-  expect verdict(tab) == ["2:57 of dead air", "Out of time"] and tab.count(css(".climbed")) == 6
+  expect verdict(tab) == ["2:57 of dead air", "Out of time"] and rungs_climbed(tab) == 6
   expect tab.is_visible(
     "Your guest finished before you answered. The gap was 2:57, which “Snug” (2:56) fits."
   )

@@ -1,5 +1,5 @@
 import test_tabs { css, open_tab, wait }
-import ./presenter { answer, headline, open_drill, open_problem }
+import ./presenter { answer, headline, open_drill, open_problem, rungs_climbed }
 import ./rules/drill { Drill }
 import ./rules/samples { overrunning_guest, when_to_start }
 
@@ -25,9 +25,9 @@ test "a replay doesn't mark the answer again" {
   tab = open_problem(when_to_start())
   answer(tab, "56:17")
   tab.click("Replay")
-  expect tab.texts(css(".time")) == ["54:17"] and tab.count(css(".climbed")) == 1
+  expect tab.texts(css(".time")) == ["54:17"] and rungs_climbed(tab) == 1
   wait(5s)
-  expect tab.texts(css(".time")) == ["60:00"] and tab.count(css(".climbed")) == 1
+  expect tab.texts(css(".time")) == ["60:00"] and rungs_climbed(tab) == 1
 }
 
 test "the playback stops if another tab moves on" {

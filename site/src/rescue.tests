@@ -1,20 +1,15 @@
 // A rescue at the page, from standby to its verdict.
 import json
 import test_tabs { BrowserTab, css, wait }
-import ./presenter { answer, headline, open_drill, open_problem, open_saved, swap_to }
+import ./presenter {
+  answer, gone_live, headline, open_drill, open_problem, open_saved, rungs_climbed, swap_to,
+  time_left, verdict,
+}
 import ./rules/drill { Drill }
 import ./rules/problem { Problem }
 import ./rules/samples { afternoon_rescue, breakfast_rescue, too_long }
 
 with test_tabs
-
-// The extra half second puts her between two ticks of the clock.
-fn after_overrun(delay: Duration = 5s) -> BrowserTab {
-  tab = open_drill(Drill(afternoon_rescue(), rung: 7))
-  tab.click("Go live")
-  wait(500ms + delay)
-  tab
-}
 
 // Each of these ends on the hour: a song, whether the trail is dropped, and a link.
 const fits: List<(Text, Bool, Text)> = [
@@ -30,8 +25,6 @@ fn rescue(tab: BrowserTab, way: (Text, Bool, Text)) {
 
 fn lengths(tab: BrowserTab) -> Text { tab.texts(css(".length")).join(" ") }
 
-fn rung(tab: BrowserTab) -> Int { tab.count(css(".climbed")) }
-
 test "the spares are listed before she goes live" {
   tab = open_drill(Drill(afternoon_rescue(), rung: 7))
   expect headline(tab) == "How will you get out on time?" and tab.is_visible("Go live")
@@ -39,13 +32,13 @@ test "the spares are listed before she goes live" {
 }
 
 test "dropping the trail, swapping the song or doing both can climb a rung" {
-  tab = after_overrun()
+  tab = gone_live(afternoon_rescue(), rung: 7, after: 5500ms)
   rescue(tab, fits[each(0..3)])
-  expect headline(tab) == "Show finishes dead on the hour" and rung(tab) == 8
+  expect headline(tab) == "Show finishes dead on the hour" and rungs_climbed(tab) == 8
 }
 
 test "the chart and the clock play just what she chose, even after a reload" {
-  tab = after_overrun()
+  tab = gone_live(afternoon_rescue(), rung: 7, after: 5500ms)
   rescue(tab, fits[2])
   if each(false, true) { tab.reload() }
   expect tab.texts(css(".starts")) == ["53:00", "55:00", "55:55", "57:08", "59:48"]
@@ -53,7 +46,7 @@ test "the chart and the clock play just what she chose, even after a reload" {
 }
 
 test "the running order follows her changes as she makes and undoes them, and does no sum" {
-  tab = after_overrun()
+  tab = gone_live(afternoon_rescue(), rung: 7, after: 5500ms)
   swap_to(tab, "Short")
   expect lengths(tab) == "2:00 0:55 ? 2:40 0:30 0:12"
   tab.click("Drop the trail")
@@ -65,14 +58,14 @@ test "the running order follows her changes as she makes and undoes them, and do
 }
 
 test "an answer that's handed back leaves her swap selected" {
-  tab = after_overrun(1s)
+  tab = gone_live(afternoon_rescue(), rung: 7, after: 1500ms)
   swap_to(tab, "Short")
   answer(tab, "1:42")
   expect tab.is_visible("The plan changed just as you answered, so that wasn't marked.")
   expect tab.is_checked("2:40 Spare Short") and tab.value("Talk for") == "1:42"
   answer(tab, "soon")
   answer(tab, "0:47")
-  expect headline(tab) == "Show finishes dead on the hour" and rung(tab) == 8
+  expect headline(tab) == "Show finishes dead on the hour" and rungs_climbed(tab) == 8
 }
 
 test "her changes and her typing survive each overrun and a hint" {
@@ -88,28 +81,21 @@ test "her changes and her typing survive each overrun and a hint" {
 }
 
 test "the next rescue starts with nothing changed" {
-  tab = after_overrun()
+  tab = gone_live(afternoon_rescue(), rung: 7, after: 5500ms)
   rescue(tab, ("Short", true, "0:30"))
   tab.click("Next problem")
   expect not tab.is_checked("Drop the trail") and not tab.is_visible("Dropped")
   expect tab.texts(css(".kind-song .length")) == tab.texts(css(".songs strong"))[..1]
 }
 
-fn after_both_overruns() -> BrowserTab {
-  tab = open_drill(Drill(breakfast_rescue(), rung: 13))
-  tab.click("Go live")
-  wait(14500ms)
-  tab
-}
-
 test "a dropped trail takes its crossfade with it" {
-  tab = after_both_overruns()
+  tab = gone_live(breakfast_rescue(), rung: 13, after: 14500ms)
   rescue(tab, ("Last Bus", true, "0:00"))
   expect tab.texts(css(".annotation strong, .time")) == ["0:05 chopped", "60:05"]
 }
 
 test "a spare keeps the crossfade of the song that it replaces" {
-  tab = after_both_overruns()
+  tab = gone_live(breakfast_rescue(), rung: 13, after: 14500ms)
   rescue(tab, ("Short", false, "0:18"))
   expect tab.texts(css(".annotation strong")) == ["Out at 60:00"]
   expect tab.texts(css(".starts"))[5..] == ["56:43", "59:25", "59:50"]
@@ -124,7 +110,7 @@ test "the keyboard alone makes a rescue" {
   }
 
   wait(5s)
-  expect lengths(tab) == "2:00 0:55 1:13 2:40 – 0:12" and rung(tab) == 8
+  expect lengths(tab) == "2:00 0:55 1:13 2:40 – 0:12" and rungs_climbed(tab) == 8
 }
 
 const way_out =
@@ -163,10 +149,10 @@ test "the verdict says what she changed, and which links fit or how she could ha
       "You swapped to “Long” (3:36), and talked for 0:09. Even with no link, the order was 0:09 too long. {way_out}",
     ),
   ]
-  (way, verdict, summary) = cases[each(0..6)]
-  tab = after_overrun()
+  (way, ending, summary) = cases[each(0..6)]
+  tab = gone_live(afternoon_rescue(), rung: 7, after: 5500ms)
   rescue(tab, way)
-  expect tab.texts(css(".headline, .prose")) == [verdict, summary]
+  expect tab.texts(css(".headline, .prose")) == [ending, summary]
 }
 
 test "an order that ends on the hour by itself fits with just one link" {
@@ -176,7 +162,7 @@ test "an order that ends on the hour by itself fits with just one link" {
 }
 
 test "the working counts just what she chose" {
-  tab = after_overrun()
+  tab = gone_live(afternoon_rescue(), rung: 7, after: 5500ms)
   rescue(tab, ("Short", true, "1:25"))
   expect tab.texts(css(".mistaken .sum"))[0] == "2:40 = 2:40"
   expect tab.texts(css(".correct .sum")) == [
@@ -188,15 +174,15 @@ test "the working counts just what she chose" {
 }
 
 test "a miss just after the overrun is explained on the old plan, with her changes" {
-  tab = after_overrun(1s)
+  tab = gone_live(afternoon_rescue(), rung: 7, after: 1500ms)
   rescue(tab, ("Short", false, "1:54"))
-  expect tab.texts(css(".annotation strong, .lesson h3")) == ["1:07 chopped", "The forgotten ident"]
+  expect verdict(tab) == ["1:07 chopped", "The forgotten ident", "The forgotten ident 2 to solve"]
   expect tab.has_text(css(".late-change"), "your guest took another 0:55")
   expect tab.has_text(css(".late-change"), "you'd have had 0:12 chopped")
 }
 
 test "the hint names changes that work, and no rescue after it moves her rung" {
-  tab = after_overrun(1s)
+  tab = gone_live(afternoon_rescue(), rung: 7, after: 1500ms)
   swap_to(tab, "Long")
   tab.click("Show a hint")
   expect tab.has_text(css(".hint p"), "keep the trail and swap to “Short” (2:40).")
@@ -208,31 +194,30 @@ test "the hint names changes that work, and no rescue after it moves her rung" {
   ]
   expect not tab.screen().contains("0:47")
   rescue(tab, fits[each(0..3)])
-  expect headline(tab) == "Show finishes dead on the hour" and rung(tab) == 7
+  expect headline(tab) == "Show finishes dead on the hour" and rungs_climbed(tab) == 7
 }
 
 test "a hint before the last overrun changes nothing, if the order still fits" {
-  tab = open_drill(Drill(breakfast_rescue(), rung: 13))
-  tab.click("Go live")
+  tab = gone_live(breakfast_rescue(), rung: 13)
   tab.click("Show a hint")
   expect tab.has_text(css(".hint p"), "keep the trail and play the last song as planned.")
   wait(1m)
   answer(tab, "0:30")
-  expect headline(tab) == "Show finishes dead on the hour" and rung(tab) == 13
+  expect headline(tab) == "Show finishes dead on the hour" and rungs_climbed(tab) == 13
 }
 
 test "if time runs out, the unchanged order plays, whatever she had selected" {
-  tab = after_overrun()
+  tab = gone_live(afternoon_rescue(), rung: 7, after: 5500ms)
   swap_to(tab, "Snug")
   wait(80s)
   expect lengths(tab) == "2:00 0:55 0:00 3:44 0:30 0:12"
     and tab.texts(css(".kind-song .starts")) == ["55:55"]
-  expect tab.texts(css(".annotation strong, .lesson h3, .practice li"))
-    == ["0:17 chopped", "Out of time"]
+  expect verdict(tab) == ["0:17 chopped", "Out of time"]
   expect tab.texts(css(".prose")) == [
     "Your guest finished before you answered, so nothing was changed. Even with no link, the order was 0:17 too long. {way_out}",
   ]
-  expect tab.texts(css(".correct .sum")).last() == "55:38 − 55:55 = −0:17" and rung(tab) == 6
+  expect tab.texts(css(".correct .sum")).last() == "55:38 − 55:55 = −0:17"
+    and rungs_climbed(tab) == 6
   tab.click("End the shift")
   expect tab.texts(css(".prose")) == ["You fitted 0 of 1 show. Listeners lost 0:17 to the news."]
 }
@@ -246,16 +231,15 @@ test "each slip in a rescue is named, and the next problem is another" {
     ("Short", "0:59", "0:12 chopped", "The forgotten ident"),
   ]
   (title, link, note, slip) = cases[each(0..4)]
-  tab = after_overrun()
+  tab = gone_live(afternoon_rescue(), rung: 7, after: 5500ms)
   rescue(tab, (title, false, link))
-  expect tab.texts(css(".annotation strong, .lesson h3, .practice li"))
-    == [note, slip, "{slip} 2 to solve"]
+  expect verdict(tab) == [note, slip, "{slip} 2 to solve"]
   tab.click("Next problem")
   expect headline(tab) == "How will you get out on time?"
 }
 
 test "the backward gap has a lesson, its working and a place in the closing graphic" {
-  tab = after_overrun()
+  tab = gone_live(afternoon_rescue(), rung: 7, after: 5500ms)
   answer(tab, "0:17")
   expect tab.has_text(css(".lesson"), "the wrong way round")
     and tab.has_text(css(".lesson em"), "cut something")
@@ -274,7 +258,7 @@ test "dropping the trail climbs a rung, but isn't counted as remembering it" {
   wait(5500ms)
   rescue(tab, fits[way])
   expect tab.texts(css(".practice li")) == ["The forgotten trail {left} to solve"]
-    and rung(tab) == 8
+    and rungs_climbed(tab) == 8
   tab.click("End the shift")
   expect tab.texts(css(".habit b, .habit em"))[6..8] == ["The forgotten trail", trend]
 }
@@ -290,7 +274,7 @@ test "a reload undoes her changes and her typing, and leaves the clock where it 
   expect lengths(tab) == "2:00 0:55 ? 2:40 – 0:12"
   tab.reload()
   expect lengths(tab) == "2:00 0:55 ? 3:44 0:30 0:12" and tab.value("Talk for") == ""
-  expect tab.texts(css("[role=timer] b")) == ["1:05"]
+  expect time_left(tab) == "1:05"
   wait(70s)
   expect tab.texts(css(".annotation strong, .lesson p")) == [
     "0:17 chopped",

@@ -1,5 +1,5 @@
 import test_tabs { css, wait }
-import ../presenter { answer, headline, open_problem, pick }
+import ../presenter { answer, headline, open_problem, pick, rungs_climbed, saved_text }
 import ../rules/samples { how_long_to_talk, ident, song, when_to_start, which_song }
 
 with test_tabs
@@ -104,17 +104,17 @@ test "a link of 218 is handed back, and 2.18 then fits" {
   tab = open_problem(plain_link(), rung: 4)
   for typed in ["218", "138", "100", "0218"] {
     answer(tab, typed)
-    expect tab.count(css(".climbed")) == 4 and tab.is_visible("Problem 1 of 10")
+    expect rungs_climbed(tab) == 4 and tab.is_visible("Problem 1 of 10")
     expect tab.texts(css("#reading")) == [ask_for_a_point]
   }
 
   answer(tab, "2.18")
-  expect headline(tab) == "Show finishes dead on the hour" and tab.count(css(".climbed")) == 5
+  expect headline(tab) == "Show finishes dead on the hour" and rungs_climbed(tab) == 5
 }
 
 test "no bare number from 100 up has a reading or is marked, whichever reading would fit" {
   tab = open_problem(plain_link(), rung: 4)
-  saved = tab.stored(:local, "drill")
+  saved = saved_text(tab)
   numbers = [
     "100", "136", "160", "199", "217", "900", "901", "1500", "5645", "10000",
     "99999999999999999999",
@@ -125,7 +125,7 @@ test "no bare number from 100 up has a reading or is marked, whichever reading w
       expect tab.texts(css("#reading")).join("") == ""
       tab.press("enter")
       expect tab.texts(css("#reading")) == [ask_for_a_point]
-      expect tab.stored(:local, "drill") == saved
+      expect saved_text(tab) == saved
     }
   }
 }

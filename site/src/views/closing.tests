@@ -1,6 +1,8 @@
 import json
 import test_tabs { BrowserTab, css }
-import ../presenter { answer, headline, open_drill, open_problem }
+import ../presenter {
+  answer, headline, open_drill, open_problem, rungs_climbed, save_unheard, saved_text, verdict,
+}
 import ../rules/round { Round }
 import ../rules/samples { song_and_ident, when_to_start }
 
@@ -22,7 +24,7 @@ pub fn after_a_mixed_shift() -> BrowserTab {
     clean,
   ]
   tab = open_problem(when_to_start())
-  saved = tab.stored(:local, "drill") else panic("the drill is saved")
+  saved = saved_text(tab)
   tab.store(:local, "drill", saved.replace(`"shift":[]`, `"shift":` + json.encode(nine)))
   expect tab.is_visible("Problem 10 of 10")
   answer(tab, "56:25")
@@ -89,7 +91,7 @@ test "a shift can end early, and the next one keeps her level" {
   tab.click("End the shift")
   expect tab.texts(css(".prose")) == ["You fitted 1 of 1 show."]
   tab.click("Start the next shift")
-  expect tab.is_visible("Problem 1 of 10") and tab.count(css(".climbed")) == 4
+  expect tab.is_visible("Problem 1 of 10") and rungs_climbed(tab) == 4
 }
 
 test "her habits carry over to the next shift's graphic, and its shows don't" {
@@ -112,7 +114,7 @@ test "Next problem in a tab that slept through the shift doesn't skip the closin
     drill.make(:answer(drill.round.problem.solution()))
   }
 
-  tab.store(:local, "drill", json.encode(drill), is_heard: false)
+  save_unheard(tab, drill)
   tab.click("Next problem")
   expect tab.is_visible("See your habits")
 }
@@ -133,9 +135,9 @@ test "a slip after a hint costs no rung, but is practiced, and its remedy closes
   tab = open_problem(song_and_ident(), rung: 2)
   tab.click("Show a hint")
   answer(tab, "56:44")
-  expect tab.texts(css(".annotation strong, .lesson h3, .practice li"))
+  expect verdict(tab)
     == ["0:40 chopped", "The 100-second minute", "The 100-second minute 2 to solve"]
-  expect tab.is_visible("You'll get more cases like this one.") and tab.count(css(".climbed")) == 2
+  expect tab.is_visible("You'll get more cases like this one.") and rungs_climbed(tab) == 2
   tab.click("End the shift")
   expect tab.is_visible("Tape this to the desk")
   expect tab.texts(css("footer q")) == ["Before you subtract, write 60:00 as 59:60."]

@@ -1,5 +1,5 @@
 import test_tabs { css }
-import ../presenter { answer, open_problem, pick }
+import ../presenter { answer, open_problem, pick, verdict }
 import ../rules/problem { Item }
 import ../rules/samples {
   how_long_to_talk, ident, song, trail_and_ident, when_to_start, which_song,
@@ -97,7 +97,7 @@ test "a link that runs long is told what it cost, and what would have fitted" {
 test "counting only the music gets both lessons, and a working that comes to her answer" {
   tab = open_problem(trail_and_ident())
   answer(tab, "55:52")
-  expect tab.texts(css(".annotation strong, .lesson h3, .practice li")) == [
+  expect verdict(tab) == [
     "0:39 chopped",
     "The forgotten ident",
     "The forgotten trail",

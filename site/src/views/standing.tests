@@ -1,14 +1,15 @@
-import json
 import test_tabs { BrowserTab, css, open_tab, wait }
-import ../journey { move_on, present }
-import ../presenter { answer, open_drill, open_problem }
+import ../by_hand { present }
+import ../presenter {
+  answer, gone_live, move_on, open_drill, open_problem, rungs_climbed, save_unheard,
+}
 import ../rules/round { Round }
 import ../rules/samples { afternoon_guest, when_to_start }
 
 with test_tabs
 
 fn place(tab: BrowserTab) -> (Text, Int) {
-  (tab.texts(css(".ladder [aria-current=true] b")).join("|"), tab.count(css(".climbed")))
+  (tab.texts(css(".ladder [aria-current=true] b")).join("|"), rungs_climbed(tab))
 }
 
 test "an unaided fit climbs a rung, and the third is a promotion" {
@@ -36,11 +37,6 @@ test "a hint that's read in another tab counts in this one" {
   open_tab("/").click("Show a hint")
   answer(tab, "56:17")
   expect place(tab) == ("Overnights", 2)
-}
-
-// Saves a drill as another tab would while this one was frozen, so that it doesn't hear of it.
-fn save_unheard(tab: BrowserTab, drill: Drill) {
-  tab.store(:local, "drill", json.encode(drill), is_heard: false)
 }
 
 test "a hint counts in a tab that slept through it" {
@@ -81,9 +77,7 @@ test "the last rung is the top, and not another promotion" {
 
 test "the cases of two slips take turns" {
   set_time_limit(120s)
-  tab = open_drill(Drill(afternoon_guest(), rung: 7))
-  tab.click("Go live")
-  wait(5s)
+  tab = gone_live(afternoon_guest(), rung: 7, after: 5s)
   answer(tab, "2:19")
   expect tab.texts(css(".practice li"))
     == ["The forgotten ident 2 to solve", "The forgotten trail 2 to solve"]

@@ -1,23 +1,13 @@
-import json
 import test_tabs { BrowserTab, css, open_tab, wait }
-import ../presenter { answer, headline, open_drill }
+import ../presenter { answer, gone_live, headline, open_drill, rungs_climbed, save, time_left }
 import ../rules/drill { Drill }
-import ../rules/level { Rung }
 import ../rules/problem { Problem }
 import ../rules/samples { overrunning_guest, song }
 
 with test_tabs
 
-fn gone_live(overruns: Int, rung: Rung = 7) -> BrowserTab {
-  tab = open_drill(Drill(overrunning_guest(overruns), rung))
-  tab.click("Go live")
-  tab
-}
-
 // The studio clock, and the time that she has left.
-fn clocks(tab: BrowserTab) -> List<Text> {
-  tab.texts(css(".time")) + tab.texts(css("[role=timer] b"))
-}
+fn clocks(tab: BrowserTab) -> List<Text> { tab.texts(css(".time")) + [time_left(tab)] }
 
 test "she plans on standby for as long as she likes, and then replans against the clock" {
   tab = open_drill(Drill(overrunning_guest(1), rung: 7))
@@ -30,19 +20,19 @@ test "she plans on standby for as long as she likes, and then replans against th
   wait(19500ms)
   expect clocks(tab) == ["54:39", "0:01"]
   answer(tab, "2:18")
-  expect headline(tab) == "Show finishes dead on the hour" and tab.count(css(".climbed")) == 8
+  expect headline(tab) == "Show finishes dead on the hour" and rungs_climbed(tab) == 8
 }
 
 test "if time runs out with her answer half typed, the gap is dead air" {
-  tab = gone_live(1)
+  tab = gone_live(overrunning_guest(1), rung: 7)
   tab.type("Talk for", "2:")
   wait(30s)
   expect headline(tab) == "Station falls silent for 2 minutes 18 seconds"
-  expect tab.texts(css(".lesson h3")) == ["Out of time"] and tab.count(css(".climbed")) == 6
+  expect tab.texts(css(".lesson h3")) == ["Out of time"] and rungs_climbed(tab) == 6
 }
 
 test "a second overrun keeps what she typed, and doesn't mark an answer that it overtook" {
-  tab = gone_live(2)
+  tab = gone_live(overrunning_guest(2), rung: 7)
   tab.type("Talk for", "2:18")
   wait(16500ms)
   expect tab.is_visible("“No, wait, there's one more thing. That's another 0:33!”")
@@ -54,25 +44,23 @@ test "a second overrun keeps what she typed, and doesn't mark an answer that it 
 }
 
 test "the clock runs on when a length is handed back" {
-  tab = gone_live(1)
+  tab = gone_live(overrunning_guest(1), rung: 7)
   answer(tab, "218")
   wait(5500ms)
   expect clocks(tab) == ["54:25", "0:15"]
 }
 
 test "a hint stops the clock, and the fit doesn't count" {
-  tab = gone_live(1)
-  wait(5500ms)
+  tab = gone_live(overrunning_guest(1), rung: 7, after: 5500ms)
   tab.click("Show a hint")
   wait(5m)
   expect clocks(tab) == ["54:25", "0:15"]
   answer(tab, "2:18")
-  expect headline(tab) == "Show finishes dead on the hour" and tab.count(css(".climbed")) == 7
+  expect headline(tab) == "Show finishes dead on the hour" and rungs_climbed(tab) == 7
 }
 
 test "a reload doesn't wind the clock back, and a second tab doesn't speed it up" {
-  tab = gone_live(1)
-  wait(5500ms)
+  tab = gone_live(overrunning_guest(1), rung: 7, after: 5500ms)
   tab.reload()
   other = open_tab("/")
   wait(5500ms)
@@ -80,7 +68,7 @@ test "a reload doesn't wind the clock back, and a second tab doesn't speed it up
 }
 
 test "time runs out on the second that the guest finishes, and two tabs cost her only one rung" {
-  tab = gone_live(2, rung: 8)
+  tab = gone_live(overrunning_guest(2), rung: 8)
   other = open_tab("/")
   wait(52500ms)
   expect clocks(tab) == ["55:12", "0:01"] and clocks(other) == ["55:12", "0:01"]
@@ -91,13 +79,12 @@ test "time runs out on the second that the guest finishes, and two tabs cost her
     expect either.is_visible(
       "Your guest finished before you answered. Anything from 1:43 to 1:45 fits."
     )
-    expect either.is_visible("Problem 1 of 10") and either.count(css(".climbed")) == 7
+    expect either.is_visible("Problem 1 of 10") and rungs_climbed(either) == 7
   }
 }
 
 test "closing the page pauses the clock" {
-  tab = gone_live(1)
-  wait(5500ms)
+  tab = gone_live(overrunning_guest(1), rung: 7, after: 5500ms)
   tab.close()
   wait(1h)
   reopened = open_tab("/")
@@ -107,7 +94,7 @@ test "closing the page pauses the clock" {
 }
 
 test "no sums show while the clock runs, until she asks for them" {
-  tab = gone_live(2)
+  tab = gone_live(overrunning_guest(2), rung: 7)
   for _ in 0..52 {
     expect tab.count(css(".sum")) == 0
     wait(1s)
@@ -118,8 +105,7 @@ test "no sums show while the clock runs, until she asks for them" {
 }
 
 test "a problem that another tab has put on air keeps its own clock, even with the same gap" {
-  tab = gone_live(1)
-  wait(5500ms)
+  tab = gone_live(overrunning_guest(1), rung: 7, after: 5500ms)
 
   // One more song of 2:00 brings everything else forward by that much.
   sample = overrunning_guest(1)
@@ -127,7 +113,7 @@ test "a problem that another tab has put on air keeps its own clock, even with t
   replan = Problem { ..sample.replans[0], after }
   var drill = Drill(Round(Problem { ..sample.problem, after }, replans: [replan], notice: 20))
   drill.make(:go_live)
-  tab.store(:local, "drill", json.encode(drill))
+  save(tab, drill)
   wait(2500ms)
   expect clocks(tab) == ["52:22", "0:18"]
 }
