@@ -4,7 +4,7 @@ import ./dealer { Order }
 import ./diagnosis
 import ./level { Level, Rung, climb, level_at, notice }
 import ./problem { Problem, Question }
-import ./round { Mark, Move, Round }
+import ./round { Mark, Move, Round, keeps_its_figures }
 import ./working { Slip, Theory }
 
 pub const shift_size = 10
@@ -78,9 +78,7 @@ pub type Drill {
   }
   // Until a problem is marked, nothing changes the figures that it would come back with.
   claim every method {
-    if old @round.filler is none {
-      @round.kept_plans() == (old @round).kept_plans() and @round.notice == old @round.notice
-    }
+    if old @round.filler is none { keeps_its_figures(old @round, @round) }
   }
   // An unaided miss costs one rung, unless she's on the first of her level.
   claim every method {
@@ -320,7 +318,7 @@ pub fn Drill.deal_next(edit self, seed: Int) {
   // that she had for it still counts.
   claim if is_tenth and old @missed is some(first) {
     @repeated_number() == first.number
-      and [@round.problem] + @round.replans == first.round.plans()
+      and [@round.problem] + @round.replans == first.round.dealt_plans()
       and @round.notice == first.round.notice
       and @round.focus is none
       and @round.is_hinted == first.round.is_hinted

@@ -3,6 +3,7 @@
 // problem with a tighter one.
 import json { Json }
 import ./diagnosis
+import ./old_saves
 import ./problem { Answer, Changes, Item, Length, Problem, judge }
 import ./working { Slip, Theory }
 
@@ -32,7 +33,7 @@ pub type Round {
   pub readonly on_air: Live? = none,
   // The plan before the latest overrun, if she missed too soon after it to have replanned.
   pub readonly overtaken_plan: Problem? = none,
-  // Every plan as it stood on standby, once she has gone live and they begin to replace each other.
+  // Where `dealt_plans` are kept once she has gone live, and they begin to replace each other.
   pub readonly standby_plans: List<Problem> = [],
 }
   // A round always leaves her time to answer. A saved one is checked for this as it's loaded.
@@ -90,40 +91,33 @@ pub fn Round.new(
   Round { problem, focus, replans, notice }
 }
 
-// The problem as it was dealt: as planned, and then after each overrun. It's empty only in an old
-// save that was on air.
-pub fn Round.kept_plans(self) -> List<Problem> {
-  if @on_air is none { [@problem] + @replans } else { @standby_plans }
-}
+// The problem as it was dealt: as planned, and then after each overrun.
+pub fn Round.dealt_plans(self) -> List<Problem> {
+  claim if @on_air is none { result == [@problem] + @replans }
 
-// Those plans, worked out if they weren't kept.
-pub fn Round.plans(self) -> List<Problem> {
-  claim @kept_plans().is_empty() or result == @kept_plans()
-
-  if @standby_plans.is_empty() and @on_air is some(now) {
-    // Only the first plan can have been lost, and only after a second overrun.
-    var known = [now.old_plan, @problem] + @replans
-    if now.old_plan.before is [guest, overrun] {
-      known.insert(0, Problem {
-        ..now.old_plan,
-        before: [guest],
-        gap: now.old_plan.gap + overrun.length,
-      })
-    }
-
-    return known
+  now = @on_air else return [@problem] + @replans
+  if old_saves.has_lost_its_plans(self) {
+    return old_saves.recover_plans([now.old_plan, @problem] + @replans)
   }
 
-  @kept_plans()
+  @standby_plans
+}
+
+// Whether a round would still come back with the figures that it had. That an old save's plans are
+// recovered rightly is only tested.
+pub spec fn keeps_its_figures(was: Round, now: Round) -> Bool {
+  now.notice == was.notice
+    and old_saves.has_lost_its_plans(now) == old_saves.has_lost_its_plans(was)
+    and (old_saves.has_lost_its_plans(was) or now.dealt_plans() == was.dealt_plans())
 }
 
 // The same problem from its beginning. It's no practice case, and she can't unread its hint.
 pub fn Round.again(self) -> Round {
-  claim [result.problem] + result.replans == @plans() and result.notice == @notice
+  claim [result.problem] + result.replans == @dealt_plans() and result.notice == @notice
   claim result.on_air is none and result.filler is none and result.focus is none
   claim result.is_hinted == @is_hinted and not result.is_hint_showing()
 
-  plans = @plans()
+  plans = @dealt_plans()
   if not can_go_live(plans[0], plans[1..], @notice) { panic("it went live the first time") }
 
   Round {
@@ -160,7 +154,7 @@ pub fn Round.is_open(self) -> Bool { @filler is none and not @is_on_standby() }
 // Whether solving this problem could still count, in any of its plans. She may miss and meet it
 // again.
 pub fn Round.could_credit(self, problem: Problem) -> Bool {
-  @filler is none and not @is_hinted and @plans().has(problem)
+  @filler is none and not @is_hinted and @dealt_plans().has(problem)
 }
 
 pub fn Round.is_hint_showing(self) -> Bool { @is_hinted and not @is_hint_put_away }
@@ -212,7 +206,7 @@ pub fn Round.make(edit self, move: Move) -> Mark? {
   }
 
   // No move changes the figures that it would come back with.
-  claim @kept_plans() == old @kept_plans() and @notice == old @notice
+  claim keeps_its_figures(old self, self)
 
   // Any answer that fits the problem in front of her is accepted.
   claim if old @is_open() and move is :answer(answer) and (old @problem).accepts(answer) {
@@ -339,7 +333,7 @@ fn Round.play(edit self, answer: Answer) {
 fn Round.replan(edit self, clock: Int) {
   proved require @replans.size > 0 and is_on_schedule(@replans[0], @replans[1..], clock, @filler)
 
-  if @on_air is none { @standby_plans = @kept_plans() }
+  if @on_air is none { @standby_plans = @dealt_plans() }
   old_plan = replace(edit @problem, @replans.remove(0))
   @on_air = Live { clock, replanned_at: clock, old_plan }
 }
