@@ -27,12 +27,8 @@ pub live revealed = if playback.clock is none { @now } else { @before_answer els
 pub live clock = playback.clock else resting_time(@now)
 
 fn resting_time(drill: Drill) -> Int {
-  round = drill.round
-  if round.filler is some(filler) {
-    return playback.last_second(round.order_played().lateness(filler))
-  }
-
-  round.clock()
+  lateness = drill.round.lateness() else return drill.round.clock()
+  playback.last_second(lateness)
 }
 
 // A step that takes this long means that the page was frozen or the computer asleep, which no event

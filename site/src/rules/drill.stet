@@ -1,9 +1,9 @@
 // Everything that the drill knows about a presenter, and the only ways in which that can change.
 import json { Json }
 import ./dealer { Order }
-import ./diagnosis
 import ./level { Level, Rung, climb, level_at, notice }
-import ./problem { Problem, Question }
+import ./old_saves
+import ./problem { Problem, Question, judge }
 import ./round { Mark, Move, Round, keeps_its_figures }
 import ./working { Slip, Theory }
 
@@ -229,22 +229,36 @@ fn practice_after(practice: [Slip], focus: Slip?, mark: Mark) -> List<Slip> {
   queue
 }
 
-// What's explained to her. A verdict that an earlier version saved keeps the slips that it named,
-// since her practice was set for those.
-pub fn Drill.lesson(self) -> Theory? {
-  claim if @shift.last() == @round.mark() { result == @round.theory() }
-  claim if result is some(theory) {
+pub type Lesson = slipped(Theory) | unknown_slip | out_of_time
+
+// What's explained to her after a miss. This is the page's only source for why she missed.
+pub fn Drill.lesson(self) -> Lesson? {
+  spec taught = if result is some(:slipped(theory)) { some(theory) } else { none }
+
+  // Every miss has a lesson, and it's of the kind that its mark calls for.
+  claim match @round.mark() {
+    none => result is none
+    some(mark) if mark.is_timed_out => result is some(:out_of_time)
+    some(mark) if mark.fits() => result is none
+    some(mark) if mark.slips.is_empty() => result is some(:unknown_slip)
+    some(_) => result is some(:slipped(_))
+  }
+
+  // Only an old save can be taught another theory than its round's. Even then, the working that
+  // she's shown comes to her answer, or to a breath more.
+  claim if @shift.last() == @round.mark() { taught == @round.theory() }
+  claim if taught is some(theory) {
     plan = @round.plan_she_used()
     @round.filler is some(played)
       and 0 <= working.lateness(plan, theory) - plan.lateness(played) <= 2
   }
 
-  found = try @round.theory()
-  named = @shift.last()?.slips else found.slips
-  if named == found.slips { return found }
+  lateness = try @round.lateness()
+  if @round.is_timed_out() { return :out_of_time }
+  if judge(lateness) is :fits(_) { return none }
 
-  plan = @round.plan_she_used()
-  diagnosis.explain(plan, named, plan.lateness(try @round.filler)) else found
+  found = @round.theory() else return :unknown_slip
+  :slipped(old_saves.recover_theory(@round, @shift.last(), found))
 }
 
 pub fn Drill.is_shift_full(self) -> Bool { @shift.size >= shift_size }

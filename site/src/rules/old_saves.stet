@@ -1,7 +1,9 @@
 // Makes up for what earlier versions of the page saved. Nothing here changes what's done with a
 // drill that this version played.
+import ./diagnosis
 import ./problem { Problem }
-import ./round { Round }
+import ./round { Mark, Round }
+import ./working { Theory }
 
 // A round that an earlier version put on air didn't keep the plans that it had on standby.
 pub fn has_lost_its_plans(round: Round) -> Bool {
@@ -17,4 +19,15 @@ pub fn recover_plans(take left: List<Problem>) -> List<Problem> {
   }
 
   left
+}
+
+// An earlier version may have blamed other slips than `found` does, and set her practice for those.
+// If the `saved` mark names any that give her answer, they stay her lesson.
+pub fn recover_theory(round: Round, saved: Mark?, take found: Theory) -> Theory {
+  named = saved?.slips else return found
+  if named == found.slips { return found }
+
+  plan = round.plan_she_used()
+  filler = round.filler else panic("a slip is only found in an answer")
+  diagnosis.explain(plan, named, plan.lateness(filler)) else found
 }

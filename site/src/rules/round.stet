@@ -249,7 +249,7 @@ pub fn Round.make(edit self, move: Move) -> Mark? {
     }
   }
 
-  // The mark that's returned is the one that the page shows, and no round ends without it.
+  // The mark that's returned is the round's own, and no round ends without it.
   claim if old @filler is none { result == @mark() }
 
   // The clock never goes back. A tick moves it only while it's running, and then takes it to the
@@ -357,7 +357,11 @@ pub fn Round.order_played(self) -> Problem { @problem.changed(@changes) }
 // The plan in which her slip is looked for, with those same changes.
 pub fn Round.plan_she_used(self) -> Problem { (@overtaken_plan else @problem).changed(@changes) }
 
-// How she probably came to miss.
+// How many seconds after the hour her show ended, once she has answered.
+pub fn Round.lateness(self) -> Int? { @order_played().lateness(try @filler) }
+
+// How she probably came to miss, which decides the slips in her mark. To show it, ask for
+// `Drill.lesson`.
 pub fn Round.theory(self) -> Theory? {
   // The working that she's shown comes to her answer, or to a breath more.
   claim if result is some(theory) {
@@ -383,7 +387,7 @@ pub fn Round.mark(self) -> Mark? {
     }
   }
 
-  lateness = @order_played().lateness(try @filler)
+  lateness = try @lateness()
   if @is_timed_out() {
     return Mark { lateness, is_hinted: @is_hinted, is_timed_out: true }
   }

@@ -3,7 +3,7 @@ import browser
 import ../playback
 import ../rules/drill { shift_size }
 import ../rules/problem { Answer, Changes, judge }
-import ../rules/round { Mark, Round }
+import ../rules/round { Round }
 import ../studio
 import ../words/outcome
 import ../words/progress
@@ -84,8 +84,8 @@ view Stage(round: Round) {
         "Skip to the news"
       </button>
     </p>
-  } else if round.mark() is some(mark) {
-    <Marked round={round} mark={mark}/>
+  } else if round.filler is not none {
+    <Marked round={round}/>
   } else if round.is_on_standby() {
     <Standby asked={round.problem.question} on.go_live={studio.make(:go_live)}/>
   } else {
@@ -139,7 +139,9 @@ view Asking(round: Round, changes: Changes) {
   }
 }
 
-view Marked(round: Round, mark: Mark) {
+view Marked(round: Round) {
+  live lesson = studio.now.lesson()
+
   <p class="actions">
     if studio.now.is_shift_full() {
       <button class="primary" on.mount={focus_in_place(element)} on.click={studio.end_shift()}>
@@ -152,9 +154,9 @@ view Marked(round: Round, mark: Mark) {
       <button on.click={studio.end_shift()}>"End the shift"</button>
     }
     <button on.click={studio.replay()}>"Replay"</button>
-    <small>{progress.consequence(studio.now, mark)}</small>
+    <small>{progress.consequence(studio.now, @lesson)}</small>
   </p>
-  <Review round={round} mark={mark} explained={studio.now.lesson()}/>
+  <Review round={round} taught={@lesson}/>
 }
 
 // `autofocus` would scroll to the button, and so away from the chart.

@@ -1,6 +1,7 @@
 // The sums: set up as a hint before she answers, and worked through afterward.
-import ../rules/problem { Problem }
-import ../rules/round { Mark, Round }
+import ../rules/drill { Lesson }
+import ../rules/problem { Problem, Question }
+import ../rules/round { Round }
 import ../rules/working { Theory, work }
 import ../words/lesson
 import ../words/outcome
@@ -21,44 +22,18 @@ pub view Hint(problem: Problem) {
   </section>
 }
 
-pub view Review(round: Round, mark: Mark, explained: Theory?) {
+pub view Review(round: Round, taught: Lesson?) {
   <section class="review" aria-label="The working">
     if round.overtaken_plan is not none and round.filler is some(filler) {
       <p class="late-change">
         {outcome.late_change(round.plan_she_used(), round.order_played(), filler)}
       </p>
     }
-    if explained is some(theory) {
-      <div class="lesson">
-        <p class="kicker">
-          if theory.slips.size > 1 { "Two likely slips" } else { "The likely slip" }
-        </p>
-        for slip in theory.slips {
-          <h3>{slip.label}</h3>
-          <p>"{lesson.what_happened(slip)} "<em>{lesson.remedy(slip)}</em></p>
-        }
-      </div>
-    } else if mark.is_timed_out {
-      <div class="lesson">
-        <h3>"Out of time"</h3>
-        <p>
-          if round.problem.question == :rescue {
-            "With nothing cued, the order played as it stood, and ran into the news. Before you go live, work out your gap and what each change would save."
-          } else {
-            "With nothing cued, the rest of the show played early. Work out the gap before you go live, and then you need only take off the overrun."
-          }
-        </p>
-      </div>
-    } else if not mark.fits() {
-      <div class="lesson">
-        <h3>"Not one of the usual slips"</h3>
-        <p>
-          "None of the slips that this page knows gives that answer. Check your sums against these, a line at a time."
-        </p>
-      </div>
+    if taught is some(cause) {
+      <Explanation cause={cause} asked={round.problem.question}/>
     }
     <div class="workings">
-      if explained is some(theory) {
+      if taught is some(:slipped(theory)) {
         <div class="mistaken">
           <h3 class="kicker">
             "How it goes wrong"
@@ -76,6 +51,28 @@ pub view Review(round: Round, mark: Mark, explained: Theory?) {
       </div>
     </div>
   </section>
+}
+
+view Explanation(cause: Lesson, asked: Question) {
+  <div class="lesson">
+    match cause {
+      :slipped(theory) => {
+        <p class="kicker">{lesson.slips_heading(theory.slips.size)}</p>
+        for slip in theory.slips {
+          <h3>{slip.label}</h3>
+          <p>"{lesson.what_happened(slip)} "<em>{lesson.remedy(slip)}</em></p>
+        }
+      }
+      :unknown_slip => {
+        <h3>{lesson.unknown_slip_heading}</h3>
+        <p>{lesson.unknown_slip}</p>
+      }
+      :out_of_time => {
+        <h3>{lesson.out_of_time_heading}</h3>
+        <p>{lesson.out_of_time(asked)}</p>
+      }
+    }
+  </div>
 }
 
 // A sum with a single term is left out, and a result that differs from the correct one is red.

@@ -1,5 +1,10 @@
-// The words that explain a slip.
+// The words that explain a miss.
+import ../rules/problem { Question }
 import ../rules/working { Slip, Step }
+
+pub fn slips_heading(count: Int) -> Str {
+  if count > 1 { "Two likely slips" } else { "The likely slip" }
+}
 
 pub table what_happened(slip: Slip) -> Str {
   :hundred      => "Your answer is what comes out if a minute has 100 seconds, as it would on a calculator. Each minute that's borrowed or carried that way puts you 40 seconds out."
@@ -21,6 +26,17 @@ pub table remedy(slip: Slip) -> Str {
   :fade_ignored => "Look at every join, and take each overlap off the total."
   :overrun      => "Whatever the guest adds comes straight out of your gap."
   :backward     => "If the guest ends after the music has to start, cut something before you talk."
+}
+
+pub const unknown_slip_heading = "Not one of the usual slips"
+
+pub const unknown_slip = "None of the slips that this page knows gives that answer. Check your sums against these, a line at a time."
+
+pub const out_of_time_heading = "Out of time"
+
+pub table out_of_time(asked: Question) -> Str {
+  :rescue => "With nothing cued, the order played as it stood, and ran into the news. Before you go live, work out your gap and what each change would save."
+  else    => "With nothing cued, the rest of the show played early. Work out the gap before you go live, and then you need only take off the overrun."
 }
 
 pub table step_name(step: Step) -> Str {

@@ -1,16 +1,16 @@
 // The words that say where an answer leaves her.
-import ../rules/drill { Drill }
+import ../rules/drill { Drill, Lesson }
 import ../rules/level { fits_per_level, level_at, top_rung }
-import ../rules/round { Mark }
 
-pub fn consequence(drill: Drill, mark: Mark) -> Text {
-  if not mark.slips.is_empty() { return "You'll get more cases like this one." }
-  if not mark.fits() and drill.is_repeat_next() {
+// A fit has no lesson.
+pub fn consequence(drill: Drill, lesson: Lesson?) -> Text {
+  if lesson is some(:slipped(_)) { return "You'll get more cases like this one." }
+  if lesson is not none and drill.is_repeat_next() {
     return "Next, have another go at a problem that you missed earlier."
   }
 
-  if not mark.fits() { return "Have another go at the same kind of question." }
-  if mark.is_hinted {
+  if lesson is not none { return "Have another go at the same kind of question." }
+  if drill.round.is_hinted {
     return "That fits. You had a hint, so your level stays where it is."
   }
 
