@@ -8,11 +8,16 @@ import ./working { Slip, Theory }
 const crate_size = 6
 const most_decoys = 3
 
-// One of the songs would seem to fit, after a 100-second minute on every line.
+// The gap that a calculator gives, since it makes the 100-second minute on every line.
+fn calculator_gap(problem: Problem) -> Int {
+  problem.gap + working.lateness(problem, Theory { slips: [:hundred], lines: :every_line })
+}
+
+// One of the songs fits the calculator's gap. That's spelled out again, so that this doesn't lean
+// on the code that it checks.
 pub spec fn suits_a_calculator(problem: Problem) -> Bool {
-  believed =
-    problem.gap + working.lateness(problem, Theory { slips: [:hundred], lines: :every_line })
-  problem.crate.any(item => believed - 2 <= item.length <= believed)
+  gap = problem.gap + working.lateness(problem, Theory { slips: [:hundred], lines: :every_line })
+  problem.crate.any(item => gap - 2 <= item.length <= gap)
 }
 
 // Turns each of a round's plans into a question about songs. They share one crate, so it has a
@@ -47,18 +52,13 @@ pub fn stock(edit rng: Rng, plans: [Problem], focus: Slip?) -> List<Problem> {
   rng.shuffle(edit crate)
   stocked = plans.map(plan => ask_which_song(plan, crate))
   proof if focus == :hundred and final.question == :talk {
-    theory = Theory { slips: [:hundred] }
-    late = working.lateness(final, theory)
-
-    // The calculator's song is the last plan's own, or else the first decoy.
-    at = if late == 0 { plans.size - 1 } else { plans.size }
-    prove 0 <= final.gap + late - lengths[at] <= 2
-
-    // Shuffling doesn't lose it.
-    prove crate.any(item => item.length == lengths[at])
+    // The calculator's song is a decoy, or else the last plan's own, and shuffling doesn't lose it.
+    gap = calculator_gap(final)
+    prove lengths.any(length => gap - breath <= length <= gap)
+    prove crate.any(item => gap - breath <= item.length <= gap)
 
     // The decoys were worked out before this became a question about songs.
-    working.songs_change_no_sum(final, stocked[plans.size - 1], theory)
+    working.songs_change_no_sum(final, stocked[plans.size - 1])
   }
 
   stocked
@@ -66,26 +66,23 @@ pub fn stock(edit rng: Rng, plans: [Problem], focus: Slip?) -> List<Problem> {
 
 // The lengths that would seem to fit after a slip. The stale plan has its song already.
 fn decoys(edit rng: Rng, problem: Problem, focus: Slip?) -> List<Int> {
-  spec keyed_in = working.lateness(problem, Theory { slips: [:hundred] })
-  claim if focus == :hundred and keyed_in != 0 {
-    result.first() is some(length) and 0 <= problem.gap + keyed_in - length <= 2
+  claim if focus == :hundred and calculator_gap(problem) != problem.gap {
+    result.any(length => 0 <= calculator_gap(problem) - length <= 2)
   }
 
   var slips = diagnosis.traps(problem).filter(slip => slip != :overrun)
   rng.shuffle(edit slips)
   slips.sort_by(slip => slip != focus)
-  var costs = slips.filter_map(slip => diagnosis.cost(problem, slip))
+  var gaps = slips.filter_map(slip => problem.gap + (try diagnosis.cost(problem, slip)))
 
-  // A calculator slips on every line. If those slips cancel out, the song that fits is its song.
+  // If a calculator's slips cancel out, the song that fits is its song.
   if focus == :hundred {
-    calculated = working.lateness(problem, Theory { slips: [:hundred], lines: :every_line })
-    if calculated != 0 {
-      costs = [calculated] + costs.filter(cost => cost != calculated)
-    }
+    wanted = calculator_gap(problem)
+    if wanted != problem.gap { gaps = [wanted] + gaps.filter(gap => gap != wanted) }
   }
 
-  costs.truncate(most_decoys)
-  costs.map(cost => problem.gap + cost - rng.between(0, breath))
+  gaps.truncate(most_decoys)
+  gaps.map(gap => gap - rng.between(0, breath))
 }
 
 // Most slips make the gap look longer, so the other songs lean short. One of them may fit too.

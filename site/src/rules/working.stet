@@ -227,11 +227,11 @@ pub fn lateness(problem: Problem, theory: Theory) -> Int {
 }
 
 // A question about songs has the sums of the question about talk that it was made from.
-pub proof fn songs_change_no_sum(talk: Problem, pick: Problem, theory: Theory) {
+pub proof fn songs_change_no_sum(talk: Problem, pick: Problem) {
   require talk.question == :talk and pick.question == :pick
   require (talk.before, talk.gap, talk.after) == (pick.before, pick.gap, pick.after)
 
-  claim lateness(pick, theory) == lateness(talk, theory)
+  claim every theory: Theory { lateness(pick, theory) == lateness(talk, theory) }
 }
 
 spec fn airtime_of(items: [Item], kind: Kind) -> Int {
