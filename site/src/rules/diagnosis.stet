@@ -65,6 +65,19 @@ table can_go_together(first: Slip, second: Slip) -> Bool {
   _           | _             => true
 }
 
+// Each slip alone, and each two that can be made together, in the order of the list. The pairs
+// aren't limited to a problem's traps, since one slip can set the trap for another.
+const single_slips: List<List<Slip>> = Slip.all.map(slip => [slip])
+
+const pairs_of_slips: List<List<Slip>> = Slip.all.flat_map(
+  first => Slip.all[Int(first) + 1..]
+    .filter(second => can_go_together(first, second))
+    .map(second => [first, second])
+)
+
+// Someone who counts only the music forgets both of these.
+const all_but_the_music: List<Slip> = [:ident, :trail]
+
 // How late the show would end after this slip, or none if the problem gives no chance to make it.
 pub fn cost(problem: Problem, slip: Slip) -> Int? {
   costs = usual_theories(slip).map(theory => working.lateness(problem, theory))
@@ -105,10 +118,8 @@ spec fn counted_only_the_music(problem: Problem, lateness: Int) -> Bool {
     }
 }
 
-// Explains why a show ended `lateness` seconds after the hour. One slip is preferred to two, and
-// then a usual way of slipping to a rare one. Someone who made one slip may also have left a breath
-// before the news, but two have to match exactly, as there are enough pairs to explain almost
-// anything loosely. Counting only the music is the one pair that's preferred to a near miss.
+// Explains why a show ended `lateness` seconds after the hour. One slip is preferred to two, but
+// counting only the music is preferred to one slip that merely comes close.
 pub fn diagnose(problem: Problem, lateness: Int) -> Theory? {
   spec is_miss = not -2 <= lateness <= 0
 
@@ -142,67 +153,70 @@ pub fn diagnose(problem: Problem, lateness: Int) -> Theory? {
   }
 
   if judge(lateness) is :fits(_) { return none }
-  if find_music_alone(problem, lateness) is some(theory) { return theory }
+  if blames_only_the_music(problem, lateness) { return Theory { slips: all_but_the_music } }
+  if find_likeliest(problem, single_slips, lateness) is some(theory) { return theory }
+  find_likeliest(problem, pairs_of_slips, lateness)
+}
 
-  for may_be_rare in [false, true] {
-    for slip in Slip.all {
-      if find_way(problem, [slip], lateness, breath, may_be_rare) is some(theory) { return theory }
+fn blames_only_the_music(problem: Problem, lateness: Int) -> Bool {
+  claim result == counted_only_the_music(problem, lateness)
+
+  problem.question is :start | :talk
+    and gives_exactly(problem, all_but_the_music, lateness)
+    and not single_slips.any(slips => gives_exactly(problem, slips, lateness))
+}
+
+fn gives_exactly(problem: Problem, slips: [Slip], lateness: Int) -> Bool {
+  find_way(problem, slips, lateness, leeway: 0, ways: :usual_or_rare) is not none
+}
+
+// Someone who made one slip may also have left a breath before the news. Two have to match exactly,
+// as there are enough pairs to explain almost anything loosely.
+fn leeway_for(slips: [Slip]) -> Int {
+  if slips.size == 1 { breath } else { 0 }
+}
+
+// The likeliest way in which one of the suspects gives her answer. A usual way of slipping is
+// preferred to a rare one, and then an earlier suspect to a later.
+pub fn find_likeliest(problem: Problem, suspects: [List<Slip>], lateness: Int) -> Theory? {
+  claim if result is some(theory) {
+    suspects.has(theory.slips) and explains(theory, problem, lateness, leeway_for(theory.slips))
+  }
+
+  claim every position, slips in suspects {
+    every made: Theory {
+      if made.slips == slips and explains(made, problem, lateness, leeway_for(slips)) {
+        result is some(theory)
+          and if is_usual(theory) == is_usual(made) {
+            suspects[..position + 1].has(theory.slips)
+          } else {
+            is_usual(theory)
+          }
+      }
     }
   }
 
-  // These aren't limited to the problem's traps, since one slip can set the trap for another.
-  for may_be_rare in [false, true] {
-    for first in Slip.all {
-      for second in Slip.all {
-        if Int(first) >= Int(second) or not can_go_together(first, second) { continue }
-        if find_way(problem, [first, second], lateness, 0, may_be_rare) is some(theory) {
-          return theory
-        }
-      }
+  for ways in [Ways.usual, Ways.usual_or_rare] {
+    for slips in suspects {
+      found = find_way(problem, slips, lateness, leeway: leeway_for(slips), ways: ways)
+      if found is not none { return found }
     }
   }
 
   none
 }
 
-// The likeliest way in which these very slips give her answer.
-pub fn explain(problem: Problem, slips: [Slip], lateness: Int) -> Theory? {
-  claim if result is some(theory) {
-    theory.slips == slips and explains(theory, problem, lateness, 2)
-  }
+type Ways = usual | usual_or_rare
 
-  leeway = if slips.size == 1 { breath } else { 0 }
-  if find_way(problem, slips, lateness, leeway, false) is some(usual) { return usual }
-  find_way(problem, slips, lateness, leeway, true)
-}
-
-fn find_music_alone(problem: Problem, lateness: Int) -> Theory? {
-  claim (result is not none) == counted_only_the_music(problem, lateness)
-  claim if result is some(theory) { theory == Theory { slips: [:ident, :trail] } }
-
-  if problem.question is not (:start | :talk) { return none }
-  both = try find_way(problem, [:ident, :trail], lateness, 0, true)
-  for slip in Slip.all {
-    if find_way(problem, [slip], lateness, 0, true) is not none { return none }
-  }
-
-  both
-}
-
-fn find_way(
-  problem: Problem,
-  slips: [Slip],
-  lateness: Int,
-  leeway: Int,
-  may_be_rare: Bool,
-) -> Theory? {
+// The first of these ways to make the slips that gives her answer, or up to `leeway` more.
+fn find_way(problem: Problem, slips: [Slip], lateness: Int, leeway: Int, ways: Ways) -> Theory? {
   claim if result is some(theory) {
     theory.slips == slips
       and explains(theory, problem, lateness, leeway)
-      and (may_be_rare or is_usual(theory))
+      and (ways == :usual_or_rare or is_usual(theory))
   } else {
     every made: Theory {
-      if made.slips == slips and (may_be_rare or is_usual(made)) {
+      if made.slips == slips and (ways == :usual_or_rare or is_usual(made)) {
         not explains(made, problem, lateness, leeway)
       }
     }
@@ -211,7 +225,7 @@ fn find_way(
   if slips.has(:backward) and lateness <= -problem.gap { return none }
 
   theories(slips).first_where(theory => {
-    if not may_be_rare and not is_usual(theory) { return false }
+    if ways == :usual and not is_usual(theory) { return false }
     reached = working.lateness(problem, theory)
     judge(reached) is not :fits(_) and reached - leeway <= lateness <= reached
   })
@@ -254,7 +268,7 @@ pub proof fn names_a_slip_at_a_crossfade(problem: Problem, made: Theory, latenes
   prove reached == 0 or -38 < reached < -2
 
   // Counting only the music never leaves dead air.
-  working.music_alone_costs_the_rest(problem)
+  working.counting_only_the_music_costs_the_rest(problem)
   if diagnose(problem, lateness) is some(found) and found.slips is [slip] {
     if slip is :hundred | :carry {
       // These are preferred to a slip at a crossfade, but they cost too much to give her answer.

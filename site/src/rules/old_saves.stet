@@ -29,5 +29,5 @@ pub fn recover_theory(round: Round, saved: Mark?, take found: Theory) -> Theory 
 
   plan = round.plan_she_used()
   filler = round.filler else panic("a slip is only found in an answer")
-  diagnosis.explain(plan, named, plan.lateness(filler)) else found
+  diagnosis.find_likeliest(plan, [named], plan.lateness(filler)) else found
 }

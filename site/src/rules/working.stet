@@ -281,7 +281,7 @@ spec fn station_airtime(items: [Item]) -> Int {
 }
 
 // Counting only the music makes the show late by just the airtime of the ident and the trail.
-pub proof fn music_alone_costs_the_rest(problem: Problem) {
+pub proof fn counting_only_the_music_costs_the_rest(problem: Problem) {
   spec late = lateness(problem, Theory { slips: [:ident, :trail] })
   spec before = if problem.question == :start { 0 } else { station_airtime(problem.before) }
 
