@@ -23,7 +23,7 @@ pub fn recover_plans(take left: List<Problem>) -> List<Problem> {
 
 // An earlier version may have blamed other slips than `found` does, and set her practice for those.
 // If the `saved` mark names any that give her answer, they stay her lesson.
-pub fn recover_theory(round: Round, saved: Mark?, take found: Theory) -> Theory {
+pub fn recover_theory(round: Round, saved: read Mark?, take found: Theory) -> Theory {
   named = saved?.slips else return found
   if named == found.slips { return found }
 
