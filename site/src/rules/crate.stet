@@ -2,8 +2,9 @@
 import random { Rng }
 import ./diagnosis
 import ./problem { Item, Problem, breath }
+import ./slips { Slip, Theory }
 import ./station { song, tracks }
-import ./working { Slip, Theory }
+import ./working
 
 const crate_size = 6
 const most_decoys = 3

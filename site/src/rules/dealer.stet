@@ -8,8 +8,9 @@ import ./level { Level }
 import ./problem { Changes, Item, Length, Problem, Question, airtime }
 import ./rescue
 import ./round { are_spaced }
+import ./slips { Slip }
 import ./station { guests, song, tracks }
-import ./working { Slip }
+import ./working
 
 // Neither one of these nor the sum of two is within a breath of what another slip costs.
 const overrun_lengths: List<Length> = [33, 34, 36, 50, 52, 55, 57]

@@ -1,7 +1,7 @@
 import ./pencil { usual_ways_to_make, ways_to_make }
 import ./problem { Changes }
 import ./round { Round }
-import ./working { Theory }
+import ./slips { Theory }
 import ./playout
 
 // Calls `check` with every plan of a few deals for each level, question and focus, and with

@@ -1,6 +1,7 @@
 // Works out which slip would produce an answer, by doing the sums with each slip in turn.
 import ./problem { Length, Problem, breath, judge }
-import ./working { Crossfades, Lines, Overruns, Slip, Theory, overlap }
+import ./slips { Crossfades, Lines, Overruns, Slip, Theory }
+import ./working { overlap }
 
 // A theory says where a slip was made only if it has that slip.
 spec fn makes_sense(theory: Theory) -> Bool {

@@ -5,7 +5,8 @@ import ./level { Level, Rung, climb, level_at, notice }
 import ./old_saves
 import ./problem { Problem, Question, judge }
 import ./round { Mark, Move, Round, keeps_its_figures }
-import ./working { Slip, Theory }
+import ./slips { Slip, Theory }
+import ./working
 
 pub const shift_size = 10
 

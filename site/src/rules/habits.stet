@@ -1,6 +1,6 @@
 // Sums up her marks, slip by slip, for the closing graphic.
 import ./round { Mark }
-import ./working { Slip }
+import ./slips { Slip }
 
 pub type Outcome = slipped | cleared
 

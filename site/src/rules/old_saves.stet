@@ -3,7 +3,7 @@
 import ./diagnosis
 import ./problem { Problem }
 import ./round { Mark, Round }
-import ./working { Theory }
+import ./slips { Theory }
 
 // A round that an earlier version put on air didn't keep the plans that it had on standby.
 pub fn has_lost_its_plans(round: Round) -> Bool {

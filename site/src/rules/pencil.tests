@@ -1,7 +1,8 @@
 // A presenter with a pencil, who makes the slips as README.md describes them. She shares no code
-// with working.stet, so that a mistake there can't hide. She writes 3:35 as the digits 335.
+// with working.stet or columns.stet, so that a mistake there can't hide. She writes 3:35 as the
+// digits 335.
 import ./problem { Item, Problem }
-import ./working { Slip }
+import ./slips { Slip }
 
 // She needn't slip at every chance. The last three fields say where she does, counting from one:
 // on which lines of her working, at which crossfades, and at which overruns.

@@ -2,8 +2,8 @@
 import random { Rng }
 import ./diagnosis { diagnose }
 import ./problem { Problem, airtime }
+import ./slips { Slip }
 import ./station { song, tracks }
-import ./working { Slip }
 
 // A link that's worth opening the mic for.
 const worthwhile_link = 10

@@ -5,7 +5,8 @@ import json { Json }
 import ./diagnosis
 import ./old_saves
 import ./problem { Answer, Changes, Item, Length, Problem, judge }
-import ./working { Slip, Theory }
+import ./slips { Slip, Theory }
+import ./working
 
 // A further overrun is announced when the guest has this many seconds left.
 const warning = 5

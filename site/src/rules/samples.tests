@@ -1,7 +1,7 @@
 // Problems that were worked out by hand, for the other tests to share.
 import ./problem { Item, Length, Problem }
 import ./round { Round }
-import ./working { Slip }
+import ./slips { Slip }
 
 pub fn song(title: Str, length: Length) -> Item {
   Item { kind: :song, title, credit: "The Testcards", length }

@@ -1,4 +1,5 @@
 import ./samples { how_long_to_talk, too_long, when_to_start }
+import ./slips { Lines }
 
 fn lines(problem: Problem, slips: List<Slip>, only_in: Lines = :every_line) -> List<Text> {
   work(problem, Theory { slips, lines: only_in })

@@ -2,7 +2,8 @@
 import ../rules/drill { Lesson }
 import ../rules/problem { Problem, Question }
 import ../rules/round { Round }
-import ../rules/working { Theory, work }
+import ../rules/slips { Theory }
+import ../rules/working { work }
 import ../words/lesson
 import ../words/outcome
 import ../words/question

@@ -1,6 +1,6 @@
 // The words that explain a miss.
 import ../rules/problem { Question }
-import ../rules/working { Slip, Step }
+import ../rules/slips { Slip, Step }
 
 pub fn slips_heading(count: Int) -> Str {
   if count > 1 { "Two likely slips" } else { "The likely slip" }
