@@ -142,6 +142,7 @@ pub fn Drill.showing(self) -> Showing {
 
 // `shown` is what was on her screen.
 pub fn Drill.apply(edit self, change: Change, shown: Showing) {
+  // The type's claim that a marked round stays as it is leaves this method out, since it can deal.
   claim if old @round.filler is not none and change is not :deal_next(_) {
     identical(@round, old @round)
   }
@@ -169,10 +170,9 @@ pub fn Drill.apply(edit self, change: Change, shown: Showing) {
   }
 }
 
+// The type's claims say how a mark changes her rung, her practice and the shift. They can't speak
+// of the move that led to it, so these do.
 pub fn Drill.make(edit self, move: Move) {
-  // A hint can't be taken back, and nothing that follows it moves her on the ladder.
-  claim if old @round.is_hinted { @round.is_hinted and @rung == old @rung }
-
   // She only ever climbs by giving an answer that fits, to a problem that was still open.
   claim if @rung > old @rung {
     old @round.filler is none and move is :answer(answer) and (old @round.problem).accepts(answer)
@@ -192,10 +192,8 @@ pub fn Drill.make(edit self, move: Move) {
       and (@round.filler is none or @round.changes == given.changes())
   }
 
-  // The closing graphic gets each problem's mark, just once.
-  claim if old @round.filler is none and @round.mark() is some(shown) {
-    @shift == old @shift + [shown]
-  } else {
+  // A move that brings no mark changes nothing but the round.
+  claim if old @round.filler is not none or @round.mark() is none {
     identical(self, Drill { ..old self, round: @round })
   }
 
@@ -309,8 +307,7 @@ fn Drill.start_shift(edit self) {
   @missed = none
 }
 
-// Deals the next problem, once this one is marked. A miss brings the same kind of question again,
-// unless it's time for the problem that she missed earlier.
+// Deals the next problem once this one is marked, in a new shift if this one has ended.
 pub fn Drill.deal_next(edit self, seed: Int) {
   spec is_tenth =
     old @round.filler is not none and (old @shift).size == 9 and not old @is_shift_over
@@ -371,24 +368,35 @@ pub fn Drill.deal_next(edit self, seed: Int) {
 
   mark = @round.mark() else return
   if @is_shift_over or @is_shift_full() { @start_shift() }
-  if @is_repeat_next() and @missed is some(missed) {
-    @round = missed.round.again()
-    return
-  }
-
-  asked = @round.problem.question
-  focus = @practice.first()
-  var question = if mark.fits() { question_after(asked, @round.problem.has_guest()) } else { asked }
-  if question == :start and focus == :overrun { question = :talk }
-  if focus == :backward { question = :rescue }
-  if question == :rescue and not @level().reaches(:afternoons) { question = :pick }
-  @round = deal_round(Order { level: @level(), question, focus }, seed)
+  @round = @next_round(mark, seed)
 }
 
-table question_after(question: Question, had_guest: Bool) -> Question {
-  :start  | _     => :talk
-  :talk   | true  => :rescue
-  :talk   | false => :pick
-  :rescue | _     => :pick
-  :pick   | _     => :start
+// What follows the round that got this mark: the one that she missed, or else a new one.
+fn Drill.next_round(self, mark: Mark, seed: Int) -> Round {
+  if @is_repeat_next() and @missed is some(missed) { return missed.round.again() }
+
+  in_turn = question_in_turn(@round.problem.question, mark.fits(), @round.problem.has_guest())
+  focus = @practice.first()
+  question = question_to_ask(in_turn, focus, has_rescues: @level().reaches(:afternoons))
+  deal_round(Order { level: @level(), question, focus }, seed)
+}
+
+// A fit moves on to the next kind of question, and a miss brings the same kind again.
+table question_in_turn(asked: Question, fits: Bool, had_guest: Bool) -> Question {
+  _       | false | _     => asked
+  :start  | true  | _     => :talk
+  :talk   | true  | true  => :rescue
+  :talk   | true  | false => :pick
+  :rescue | true  | _     => :pick
+  :pick   | true  | _     => :start
+}
+
+// A practice case has to set its trap: only a rescue has a backward gap, and a start has no guest
+// to overrun. At a level that has no rescues, the song question stands in for one.
+table question_to_ask(in_turn: Question, focus: Slip?, has_rescues: Bool) -> Question {
+  _       | some(:backward) | true  => :rescue
+  _       | some(:backward) | false => :pick
+  :rescue | _               | false => :pick
+  :start  | some(:overrun)  | _     => :talk
+  _       | _               | _     => in_turn
 }
