@@ -48,8 +48,8 @@ pub fn stock(edit rng: Rng, plans: [Problem], focus: Slip?) -> List<Problem> {
   lengths.append(padding(edit rng, final.gap, lengths))
 
   playing = (final.before + final.after).map(item => item.title)
-  spare = rng.sample(tracks.filter(track => not playing.has(track.0)), lengths.size)
-  var crate = List.filled_by(lengths.size, i => song(spare[i], lengths[i]))
+  names = rng.sample(tracks.filter(track => not playing.has(track.0)), lengths.size)
+  var crate = List.filled_by(lengths.size, i => song(names[i], lengths[i]))
   rng.shuffle(edit crate)
   stocked = plans.map(plan => ask_which_song(plan, crate))
   proof if focus == :hundred and final.question == :talk {

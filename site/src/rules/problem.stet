@@ -42,7 +42,7 @@ pub fn Answer.changes(self) -> Changes {
   if self is :rescue(changes, _) { changes } else { Changes {} }
 }
 
-pub type Verdict = fits(spare: Int) | dead_air(seconds: Int) | chopped(seconds: Int)
+pub type Verdict = fits(seconds: Int) | dead_air(seconds: Int) | chopped(seconds: Int)
 
 // Judges a show that ends this many seconds after the hour, or before it if that's negative.
 pub fn judge(lateness: Int) -> Verdict {

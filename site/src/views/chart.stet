@@ -8,8 +8,8 @@ import ./scale { Scale }
 
 // Until she answers, the slot has no length and the later items wait beside it. Drawn in their
 // proper places, they'd let her read the answer off the axis. The bars are inked up to `clock`.
-// A spare row keeps the controls below from moving under her finger when an overrun is added.
-pub view Chart(problem: Problem, changes: Changes, filler: Item?, clock: Int, has_spare_row: Bool) {
+// A blank row keeps the controls below from moving under her finger when an overrun is added.
+pub view Chart(problem: Problem, changes: Changes, filler: Item?, clock: Int, has_blank_row: Bool) {
   live chosen = problem.changed(changes)
   live bars = playout.play(@chosen, filler else open_slot(problem))
   live dropped = problem.after.first_where(item => changes.drops_trail and item.kind == :trail)
@@ -43,7 +43,7 @@ pub view Chart(problem: Problem, changes: Changes, filler: Item?, clock: Int, ha
           />
         }
       </ol>
-      if has_spare_row { <div class="item"></div> }
+      if has_blank_row { <div class="item"></div> }
       <div class="overlay">
         if filler is some(item) and clock >= max(@ends_at, hour) {
           <Annotation verdict={judge(@chosen.lateness(item))} bars={@bars} axis={@axis}/>

@@ -73,7 +73,7 @@ view Stage(round: Round) {
     changes={if round.filler is none { @selected } else { round.changes }}
     filler={round.filler}
     clock={studio.clock}
-    has_spare_row={round.has_more_to_come()}
+    has_blank_row={round.has_more_to_come()}
   />
   if round.problem.question == :rescue and round.filler is none {
     <ChangeControls problem={round.problem} changes={edit @selected}/>

@@ -7,7 +7,7 @@ import ./question { instructions, song_name }
 pub fn headline(verdict: Verdict) -> Text {
   match verdict {
     :fits(0) => "Show finishes dead on the hour"
-    :fits(spare) => "Show finishes with {spoken(spare)} to spare"
+    :fits(seconds) => "Show finishes with {spoken(seconds)} to spare"
     :dead_air(seconds) => "Station falls silent for {spoken(seconds)}"
     :chopped(1) => "News cuts off the last second"
     :chopped(60) => "News cuts off the last minute"
@@ -17,7 +17,7 @@ pub fn headline(verdict: Verdict) -> Text {
 
 pub fn annotation(verdict: Verdict) -> Text {
   match verdict {
-    :fits(spare) => "Out at {written(hour - spare)}"
+    :fits(seconds) => "Out at {written(hour - seconds)}"
     :dead_air(seconds) => "{written(seconds)} of dead air"
     :chopped(seconds) => "{written(seconds)} chopped"
   }
