@@ -19,9 +19,20 @@ live saved = storage.slot(storage_key, opening(@opening_seed), on.outside_change
 
 pub live now = @saved.value
 
+// She's answering, from standby on, or watching her answer play out, or reading its verdict.
+pub type Phase = answering | watching | reading
+
+table phase_of(is_answered: Bool, is_playing: Bool) -> Phase {
+  false | _     => :answering
+  true  | true  => :watching
+  true  | false => :reading
+}
+
+pub live phase = phase_of(@now.round.filler is not none, playback.clock is not none)
+
 // An answer is marked at once, but her standing mustn't give the verdict away while it plays out.
 var before_answer: Drill? = none
-pub live revealed = if playback.clock is none { @now } else { @before_answer else @now }
+pub live revealed = if @phase == :watching { @before_answer else @now } else { @now }
 
 // The time that the studio clock and the chart's playhead show.
 pub live clock = playback.clock else resting_time(@now)
@@ -83,10 +94,11 @@ fn would_forget_hint(problem: Problem) -> Bool {
 
 pub fn make(move: Move) {
   shown = copy @now
+  was_answering = @phase == :answering
   if move is :ask_for_hint and would_forget_hint(shown.round.problem) { return }
   apply(:make(move))
 
-  is_just_marked = shown.round.filler is none and @now.round.filler is not none
+  is_just_marked = was_answering and @phase != :answering
   if not is_just_marked { return }
   if Window.matches_media("(prefers-reduced-motion: reduce)") {
     playback.settle()

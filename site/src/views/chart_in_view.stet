@@ -1,36 +1,26 @@
 // Keeps the chart on the screen as her answer plays out, and as its verdict appears.
 import browser
-import ../playback
-import ../rules/round { Round }
+import ../studio
 import ./chart
-
-type Phase = asking | playing | verdict
-
-table phase_of(is_answered: Bool, is_playing: Bool) -> Phase {
-  false | _     => :asking
-  true  | true  => :playing
-  true  | false => :verdict
-}
 
 // About how long a phone's keyboard takes to slide away.
 const keyboard_closing = 400ms
 
-pub view ChartInView(round: Round) {
-  live phase = phase_of(round.filler is not none, playback.clock is not none)
-  var last_phase = @phase
+pub view ChartInView() {
+  var last_phase = studio.phase
   var scrolled_to = 0.0
 
   task follow {
-    restart on @phase
+    restart on studio.phase
 
     // A page that has just been opened starts at its question.
-    previous = replace(edit @last_phase, @phase)
-    if previous == @phase { return }
+    previous = replace(edit @last_phase, studio.phase)
+    if previous == studio.phase { return }
 
     @scrolled_to = window.scroll_y
     await next_draw()
     chart.bring_into_view()
-    if previous == :asking {
+    if previous == :answering {
       await sleep(keyboard_closing)
       chart.bring_into_view()
     }

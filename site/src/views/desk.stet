@@ -35,7 +35,7 @@ pub view Desk() {
 
   <div class="desk">
     <article>
-      <ChartInView key={@identity} round={@round}/>
+      <ChartInView key={@identity}/>
       <p id="question" class="kicker">
         "Problem {@number} of {shift_size}"
         if studio.now.repeated_number() is some(earlier) { " · Problem {earlier} again" }
@@ -52,7 +52,7 @@ pub view Desk() {
 
 view Headline(round: Round) {
   <header aria-live="polite">
-    if playback.clock is none and round.filler is some(filler) {
+    if studio.phase == :reading and round.filler is some(filler) {
       <h2 class="headline">{outcome.headline(judge(round.order_played().lateness(filler)))}</h2>
       <p class="prose">
         {outcome.summary(round.problem, round.changes, filler, round.is_timed_out())}
@@ -70,27 +70,31 @@ view Stage(round: Round) {
 
   <Chart
     problem={round.problem}
-    changes={if round.filler is none { @selected } else { round.changes }}
+    changes={if studio.phase == :answering { @selected } else { round.changes }}
     filler={round.filler}
     clock={studio.clock}
     has_blank_row={round.has_more_to_come()}
   />
-  if round.problem.question == :rescue and round.filler is none {
-    <ChangeControls problem={round.problem} changes={edit @selected}/>
-  }
-  if playback.clock is not none {
-    <p class="actions">
-      <button on.mount={focus_in_place(element)} on.click={playback.stop()}>
-        "Skip to the news"
-      </button>
-    </p>
-  } else if round.filler is not none {
-    <Marked round={round}/>
-  } else if round.is_on_standby() {
-    <Standby asked={round.problem.question} on.go_live={studio.make(:go_live)}/>
-  } else {
-    <Asking round={round} changes={@selected}/>
-    if not studio.now.level().reaches(:afternoons) { <Glossary/> }
+  match studio.phase {
+    :answering => {
+      if round.problem.question == :rescue {
+        <ChangeControls problem={round.problem} changes={edit @selected}/>
+      }
+      if round.is_on_standby() {
+        <Standby asked={round.problem.question} on.go_live={studio.make(:go_live)}/>
+      } else {
+        <Asking round={round} changes={@selected}/>
+        if not studio.now.level().reaches(:afternoons) { <Glossary/> }
+      }
+    }
+    :watching => {
+      <p class="actions">
+        <button on.mount={focus_in_place(element)} on.click={playback.stop()}>
+          "Skip to the news"
+        </button>
+      </p>
+    }
+    :reading => <Marked round={round}/>
   }
 }
 
