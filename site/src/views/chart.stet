@@ -51,6 +51,7 @@ pub view Chart(problem: Problem, changes: Changes, filler: Item?, clock: Int, ha
           <Stretch class="playhead" from={clock} to={clock} axis={@axis}/>
         }
       </div>
+      // scrolling.stet finds the plot and its end by their ids.
       <div id="plot-end"></div>
     </div>
     <figcaption>
@@ -62,12 +63,6 @@ pub view Chart(problem: Problem, changes: Changes, filler: Item?, clock: Int, ha
       "To fit, finish on the hour or up to {spoken(breath)} early."
     </figcaption>
   </figure>
-}
-
-// Scrolls no further than it must. A chart that's taller than the screen shows its end.
-pub fn bring_into_view() {
-  Window.scroll_into_view("plot")
-  Window.scroll_into_view("plot-end")
 }
 
 fn open_slot(problem: Problem) -> Item {

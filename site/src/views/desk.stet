@@ -11,10 +11,10 @@ import ../words/question
 import ./answer { AnswerControls }
 import ./changes { ChangeControls }
 import ./chart { Chart }
-import ./chart_in_view { ChartInView }
 import ./clock { StudioClock }
 import ./glossary { Glossary }
 import ./review { Hint, Review }
+import ./scrolling { Scrolling, focus_in_place }
 import ./standing { Standing }
 import ./talkback { Standby, Talkback }
 
@@ -25,17 +25,9 @@ pub view Desk() {
   // This tells one problem from the next. An overrun leaves it alone, and starting over doesn't.
   live identity = (@number, @round.problem.after)
 
-  // On a small screen, the button that brings a new problem is far below its question.
-  task show_question {
-    restart on @identity
-
-    await next_draw()
-    Window.scroll_into_view("question")
-  }
-
   <div class="desk">
     <article>
-      <ChartInView key={@identity}/>
+      <Scrolling key={@identity}/>
       <p id="question" class="kicker">
         "Problem {@number} of {shift_size}"
         if studio.now.repeated_number() is some(earlier) { " · Problem {earlier} again" }
@@ -162,6 +154,3 @@ view Marked(round: Round) {
   </p>
   <Review round={round} taught={@lesson}/>
 }
-
-// `autofocus` would scroll to the button, and so away from the chart.
-fn focus_in_place(button: HTMLElement) { button.focus(prevent_scroll: true) }

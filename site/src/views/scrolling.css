@@ -1,0 +1,1 @@
+.height-keeper { position: absolute; left: 0; width: 1px; height: 100dvh; pointer-events: none }
