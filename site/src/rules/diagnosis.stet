@@ -198,7 +198,13 @@ pub fn find_likeliest(problem: Problem, suspects: [List<Slip>], lateness: Int) -
   }
 
   for ways in [Ways.usual, Ways.usual_or_rare] {
-    for slips in suspects {
+    for tried, slips in suspects {
+      invariant every made: Theory {
+        if suspects[..tried].has(made.slips) and (ways == :usual_or_rare or is_usual(made)) {
+          not explains(made, problem, lateness, leeway_for(made.slips))
+        }
+      }
+
       found = find_way(problem, slips, lateness, leeway: leeway_for(slips), ways: ways)
       if found is not none { return found }
     }

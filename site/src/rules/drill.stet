@@ -238,9 +238,9 @@ pub fn Drill.lesson(self) -> Lesson? {
   claim match @round.mark() {
     none => result is none
     some(mark) if mark.is_timed_out => result is some(:out_of_time)
-    some(mark) if mark.fits() => result is none
-    some(mark) if mark.slips.is_empty() => result is some(:unknown_slip)
-    some(_) => result is some(:slipped(_))
+    some(mark) if not mark.slips.is_empty() => result is some(:slipped(_))
+    some(mark) if not mark.fits() => result is some(:unknown_slip)
+    some(_) => result is none
   }
 
   // Only an old save can be taught another theory than its round's. Even then, the working that
@@ -254,10 +254,11 @@ pub fn Drill.lesson(self) -> Lesson? {
 
   lateness = try @round.lateness()
   if @round.is_timed_out() { return :out_of_time }
-  if judge(lateness) is :fits(_) { return none }
+  if @round.theory() is some(found) {
+    return :slipped(old_saves.recover_theory(@round, @shift.last(), found))
+  }
 
-  found = @round.theory() else return :unknown_slip
-  :slipped(old_saves.recover_theory(@round, @shift.last(), found))
+  if judge(lateness) is :fits(_) { none } else { :unknown_slip }
 }
 
 pub fn Drill.is_shift_full(self) -> Bool { @shift.size >= shift_size }

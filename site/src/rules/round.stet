@@ -94,8 +94,6 @@ pub fn Round.new(
 
 // The problem as it was dealt: as planned, and then after each overrun.
 pub fn Round.dealt_plans(self) -> List<Problem> {
-  claim if @on_air is none { result == [@problem] + @replans }
-
   now = @on_air else return [@problem] + @replans
   if old_saves.has_lost_its_plans(self) {
     return old_saves.recover_plans([now.old_plan, @problem] + @replans)
