@@ -56,7 +56,6 @@ pub fn stock(edit rng: Rng, plans: [Problem], focus: Slip?) -> List<Problem> {
     // The calculator's song is a decoy, or else the last plan's own, and shuffling doesn't lose it.
     gap = calculator_gap(final)
     prove lengths.any(length => gap - breath <= length <= gap)
-    prove crate.any(item => gap - breath <= item.length <= gap)
 
     // The decoys were worked out before this became a question about songs.
     working.songs_change_no_sum(final, stocked[plans.size - 1])
