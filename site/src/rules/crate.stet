@@ -53,7 +53,7 @@ pub fn stock(edit rng: Rng, plans: [Problem], focus: Slip?) -> List<Problem> {
   rng.shuffle(edit crate)
   stocked = plans.map(plan => ask_which_song(plan, crate))
   proof if focus == :hundred and final.question == :talk {
-    // The calculator's song is a decoy, or else the last plan's own, and shuffling doesn't lose it.
+    // The calculator's song is a decoy, or else the last plan's own.
     gap = calculator_gap(final)
     prove lengths.any(length => gap - breath <= length <= gap)
 

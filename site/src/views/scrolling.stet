@@ -34,8 +34,7 @@ pub view Scrolling() {
   }
 
   // The page gets shorter as the controls or the lesson go, and would pull the chart down with it.
-  // This invisible strip covers the screen that she was looking at, and so keeps the page that
-  // long.
+  // This invisible strip reaches the bottom of her screen, so that the page still does.
   <div class="height-keeper" style.top="{@scrolled_to}px"></div>
 }
 
