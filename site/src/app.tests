@@ -1,5 +1,5 @@
 import test_tabs { css, open_tab }
-import ./presenter { answer, gone_live, open_drill, open_problem }
+import ./presenter { answer, gone_live, headline, open_drill, open_problem, rungs_climbed, verdict }
 import ./rules/drill { Drill }
 import ./rules/problem { Problem }
 import ./rules/samples { ident, overrunning_guest, song, when_to_start }
@@ -13,6 +13,17 @@ test "the first problem shows its running order, and keeps its answer back" {
     == ["You, on the mic", "A Waltz for the Night Shift", "Station ident"]
   expect tab.texts(css(".length")) == ["?", "3:32", "0:13"]
   expect tab.count(css(".starts")) == 1 and not tab.screen().contains("56:15")
+}
+
+test "the example in README.md runs as shown" {
+  fitted = open_drill(drill.opening(5))
+  answer(fitted, "56:15")
+  expect headline(fitted) == "Show finishes dead on the hour" and rungs_climbed(fitted) == 1
+
+  missed = open_drill(drill.opening(5))
+  answer(missed, "56:28")
+  expect verdict(missed)
+    == ["0:13 chopped", "The forgotten ident", "The forgotten ident 2 to solve"]
 }
 
 test "a newcomer is asked when to start one song, with just an ident after it" {
